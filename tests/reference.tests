@@ -1,0 +1,30 @@
+// The slow and obvious way to do the package's job, in big integers. It uses none of the package's
+// code and none of its stored bits.
+import big { Integer }
+import ./exact { power_of_two, quotient, whole }
+
+// Numbers here are integers, scaled by 2^precision.
+pub const precision = 4096
+
+// Machin's formula. Each of its terms is rounded, so it's summed with 64 bits to spare.
+pub const pi: Integer =
+  arctan_of_inverse(5).mul_int(16).sub(arctan_of_inverse(239).mul_int(4)).shr(64)
+
+fn arctan_of_inverse(n: Int) -> Integer {
+  var sum = whole(0), power = quotient(power_of_two(precision + 64), whole(n)), k = 0
+  while not power.is_zero() {
+    term = quotient(power, whole(2 * k + 1))
+    sum = if k % 2 == 0 { sum.add(term) } else { sum.sub(term) }
+    power = quotient(power, whole(n * n))
+    k += 1
+  }
+
+  sum
+}
+
+test "the reference pi has the published digits" {
+  digits = pi.mul(whole(10).pow(1000)).shr(precision).decimal()
+  expect digits.starts_with("314159265358979323846264338327950288419716939937510")
+  expect digits[762..768] == "999999"  // The Feynman point.
+  expect digits.ends_with("66111959092164201989")
+}
