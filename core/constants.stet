@@ -1,4 +1,4 @@
-// The stored bits of 2/pi.
+// The stored bits of 2/pi, and pi/4, which is worked out from them when the package is built.
 import ./fraction { Fraction }
 
 // Enough for the widest window of the largest double.
@@ -22,4 +22,16 @@ pub const two_over_pi = Fraction<stored_words> {
     0xcdc4_ef09_366c_d43f, 0x5dd7_de16_de3b_5892, 0x9bde_2822_d2e8_8628, 0x4d58_e232_cac6_16e3,
     0x08cb_7de0_50c0_17a7, 0x1df3_5be0_1834_132e, 0x6212_8301_4883_5b8e,
   ],
+}
+
+// The most words that a series is summed in.
+pub const max_words = 4
+
+// Rounded down.
+pub const quarter_pi: Fraction<max_words> = half_over(two_over_pi).first_words<max_words>()
+
+fn half_over<n>(divisor: Fraction<n>) -> Fraction<n> {
+  var half = Fraction<n>.of_units(0)
+  half.words[0] = u64(1) << 63
+  half.over(divisor)
 }

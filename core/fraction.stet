@@ -82,6 +82,45 @@ pub inline fn Fraction.times_whole(self, factor: u64) -> (u64, Fraction<n>) {
   (carry, Fraction { words })
 }
 
+// Divides, and rounds down. This is long division with words for digits (Knuth's algorithm D).
+pub inline fn Fraction.over(self, divisor: Fraction<n>) -> Fraction<n> {
+  require divisor.words[0] >= 1 << 63, @is_below(divisor)
+
+  var words = [u64(0); n], rest = self
+  for i in 0..n {
+    var brought_down = Fraction<n>.of_units(0)
+    for j in 1..n { brought_down.words[j - 1] = rest.words[j] }
+
+    // A digit that's guessed from the leading words is never too small, and at most 2 too large.
+    var digit = u64.max_value()
+    if rest.words[0] < divisor.words[0] {
+      digit = rest.words[0].div_wide(brought_down.words[0], divisor.words[0]).0
+    }
+
+    (whole, product) = divisor.times_whole(digit)
+    var overdrawn = (whole +% u64(brought_down.is_below(product))) -% rest.words[0]
+    rest = brought_down.minus(product)
+    for _ in 0..2 {
+      if overdrawn == 0 { break }
+      digit -= 1
+      rest = rest.plus(divisor)
+      overdrawn -= u64(rest.is_below(divisor))
+    }
+
+    words[i] = digit
+  }
+
+  Fraction { words }
+}
+
+pub inline fn Fraction.is_below(self, other: Fraction<n>) -> Bool {
+  for i in 0..n - 1 {
+    if @words[i] != other.words[i] { return @words[i] < other.words[i] }
+  }
+
+  @words[n - 1] < other.words[n - 1]
+}
+
 // Counts the zeros before the first 1 bit. Zero has 64 n.
 pub inline fn Fraction.leading_zeros(self) -> Size {
   for i in 0..n {

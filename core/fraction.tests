@@ -1,5 +1,5 @@
 import big { Integer }
-import ../tests/exact { Word, fraction_of, power_of_two, units, whole }
+import ../tests/exact { Word, fraction_of, power_of_two, quotient, units, whole }
 
 fn modulo_one(count: Integer, words: Size) -> Integer {
   count.bit_and(power_of_two(64 * words).sub_int(1))
@@ -29,6 +29,32 @@ test "products agree with big integers" (a: [Word; 4], b: [Word; 4]) {
   check_products<1>(fraction_of(a), fraction_of(b))
   check_products<2>(fraction_of(a), fraction_of(b))
   check_products<4>(fraction_of(a), fraction_of(b))
+}
+
+fn check_quotients<n>(a: Fraction<n>, b: Fraction<n>) {
+  expect a.is_below(b) == (units(a).compare(units(b)) < 0)
+
+  var divisor = b
+  divisor.words[0] |= u64(1) << 63
+
+  // A dividend that's just below the divisor has the digits that are hardest to guess.
+  for dividend in [a, divisor.minus(a), divisor.minus(Fraction<n>.of_units(1))] {
+    if not dividend.is_below(divisor) { continue }
+    expect units(dividend.over(divisor)) == quotient(units(dividend).shl(64 * n), units(divisor))
+  }
+}
+
+test "quotients agree with big integers" (a: [Word; 4], b: [Word; 4]) {
+  check_quotients<1>(fraction_of(a), fraction_of(b))
+  check_quotients<2>(fraction_of(a), fraction_of(b))
+  check_quotients<4>(fraction_of(a), fraction_of(b))
+}
+
+test "a digit that's guessed 2 too large is corrected" {
+  dividend = Fraction { words: [u64.max_value() >> 1, 0] }
+  divisor = Fraction { words: [u64(1) << 63, u64.max_value()] }
+  expect dividend.words[0].div_wide(0, divisor.words[0]).0 == dividend.over(divisor).words[0] + 2
+  check_quotients(dividend, divisor)
 }
 
 fn check_shifts<n>(a: Fraction<n>, count: Size) {
