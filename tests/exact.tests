@@ -1,5 +1,6 @@
 // Lets tests do exact arithmetic on the package's numbers, as big integers.
 import big { Integer, Nat }
+import ../core/estimate { Estimate }
 import ../core/fraction { Fraction }
 
 pub fn whole(n: i128) -> Integer { Integer.from_i128(n) }
@@ -14,6 +15,35 @@ pub fn quotient(a: Integer, b: Integer) -> Integer {
 // The number of units in a fraction.
 pub fn units<n>(fraction: Fraction<n>) -> Integer {
   Nat.from_limbs(fraction.words[..].reversed()).to_integer()
+}
+
+pub data Ratio { top: Integer, bottom: Integer }
+
+pub fn Ratio.scaled(top: Integer, exponent: Int) -> Ratio {
+  Ratio { top: top.shl(max(exponent, 0)), bottom: power_of_two(max(-exponent, 0)) }
+}
+
+pub fn Ratio.times(self, other: Ratio) -> Ratio {
+  Ratio { top: @top.mul(other.top), bottom: @bottom.mul(other.bottom) }
+}
+
+pub fn Ratio.over(self, other: Ratio) -> Ratio {
+  Ratio { top: @top.mul(other.bottom), bottom: @bottom.mul(other.top) }
+}
+
+pub fn Ratio.nearest_double(self) -> F64 { @top.divide_to_float(@bottom) else panic("too large") }
+
+// The least and the greatest true value that an estimate allows.
+pub fn ends<n>(estimate: Estimate<n>) -> List<Ratio> {
+  [-estimate.error, estimate.error].map(error => {
+    Ratio.scaled(units(estimate.fraction).add_int(error), estimate.exponent - 64 * n)
+  })
+}
+
+// The value's bottom has to be positive.
+pub fn covers<n>(estimate: Estimate<n>, value: Ratio) -> Bool {
+  sides = ends(estimate).map(end => end.top.mul(value.bottom).compare(value.top.mul(end.bottom)))
+  sides[0] <= 0 <= sides[1]
 }
 
 // Words whose carries run a long way are rare among random ones, so they're cases of their own.

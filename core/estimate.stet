@@ -1,0 +1,83 @@
+// Positive multiword numbers that carry a bound on their own error.
+//
+// Whichever true values the operands of a method stand for, its result's bound covers the true
+// result. So the bound at the end of a calculation says whether the rounding is in doubt.
+import ./fraction { Fraction }
+
+// In units of a fraction's last bit. Even with one word, 512 units are only a quarter of a double's
+// last place, so `nearest_double` is always within one place of the true value.
+pub type Error = Int where 0 <= it < 512
+
+// The true value is between (fraction - error) 2^exponent and (fraction + error) 2^exponent.
+pub data Estimate<n> { fraction: Fraction<n>, exponent: Int, error: Error }
+
+// A double keeps 53 bits of the first word.
+const dropped_bits = 11
+
+pub inline fn Estimate.is_normalized(self) -> Bool { @fraction.words[0] >= 1 << 63 }
+
+// Brings a fraction that's at least 1/4 up to at least 1/2.
+pub inline fn Estimate.normalized(self) -> Estimate<n> {
+  require @fraction.words[0] >= 1 << 62
+
+  shift = Int(not @is_normalized())
+  Estimate {
+    fraction: @fraction.shifted_left(shift),
+    exponent: @exponent - shift,
+    error: @error << shift,
+  }
+}
+
+// Returns the same number, written with an exponent that's at least as large.
+pub inline fn Estimate.with_exponent(self, exponent: Int) -> Estimate<n> {
+  require exponent >= @exponent
+
+  // The fraction and the error are both rounded down, and each loses less than a unit.
+  shift = exponent - @exponent
+  error = (@error >> min(shift, 63)) + 2
+  Estimate { fraction: @fraction.shifted_right(shift), exponent, error }
+}
+
+pub inline fn Estimate.times(self, other: Estimate<n>) -> Estimate<n> {
+  // Each error is multiplied by a fraction below 1. The product of the two errors and the rounding
+  // add less than a unit each.
+  Estimate {
+    fraction: @fraction.times(other.fraction),
+    exponent: @exponent + other.exponent,
+    error: @error + other.error + 2,
+  }
+}
+
+pub inline fn Estimate.over(self, divisor: Estimate<n>) -> Estimate<n> {
+  require divisor.is_normalized()
+
+  dividend = @with_exponent(@exponent + Int(not @fraction.is_below(divisor.fraction)))
+
+  // The quotient is below 1 and the divisor is at least 1/2, so each error at most doubles. The
+  // second-order terms and the rounding add less than a unit each.
+  Estimate {
+    fraction: dividend.fraction.over(divisor.fraction),
+    exponent: dividend.exponent - divisor.exponent,
+    error: 2 * (dividend.error + divisor.error) + 2,
+  }
+}
+
+pub inline fn Estimate.nearest_double(self) -> F64 {
+  require @is_normalized()
+
+  significand = ((@fraction.words[0] >> (dropped_bits - 1)) + 1) >> 1
+  F64(Int(significand)).ldexp(@exponent - 53)
+}
+
+// Whether the bound reaches the midpoint between two doubles, so that the true value might be
+// nearer to another double than to `nearest_double`.
+pub inline fn Estimate.is_rounding_in_doubt(self) -> Bool {
+  require @is_normalized()
+
+  var past_midpoint = @fraction
+  past_midpoint.words[0] = (@fraction.words[0] % (1 << dropped_bits)) -% (1 << (dropped_bits - 1))
+
+  // That's modulo 1, so one comparison tests whether it's between -error and error.
+  error = u64(@error)
+  past_midpoint.plus(Fraction<n>.of_units(error)).is_below(Fraction<n>.of_units(2 * error + 1))
+}
