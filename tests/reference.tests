@@ -22,6 +22,26 @@ fn arctan_of_inverse(n: Int) -> Integer {
   sum
 }
 
+// Exact, since every double is a multiple of 2^-1074.
+pub fn scaled(x: F64) -> Integer {
+  (fraction, exponent) = x.frexp()
+  significand = Integer.from_float(fraction.ldexp(53)) else panic("{x} isn't finite")
+  significand.shl(precision + exponent - 53)
+}
+
+pub data Reduction { quadrant: Int, remainder: Integer }
+
+// Long division by pi/2, to the nearest multiple. Even for the largest angle, the remainder is
+// right to 3,000 bits after the point.
+pub fn reduction(angle: Integer) -> Reduction {
+  right_angle = pi.shr(1)
+  multiple = quotient(angle.add(pi.shr(2)), right_angle)
+  Reduction {
+    quadrant: multiple.bit_and(whole(3)).to_int() else panic("it has two bits"),
+    remainder: angle.sub(multiple.mul(right_angle)),
+  }
+}
+
 test "the reference pi has the published digits" {
   digits = pi.mul(whole(10).pow(1000)).shr(precision).decimal()
   expect digits.starts_with("314159265358979323846264338327950288419716939937510")

@@ -1,0 +1,65 @@
+// Payne-Hanek reduction, which splits an angle into a quadrant and a small remainder.
+//
+// A double is a whole number times 2^exponent. When that's multiplied by 2/pi, the early bits of
+// 2/pi add only whole turns, and the late ones too little to matter. So only a window of them is
+// used. The exponent says where the window is, and the work is the same for any size of angle.
+import ./constants { quarter_pi, stored_words, two_over_pi }
+import ./estimate { Estimate }
+import ./fraction { Fraction }
+
+pub type Quadrant = Int where 0 <= it < 4
+
+// The angle is `quadrant` right angles, plus or minus `remainder` radians, modulo a whole turn.
+// The remainder is below pi/4, its exponent is at most 0, and its fraction is above 0.39.
+pub data Reduced<n> { quadrant: Quadrant, is_negative: Bool, remainder: Estimate<n> }
+
+// The window of a small angle starts before the point, by up to 1,076 bits.
+const padding_words = 17
+const padded_bits: Fraction<padding_words + stored_words> = with_padding(two_over_pi)
+
+fn with_padding(bits: Fraction<stored_words>) -> Fraction<padding_words + stored_words> {
+  var words = [u64(0); padding_words + stored_words]
+  words[padding_words..].copy_from(bits.words)
+  Fraction { words }
+}
+
+// Reduces in m words, and returns a remainder of n. Near a multiple of a right angle the leading
+// bits cancel, and if they take up the spare words, the result is none.
+pub inline fn reduce<n, m>(angle: F64) -> Reduced<n>? {
+  require angle.is_finite()
+
+  split<n, m>(turns<m>(angle))
+}
+
+// Returns angle / (2 pi) modulo 1, within 1.001 units.
+inline fn turns<m>(angle: F64) -> Fraction<m> {
+  bits = angle.bits()
+  biased_exponent = Int((bits >> 52) & 0x7ff)
+  significand = (bits & ((1 << 52) - 1)) | (u64(biased_exponent > 0) << 52)
+  exponent = max(biased_exponent, 1) - 1075
+
+  // A turn is four right angles, so the window starts 2 bits early. It has an extra word, because
+  // the significand multiplies its error by up to 2^53.
+  window = padded_bits.window<m + 1>(64 * padding_words + exponent - 2)
+  (_, product) = window.times_whole(significand)
+  product.first_words<m>().flipped_if(bits >> 63 == 1)
+}
+
+// Splits a fraction of a turn, which is within 3 units, at the nearest right angle.
+inline fn split<n, m>(turn: Fraction<m>) -> Reduced<n>? {
+  quadrant = (turn.words[0] +% (1 << 61)) >> 62
+  var offset = turn
+  offset.words[0] -%= quadrant << 62
+  is_negative = offset.words[0] >> 63 == 1
+
+  // This is below 1/8 of a turn, and within 4 units.
+  distance = offset.flipped_if(is_negative)
+  zeros = distance.leading_zeros()
+
+  // With 2 bits to spare, those 4 units are at most one of the remainder's. Dropping the later bits
+  // costs another.
+  if zeros > 64 * (m - n) - 2 { return none }
+  remainder = Estimate { fraction: distance.window<n>(zeros), exponent: -zeros, error: 2 }
+  two_pi = Estimate { fraction: quarter_pi.first_words<n>(), exponent: 3, error: 1 }
+  Reduced { quadrant: Int(quadrant), is_negative, remainder: remainder.times(two_pi) }
+}
