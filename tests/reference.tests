@@ -42,6 +42,22 @@ pub fn reduction(angle: Integer) -> Reduction {
   }
 }
 
+// Sums x^k/k! - x^(k+2)/(k+2)! + ..., where k is 1 for the sine and 0 for the cosine. It goes on to
+// a term that's 2^-400 of the first, and always includes the second, which breaks a tie.
+pub fn taylor(x: Integer, first_power: Int) -> Integer {
+  square = x.mul(x).shr(precision)
+  var term = if first_power == 1 { x } else { power_of_two(precision) }
+  var sum = term, power = first_power
+  loop {
+    term = quotient(term.mul(square).shr(precision), whole((power + 1) * (power + 2))).neg()
+    sum = sum.add(term)
+    power += 2
+    if term.is_zero() or term.magnitude.bit_length() + 400 < sum.magnitude.bit_length() {
+      return sum
+    }
+  }
+}
+
 test "the reference pi has the published digits" {
   digits = pi.mul(whole(10).pow(1000)).shr(precision).decimal()
   expect digits.starts_with("314159265358979323846264338327950288419716939937510")

@@ -1,0 +1,58 @@
+import big
+import random
+import ../tests/exact { Ratio, covers, power_of_two, quotient, units, whole }
+import ../tests/reference { pi, precision, taylor }
+import ./constants { quarter_pi }
+
+fn factorial(k: Int) -> big.Integer {
+  var product = whole(1)
+  for factor in 1..=k { product = product.mul_int(factor) }
+  product
+}
+
+test "each coefficient is 1/k!, low by at most a unit" {
+  almost_one = power_of_two(64 * max_words).sub_int(1)
+  for k, coefficient in inverse_factorials {
+    expect units(coefficient) == quotient(almost_one, factorial(k))
+  }
+}
+
+test "the first term that's left out is under a quarter of a unit" {
+  above_quarter_pi = pi.shr(2 + precision - 64).add_int(1)  // Scaled by 2^64.
+  for words in 1..=max_words {
+    power = 2 * term_counts[words]
+    expect above_quarter_pi.pow(power).shl(64 * words + 2).compare(factorial(power).shl(64 * power))
+      < 0
+  }
+}
+
+// Sine and cosine are monotonic here, so it's enough to try both ends of the angle's bound.
+fn check<n>(fraction: Fraction<max_words>, exponent: Int, error: Int) {
+  angle = Estimate { fraction: fraction.first_words<n>(), exponent, error }
+  for is_sine in [true, false] {
+    estimate = sine_or_cosine(angle, is_sine)
+    expect estimate.is_normalized()
+    for offset in [-error, error] {
+      x = units(angle.fraction).add_int(offset).shl(precision + exponent - 64 * n)
+      expect covers(estimate, Ratio.scaled(taylor(x, Int(is_sine)), -precision))
+    }
+  }
+}
+
+fn check_each_size(fraction: Fraction<max_words>, exponent: Int, error: Int) {
+  check<1>(fraction, exponent, error)
+  check<2>(fraction, exponent, error)
+  check<4>(fraction, exponent, error)
+}
+
+test "the bound covers the true sine and cosine" (seed: u64) {
+  var rng = random.new(seed)
+  first_word = (u64(0x64) << 56) + rng.next() % (u64(0x65) << 56)  // From 0.39 to 0.785.
+  fraction = Fraction { words: [first_word, rng.next(), rng.next(), rng.next()] }
+  check_each_size(fraction, 0, rng.below(6))
+  check_each_size(fraction, -rng.below(140), rng.below(6))
+}
+
+test "the bound holds for the largest remainder, and for tiny ones" {
+  check_each_size(quarter_pi, each(0, -1, -32, -64, -128, -2100), each(0, 5))
+}
