@@ -1,4 +1,3 @@
-import big { Integer }
 import random
 import ../tests/angles { any_double, closest_to_right_angle, double_between, hardest_double }
 import ../tests/exact { Ratio, covers }

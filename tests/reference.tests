@@ -1,7 +1,7 @@
 // The slow and obvious way to do the package's job, in big integers. It uses none of the package's
 // code and none of its stored bits.
 import big { Integer }
-import ./exact { power_of_two, quotient, whole }
+import ./exact { Ratio, power_of_two, quotient, whole }
 
 // Numbers here are integers, scaled by 2^precision.
 pub const precision = 4096
@@ -56,6 +56,22 @@ pub fn taylor(x: Integer, first_power: Int) -> Integer {
       return sum
     }
   }
+}
+
+// Returns the sine, cosine and tangent, each with a positive bottom.
+pub fn true_values(angle: Integer) -> List<Ratio> {
+  reduced = reduction(angle)
+  var sine = taylor(reduced.remainder, 1), cosine = taylor(reduced.remainder, 0)
+  for _ in 0..reduced.quadrant { (sine, cosine) = (cosine, sine.neg()) }
+  [
+    Ratio.scaled(sine, -precision),
+    Ratio.scaled(cosine, -precision),
+    Ratio { top: sine.mul_int(cosine.sign()), bottom: cosine.abs() },
+  ]
+}
+
+pub fn nearest_doubles(angle: Integer) -> List<F64> {
+  true_values(angle).map(value => value.nearest_double())
 }
 
 test "the reference pi has the published digits" {

@@ -1,0 +1,69 @@
+// Puts reduction and the series together, and tries again with more words when in doubt.
+import hint
+import ./estimate { Estimate }
+import ./reduction { Reduced, reduce }
+import ./series { sine_or_cosine }
+
+pub type Function = sine | cosine | tangent
+
+// Below this, 2^-54, the second term of each series is too small to affect the rounding.
+const tiny = 5.551115123125783e-17
+
+pub inline fn evaluate(function: Function, angle: F64) -> F64 {
+  if not angle.is_finite() { return F64.nan() }
+  if angle.abs() < tiny {
+    return if function is :cosine { 1.0 } else { angle }
+  }
+
+  // One word settles all but a few results in a hundred.
+  settled<1, 2>(function, angle) else { with_more_words(function, angle) }
+}
+
+fn with_more_words(function: Function, angle: F64) -> F64 {
+  hint.no_inline()
+
+  settled<2, 4>(function, angle) else { with_most_words(function, angle) }
+}
+
+// If even this rounding is in doubt, the answer is still within one unit in the last place.
+fn with_most_words(function: Function, angle: F64) -> F64 {
+  hint.no_inline()
+
+  reduced = reduce<4, 38>(angle) else panic("no angle is this close to a multiple of a right angle")
+  approximate(function, reduced).nearest_double()
+}
+
+// Reduces in m words and sums in n. Returns the nearest double, or none if that's in doubt.
+inline fn settled<n, m>(function: Function, angle: F64) -> F64? {
+  approximation = approximate(function, try reduce<n, m>(angle))
+  if approximation.magnitude.is_rounding_in_doubt() { none } else { approximation.nearest_double() }
+}
+
+type Approximation<n> { is_negative: Bool, magnitude: Estimate<n> }
+
+inline fn Approximation.nearest_double(self) -> F64 {
+  F64.from_bits(@magnitude.nearest_double().bits() | (u64(@is_negative) << 63))
+}
+
+inline fn approximate<n>(function: Function, angle: Reduced<n>) -> Approximation<n> {
+  match function {
+    :sine => sine(angle, right_angles_ahead: 0)
+    :cosine => sine(angle, right_angles_ahead: 1)
+    :tangent => {
+      top = sine(angle, right_angles_ahead: 0)
+      bottom = sine(angle, right_angles_ahead: 1)
+      magnitude = top.magnitude.over(bottom.magnitude).normalized()
+      Approximation { is_negative: top.is_negative != bottom.is_negative, magnitude }
+    }
+  }
+}
+
+// In quadrants 0 to 3, the sine is sin r, cos r, -sin r and -cos r, for the signed remainder r.
+inline fn sine<n>(angle: Reduced<n>, right_angles_ahead: Int) -> Approximation<n> {
+  quadrant = (angle.quadrant + right_angles_ahead) % 4
+  is_sine = quadrant % 2 == 0
+  Approximation {
+    is_negative: (quadrant >= 2) != (is_sine & angle.is_negative),
+    magnitude: sine_or_cosine(angle.remainder, is_sine),
+  }
+}

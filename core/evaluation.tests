@@ -1,0 +1,42 @@
+import random
+import ../tests/angles { any_double, double_between }
+import ../tests/exact { Ratio, covers }
+import ../tests/reference { scaled, true_values }
+
+fn check_bound<n>(function: Function, angle: Reduced<n>?, expected: Ratio) {
+  approximation = approximate(function, angle else return)
+  expect approximation.is_negative == expected.top.negative
+  expect covers(approximation.magnitude, Ratio { ..expected, top: expected.top.abs() })
+}
+
+// The last attempt is hardly ever needed, so it's tried directly.
+fn check_every_attempt(angle: F64) {
+  for i, expected in true_values(scaled(angle)) {
+    function = Function.all[i]
+    check_bound(function, reduce<1, 2>(angle), expected)
+    check_bound(function, reduce<2, 4>(angle), expected)
+    check_bound(function, reduce<4, 38>(angle), expected)
+    expect with_most_words(function, angle) == expected.nearest_double()
+  }
+}
+
+test "the true value is inside the bound, with each number of words" (seed: u64) {
+  var rng = random.new(seed)
+  check_every_attempt(any_double(edit rng))
+  check_every_attempt(double_between(edit rng, -54, 40))
+}
+
+test "one word settles most results, and two words the rest, for moderate and huge angles alike" {
+  function = each(Function.all)
+  exponent = each(3, 33, 1000)
+  var rng = random.new(3), in_doubt = 0
+  for _ in 0..2000 {
+    angle = double_between(edit rng, exponent, exponent)
+    if settled<1, 2>(function, angle) is none { in_doubt += 1 }
+    expect settled<2, 4>(function, angle) is not none
+  }
+
+  expect 0 < in_doubt < if function is :tangent { 200 } else { 60 }
+}
+
+expect tiny == F64(1).ldexp(-54)

@@ -1,0 +1,60 @@
+import random
+import ./tests/angles { any_double, double_between, hardest_double }
+import ./tests/reference { nearest_doubles, scaled }
+
+fn all_three(angle: F64) -> List<F64> { [sin(angle), cos(angle), tan(angle)] }
+
+// This asks for the nearest double, which is stricter than one unit in the last place.
+fn check(angle: F64) { expect all_three(angle) == nearest_doubles(scaled(angle)) }
+
+test "results agree with mpmath's" {
+  expect all_three(1e-08) == [1e-08, 1.0, 1e-08]
+  expect all_three(0.5) == [0.479425538604203, 0.8775825618903728, 0.5463024898437905]
+  expect all_three(1.0) == [0.8414709848078965, 0.5403023058681398, 1.5574077246549023]
+  expect all_three(1.5707963267948966) == [1.0, 6.123233995736766e-17, 1.633123935319537e16]
+  expect all_three(3.141592653589793) == [1.2246467991473532e-16, -1.0, -1.2246467991473532e-16]
+  expect all_three(-355.0) == [3.014435335948845e-05, -0.999999999545659, -3.0144353373184265e-05]
+  expect all_three(6283185300.0) == [-0.7810847730414429, 0.6244249973558056, -1.2508864576995313]
+  expect all_three(1e22) == [-0.8522008497671888, 0.523214785395139, -1.6287782256068988]
+  expect all_three(-1e100) == [0.3806377310050287, 0.9247242387519338, 0.4116229628832498]
+  expect all_three(5.319372648326541e255) == [1.0, -4.687165924254628e-19, -2.133485385753704e18]
+  expect all_three(1.7976931348623157e308)
+    == [0.004961954789184062, -0.9999876894265599, -0.004962015874444895]
+}
+
+test "results are the nearest doubles at every exponent" {
+  var rng = random.new(2)
+  for exponent in -1074..=1023 { check(double_between(edit rng, exponent, exponent)) }
+}
+
+test "results are the nearest doubles for random angles" (seed: u64) {
+  var rng = random.new(seed)
+  check(any_double(edit rng))
+  check(double_between(edit rng, -56, 0))
+  check(double_between(edit rng, 0, 40))
+}
+
+test "results are the nearest doubles beside the hardest double of every exponent" {
+  for exponent in -52..=971 {
+    angle = hardest_double(exponent)
+    check(angle)
+    check(-angle.nextafter(0.0))
+  }
+}
+
+test "results are the nearest doubles around small powers of two, where the spacing changes" {
+  for exponent in -60..=3 {
+    angle = F64(1).ldexp(exponent)
+    for nearby in [angle.nextafter(0.0), angle, angle.nextafter(10.0)] { check(nearby) }
+  }
+}
+
+test "an infinite or undefined angle gives NaN" {
+  expect all_three(each(F64.infinity(), -F64.infinity(), F64.nan())).all(value => value.is_nan())
+}
+
+test "a zero keeps its sign" {
+  zero = each(0.0, -0.0)
+  expect sin(zero).bits() == zero.bits() and tan(zero).bits() == zero.bits()
+  expect cos(zero) == 1.0
+}
