@@ -5,10 +5,21 @@
 
 pub module
 
+import ./core/angle { Angle }
 import ./core/evaluation { evaluate }
 
-export fn sin(angle: F64) -> F64 { evaluate(:sine, angle) }
+export fn sin(angle: F64) -> F64 { evaluate(:sine, Angle.of(angle)) }
 
-export fn cos(angle: F64) -> F64 { evaluate(:cosine, angle) }
+export fn cos(angle: F64) -> F64 { evaluate(:cosine, Angle.of(angle)) }
 
-export fn tan(angle: F64) -> F64 { evaluate(:tangent, angle) }
+export fn tan(angle: F64) -> F64 { evaluate(:tangent, Angle.of(angle)) }
+
+// An angle that's the exact sum of two doubles, for when one has too few digits. Usually `low` is a
+// small correction to `high`, but any two will do, even if their sum is too large for a double.
+pub data Phase { high: F64, low: F64 }
+
+export fn Phase.sin(self) -> F64 { evaluate(:sine, Angle.of_sum(@high, @low)) }
+
+export fn Phase.cos(self) -> F64 { evaluate(:cosine, Angle.of_sum(@high, @low)) }
+
+export fn Phase.tan(self) -> F64 { evaluate(:tangent, Angle.of_sum(@high, @low)) }

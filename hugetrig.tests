@@ -1,6 +1,7 @@
 import random
 import ./tests/angles { any_double, double_between, hardest_double }
-import ./tests/reference { nearest_doubles, scaled }
+import ./tests/exact { Ratio }
+import ./tests/reference { nearest_doubles, precision, reduction, scaled }
 
 fn all_three(angle: F64) -> List<F64> { [sin(angle), cos(angle), tan(angle)] }
 
@@ -57,4 +58,54 @@ test "a zero keeps its sign" {
   zero = each(0.0, -0.0)
   expect sin(zero).bits() == zero.bits() and tan(zero).bits() == zero.bits()
   expect cos(zero) == 1.0
+}
+
+fn all_three_of_phase(high: F64, low: F64) -> List<F64> {
+  phase = Phase { high, low }
+  [phase.sin(), phase.cos(), phase.tan()]
+}
+
+fn check_phase(high: F64, low: F64) {
+  expected = nearest_doubles(scaled(high).add(scaled(low)))
+  expect all_three_of_phase(high, low) == expected
+  expect all_three_of_phase(low, high) == expected
+}
+
+test "a phase's results are the nearest doubles" (seed: u64) {
+  var rng = random.new(seed)
+  check_phase(any_double(edit rng), any_double(edit rng))
+  check_phase(double_between(edit rng, 28, 36), double_between(edit rng, -30, -20))
+  check_phase(double_between(edit rng, -57, -50), double_between(edit rng, -57, -50))
+}
+
+test "a phase's results are the nearest doubles when its low part cancels the remainder" {
+  for exponent in -52..=971 by 3 {
+    high = hardest_double(exponent)
+    remainder = Ratio.scaled(reduction(scaled(high)).remainder, -precision)
+    check_phase(high, -remainder.nearest_double())
+  }
+}
+
+test "a phase's parts may cancel, or add up to more than a double holds" {
+  parts = [0.0, 5e-324, 1e-300, 1.0, 1.0.nextafter(2.0), 1e300, F64.max_value()]
+  check_phase(each(parts) * each(1.0, -1.0), each(parts))
+}
+
+test "a small phase on or beside a midpoint between doubles is rounded the right way" {
+  exponent = each(-1021, -500, -56, -55, -54, -53, -40)
+  for significand in [1.0, 1.0 + F64.epsilon(), -1.5, 2.0 - F64.epsilon()] {
+    high = significand.ldexp(exponent)
+    for toward in [-1.0, 1.0] {
+      half_place = (high.nextafter(toward) - high) / 2.0
+      for low in [half_place.nextafter(-1.0), half_place, half_place.nextafter(1.0)] {
+        check_phase(high, low)
+      }
+    }
+  }
+}
+
+test "a phase with an infinite or undefined part gives NaN" {
+  bad = each(F64.infinity(), -F64.infinity(), F64.nan())
+  other = each(0.0, 1.0, F64.infinity())
+  expect (all_three_of_phase(bad, other) + all_three_of_phase(other, bad)).all(x => x.is_nan())
 }

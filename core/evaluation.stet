@@ -1,32 +1,45 @@
 // Puts reduction and the series together, and tries again with more words when in doubt.
 import hint
+import ./angle { Angle }
 import ./estimate { Estimate }
 import ./reduction { Reduced, reduce }
 import ./series { sine_or_cosine }
 
 pub type Function = sine | cosine | tangent
 
-// Below this, 2^-54, the second term of each series is too small to affect the rounding.
-const tiny = 5.551115123125783e-17
+const tiny = F64(1).ldexp(-54)
 
-pub inline fn evaluate(function: Function, angle: F64) -> F64 {
-  if not angle.is_finite() { return F64.nan() }
-  if angle.abs() < tiny {
-    return if function is :cosine { 1.0 } else { angle }
-  }
+// An undefined angle has an undefined result.
+pub inline fn evaluate(function: Function, given: Angle?) -> F64 {
+  angle = given else return F64.nan()
+  if angle.high.abs() < tiny { return of_tiny_angle(function, angle) }
 
   // One word settles all but a few results in a hundred.
   settled<1, 2>(function, angle) else { with_more_words(function, angle) }
 }
 
-fn with_more_words(function: Function, angle: F64) -> F64 {
+// The sine and tangent of a tiny angle differ from it by under 2^-109 of it. An angle that isn't on
+// a midpoint between doubles is further than that from one, since `low` has only 53 bits. So the
+// difference only ever breaks a tie, which could take the series over 2,000 bits.
+fn of_tiny_angle(function: Function, angle: Angle) -> F64 {
+  if function is :cosine { return 1.0 }
+  neighbor = angle.tied_neighbor() else return angle.high
+
+  // The tangent is further from 0 than the angle, and the sine is nearer.
+  is_neighbor_further = neighbor.abs() > angle.high.abs()
+  if is_neighbor_further == (function is :tangent) { neighbor } else { angle.high }
+}
+
+fn with_more_words(function: Function, angle: Angle) -> F64 {
   hint.no_inline()
 
   settled<2, 4>(function, angle) else { with_most_words(function, angle) }
 }
 
-// If even this rounding is in doubt, the answer is still within one unit in the last place.
-fn with_most_words(function: Function, angle: F64) -> F64 {
+// No sum of two doubles but 0 is within 2^-2110 of a multiple of a right angle, as a test shows by
+// continued fractions, so 34 spare words are always enough. If even this rounding is in doubt, the
+// answer is still within one unit in the last place.
+fn with_most_words(function: Function, angle: Angle) -> F64 {
   hint.no_inline()
 
   reduced = reduce<4, 38>(angle) else panic("no angle is this close to a multiple of a right angle")
@@ -34,7 +47,7 @@ fn with_most_words(function: Function, angle: F64) -> F64 {
 }
 
 // Reduces in m words and sums in n. Returns the nearest double, or none if that's in doubt.
-inline fn settled<n, m>(function: Function, angle: F64) -> F64? {
+inline fn settled<n, m>(function: Function, angle: Angle) -> F64? {
   approximation = approximate(function, try reduce<n, m>(angle))
   if approximation.magnitude.is_rounding_in_doubt() { none } else { approximation.nearest_double() }
 }

@@ -1,5 +1,5 @@
 import random
-import ../tests/angles { any_double, double_between }
+import ../tests/angles { any_double, double_between, finite }
 import ../tests/exact { Ratio, covers }
 import ../tests/reference { scaled, true_values }
 
@@ -10,8 +10,9 @@ fn check_bound<n>(function: Function, angle: Reduced<n>?, expected: Ratio) {
 }
 
 // The last attempt is hardly ever needed, so it's tried directly.
-fn check_every_attempt(angle: F64) {
-  for i, expected in true_values(scaled(angle)) {
+fn check_every_attempt(high: F64, low: F64 = 0.0) {
+  angle = finite(high, low)
+  for i, expected in true_values(scaled(high).add(scaled(low))) {
     function = Function.all[i]
     check_bound(function, reduce<1, 2>(angle), expected)
     check_bound(function, reduce<2, 4>(angle), expected)
@@ -24,6 +25,7 @@ test "the true value is inside the bound, with each number of words" (seed: u64)
   var rng = random.new(seed)
   check_every_attempt(any_double(edit rng))
   check_every_attempt(double_between(edit rng, -54, 40))
+  check_every_attempt(double_between(edit rng, 0, 1023), any_double(edit rng))
 }
 
 test "one word settles most results, and two words the rest, for moderate and huge angles alike" {
@@ -31,12 +33,10 @@ test "one word settles most results, and two words the rest, for moderate and hu
   exponent = each(3, 33, 1000)
   var rng = random.new(3), in_doubt = 0
   for _ in 0..2000 {
-    angle = double_between(edit rng, exponent, exponent)
+    angle = finite(double_between(edit rng, exponent, exponent))
     if settled<1, 2>(function, angle) is none { in_doubt += 1 }
     expect settled<2, 4>(function, angle) is not none
   }
 
   expect 0 < in_doubt < if function is :tangent { 200 } else { 60 }
 }
-
-expect tiny == F64(1).ldexp(-54)

@@ -3,6 +3,7 @@
 // A double is a whole number times 2^exponent. When that's multiplied by 2/pi, the early bits of
 // 2/pi add only whole turns, and the late ones too little to matter. So only a window of them is
 // used. The exponent says where the window is, and the work is the same for any size of angle.
+import ./angle { Angle }
 import ./constants { quarter_pi, stored_words, two_over_pi }
 import ./estimate { Estimate }
 import ./fraction { Fraction }
@@ -25,10 +26,10 @@ fn with_padding(bits: Fraction<stored_words>) -> Fraction<padding_words + stored
 
 // Reduces in m words, and returns a remainder of n. Near a multiple of a right angle the leading
 // bits cancel, and if they take up the spare words, the result is none.
-pub inline fn reduce<n, m>(angle: F64) -> Reduced<n>? {
-  require angle.is_finite()
-
-  split<n, m>(turns<m>(angle))
+pub inline fn reduce<n, m>(angle: Angle) -> Reduced<n>? {
+  var turn = turns<m>(angle.high)
+  if angle.low != 0.0 { turn = turn.plus(turns<m>(angle.low)) }
+  split<n, m>(turn)
 }
 
 // Returns angle / (2 pi) modulo 1, within 1.001 units.

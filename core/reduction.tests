@@ -1,6 +1,8 @@
 import random
-import ../tests/angles { any_double, closest_to_right_angle, double_between, hardest_double }
-import ../tests/exact { Ratio, covers }
+import ../tests/angles {
+  any_double, best_multiplier, closest_to_right_angle, double_between, finite, hardest_double,
+}
+import ../tests/exact { Ratio, covers, power_of_two }
 import ../tests/reference { Reduction, precision, reduction, scaled }
 
 fn check<n>(actual: Reduced<n>?, spare_words: Int, expected: Reduction) {
@@ -16,8 +18,9 @@ fn check<n>(actual: Reduced<n>?, spare_words: Int, expected: Reduction) {
   expect reduced.remainder.exponent <= 0 and reduced.remainder.fraction.words[0] > 0x6400 << 48
 }
 
-fn check_angle(angle: F64) {
-  expected = reduction(scaled(angle))
+fn check_angle(high: F64, low: F64 = 0.0) {
+  angle = finite(high, low)
+  expected = reduction(scaled(high).add(scaled(low)))
   check(reduce<1, 2>(angle), 1, expected)
   check(reduce<2, 4>(angle), 2, expected)
   check(reduce<4, 38>(angle), 34, expected)
@@ -32,6 +35,8 @@ test "reduction agrees with long division on random angles" (seed: u64) {
   var rng = random.new(seed)
   check_angle(any_double(edit rng))
   check_angle(double_between(edit rng, -70, 70))
+  check_angle(any_double(edit rng), any_double(edit rng))
+  check_angle(double_between(edit rng, 0, 70), double_between(edit rng, -70, 0))
 }
 
 test "reduction agrees with long division on the hardest double of every exponent" {
@@ -47,6 +52,22 @@ test "reduction agrees with long division at the ends of the range and between q
 }
 
 test "a remainder that uses up the spare words needs more of them" {
-  expect reduce<1, 2>(closest_to_right_angle) is none
-  expect reduce<2, 4>(closest_to_right_angle) is not none
+  expect reduce<1, 2>(finite(closest_to_right_angle)) is none
+  expect reduce<2, 4>(finite(closest_to_right_angle)) is not none
+}
+
+test "reduction agrees with long division when the low part cancels the hardest remainders" {
+  for exponent in -52..=971 {
+    high = hardest_double(exponent)
+    check_angle(high, -Ratio.scaled(reduction(scaled(high)).remainder, -precision).nearest_double())
+  }
+}
+
+// Every sum of two doubles is 2^-1074 times a whole number below 2^2099, and of all of those, this
+// finds the closest to a multiple of a right angle.
+test "no sum of two doubles uses up 34 spare words" {
+  closest = best_multiplier(-1074, power_of_two(2099)).shl(precision - 1074)
+  zeros = precision - reduction(closest).remainder.magnitude.bit_length()
+  expect zeros < 2110
+  expect zeros + 3 <= 64 * 34 - 2  // As a fraction of a turn, it has up to 3 more.
 }

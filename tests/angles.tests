@@ -1,12 +1,17 @@
 // Angles to test with.
 import big { Integer }
 import random
+import ../core/angle { Angle }
 import ./exact { power_of_two, quotient, whole }
 import ./reference { pi, precision }
 
 // Of all doubles, this is the closest to a multiple of a right angle other than 0. It's 2^-60.9
 // away.
 pub const closest_to_right_angle = F64(6_381_956_970_095_103).ldexp(797)
+
+pub fn finite(high: F64, low: F64 = 0.0) -> Angle {
+  Angle.of_sum(high, low) else panic("{high} + {low} isn't finite")
+}
 
 // A generated F64 is seldom huge, or full of digits, so these are made from random bits.
 pub fn any_double(edit rng: random.Rng) -> F64 { double_between(edit rng, -1074, 1023) }
