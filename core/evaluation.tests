@@ -40,3 +40,21 @@ test "one word settles most results, and two words the rest, for moderate and hu
 
   expect 0 < in_doubt < if function is :tangent { 200 } else { 60 }
 }
+
+// Found by a search in mpmath. Each result is within 2^-124 of a midpoint, one on either side.
+test "a rounding that two words leave in doubt is settled by four" {
+  (function, high, low) = each(
+    (Function.sine, 0.31093599536206057, -6.625366862181658e-20),
+    (Function.sine, 0.38306309091831603, -1.257483802610374e-18),
+    (Function.cosine, 0.010773143904520657, -6.4403331529563105e-25),
+    (Function.cosine, 0.01087480099452234, 1.1778449810928068e-22),
+    (Function.tangent, 1.5348115637934423, -1.0104072819854016e-19),
+    (Function.tangent, 1.5327894369467316, -5.499543973208865e-19),
+  )
+
+  angle = finite(high, low)
+  expected = true_values(scaled(high).add(scaled(low)))[Int(function)].nearest_double()
+  expect settled<2, 4>(function, angle) is none
+  expect settled<4, 38>(function, angle) == expected
+  expect evaluate(function, angle) == expected
+}
