@@ -23,3 +23,17 @@ export fn Phase.sin(self) -> F64 { evaluate(:sine, Angle.of_sum(@high, @low)) }
 export fn Phase.cos(self) -> F64 { evaluate(:cosine, Angle.of_sum(@high, @low)) }
 
 export fn Phase.tan(self) -> F64 { evaluate(:tangent, Angle.of_sum(@high, @low)) }
+
+// Each of these returns a result for every item, in order. An undefined one affects only its own.
+
+export fn sin_each(angles: [F64]) -> List<F64> { angles.map(angle => sin(angle)) }
+
+export fn cos_each(angles: [F64]) -> List<F64> { angles.map(angle => cos(angle)) }
+
+export fn tan_each(angles: [F64]) -> List<F64> { angles.map(angle => tan(angle)) }
+
+export fn sin_each_phase(phases: [Phase]) -> List<F64> { phases.map(phase => phase.sin()) }
+
+export fn cos_each_phase(phases: [Phase]) -> List<F64> { phases.map(phase => phase.cos()) }
+
+export fn tan_each_phase(phases: [Phase]) -> List<F64> { phases.map(phase => phase.tan()) }

@@ -109,3 +109,23 @@ test "a phase with an infinite or undefined part gives NaN" {
   other = each(0.0, 1.0, F64.infinity())
   expect (all_three_of_phase(bad, other) + all_three_of_phase(other, bad)).all(x => x.is_nan())
 }
+
+// Comparing bits tells the zeros apart, and lets a NaN equal itself.
+fn bits_of(values: [F64]) -> List<u64> { values.map(value => value.bits()) }
+
+test "a slice gives the results that its angles do singly" (angles: List<F64>) {
+  expect bits_of(sin_each(angles)) == angles.map(angle => sin(angle).bits())
+  expect bits_of(cos_each(angles)) == angles.map(angle => cos(angle).bits())
+  expect bits_of(tan_each(angles)) == angles.map(angle => tan(angle).bits())
+}
+
+test "a slice gives the results that its phases do singly" (phases: List<Phase>) {
+  expect bits_of(sin_each_phase(phases)) == phases.map(phase => phase.sin().bits())
+  expect bits_of(cos_each_phase(phases)) == phases.map(phase => phase.cos().bits())
+  expect bits_of(tan_each_phase(phases)) == phases.map(phase => phase.tan().bits())
+}
+
+test "an undefined angle doesn't spoil the rest of a slice" {
+  sines = sin_each([1e22, F64.infinity(), 0.5])
+  expect sines[0] == -0.8522008497671888 and sines[1].is_nan() and sines[2] == 0.479425538604203
+}
