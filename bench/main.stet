@@ -1,0 +1,60 @@
+// Times each function over a million angles and a million phases, both moderate and huge. It prints
+// the nanoseconds for one result, and fails if that's slow, or depends much on the angle's size.
+import hugetrig { Phase }
+import random
+
+const count = 1_000_000
+const powers_of_ten = [1, 10, 300]
+
+// A million in 3 seconds. Both limits leave room for a slow and busy machine.
+const most_nanoseconds = 3000.0
+const most_ratio = 2.0
+
+fn nanoseconds_each(work: fn() -> List<F64>) -> F64 {
+  start = Clock.monotonic()
+  results = work()
+  seconds = (Clock.monotonic() - start).float_seconds()
+  if results.size != count or results.any(x => not x.is_finite()) { panic("a result is missing") }
+  seconds * 1e9 / F64(count)
+}
+
+// Prints a row of times, and returns whether they're within the limits. The sizes take turns and
+// each keeps its best time, so that a busy moment doesn't count against one of them.
+fn measure<T>(name: Str, inputs: [List<T>], function: fn([T]) -> List<F64>) -> Bool {
+  var times = inputs.map(_ => F64.infinity())
+  for _ in 0..7 {
+    for i, input in inputs {
+      times[i] = min(times[i], nanoseconds_each(() => function(input)))
+    }
+  }
+
+  print_row(name, times.map(time => time.to_fixed(1)))
+  times.all(time => time <= most_nanoseconds and time <= most_ratio * times[0])
+}
+
+fn print_row(name: Str, cells: [Text]) {
+  Console.print(name.pad_end(16) + cells.map(cell => cell.pad_start(8)).join(""))
+}
+
+fn main() -> u8 {
+  var rng = random.new(1)
+  sizes = powers_of_ten.map(power => F64(10).powi(power))
+  angles = sizes.map(size => List.filled_by(count, _ => size * (2.0 * rng.float() - 1.0)))
+  phases = angles.map(highs => {
+    highs.map(high => Phase { high, low: high * 1e-16 * (rng.float() - 0.5) })
+  })
+
+  print_row("ns each, up to", powers_of_ten.map(power => "1e{power}"))
+  verdicts = [
+    measure("sin_each", angles, input => hugetrig.sin_each(input)),
+    measure("cos_each", angles, input => hugetrig.cos_each(input)),
+    measure("tan_each", angles, input => hugetrig.tan_each(input)),
+    measure("sin_each_phase", phases, input => hugetrig.sin_each_phase(input)),
+    measure("cos_each_phase", phases, input => hugetrig.cos_each_phase(input)),
+    measure("tan_each_phase", phases, input => hugetrig.tan_each_phase(input)),
+  ]
+
+  if verdicts.all(is_fast => is_fast) { return 0 }
+  Log.line("too slow, or slower for huge angles than for moderate ones")
+  1
+}
