@@ -8,32 +8,108 @@ pub module
 import ./core/angle { Angle }
 import ./core/evaluation { evaluate }
 
-export fn sin(angle: F64) -> F64 { evaluate(:sine, Angle.of(angle)) }
+export fn sin(angle: F64) -> F64 {
+  claim if not angle.is_finite() { result.is_nan() }
+  claim terminates
+  claim never allocates
+  tested claim if angle.is_finite() { -1.0 <= result <= 1.0 }
 
-export fn cos(angle: F64) -> F64 { evaluate(:cosine, Angle.of(angle)) }
+  evaluate(:sine, Angle.of(angle))
+}
 
-export fn tan(angle: F64) -> F64 { evaluate(:tangent, Angle.of(angle)) }
+export fn cos(angle: F64) -> F64 {
+  claim if not angle.is_finite() { result.is_nan() }
+  claim terminates
+  claim never allocates
+  tested claim if angle.is_finite() { -1.0 <= result <= 1.0 }
+
+  evaluate(:cosine, Angle.of(angle))
+}
+
+export fn tan(angle: F64) -> F64 {
+  claim if not angle.is_finite() { result.is_nan() }
+  claim terminates
+  claim never allocates
+  tested claim if angle.is_finite() { result.is_finite() }
+
+  evaluate(:tangent, Angle.of(angle))
+}
 
 // An angle that's the exact sum of two doubles, for when one has too few digits. Usually `low` is a
 // small correction to `high`, but any two will do, even if their sum is too large for a double.
 pub data Phase { high: F64, low: F64 }
 
-export fn Phase.sin(self) -> F64 { evaluate(:sine, Angle.of_sum(@high, @low)) }
+export fn Phase.sin(self) -> F64 {
+  claim if not (@high.is_finite() and @low.is_finite()) { result.is_nan() }
+  claim terminates
+  claim never allocates
+  tested claim if @high.is_finite() and @low.is_finite() { -1.0 <= result <= 1.0 }
 
-export fn Phase.cos(self) -> F64 { evaluate(:cosine, Angle.of_sum(@high, @low)) }
+  evaluate(:sine, Angle.of_sum(@high, @low))
+}
 
-export fn Phase.tan(self) -> F64 { evaluate(:tangent, Angle.of_sum(@high, @low)) }
+export fn Phase.cos(self) -> F64 {
+  claim if not (@high.is_finite() and @low.is_finite()) { result.is_nan() }
+  claim terminates
+  claim never allocates
+  tested claim if @high.is_finite() and @low.is_finite() { -1.0 <= result <= 1.0 }
 
-// Each of these returns a result for every item, in order. An undefined one affects only its own.
+  evaluate(:cosine, Angle.of_sum(@high, @low))
+}
 
-export fn sin_each(angles: [F64]) -> List<F64> { angles.map(angle => sin(angle)) }
+export fn Phase.tan(self) -> F64 {
+  claim if not (@high.is_finite() and @low.is_finite()) { result.is_nan() }
+  claim terminates
+  claim never allocates
+  tested claim if @high.is_finite() and @low.is_finite() { result.is_finite() }
 
-export fn cos_each(angles: [F64]) -> List<F64> { angles.map(angle => cos(angle)) }
+  evaluate(:tangent, Angle.of_sum(@high, @low))
+}
 
-export fn tan_each(angles: [F64]) -> List<F64> { angles.map(angle => tan(angle)) }
+// Returns the sine of each angle, in order.
+export fn sin_each(angles: [F64]) -> List<F64> {
+  claim result.size == angles.size
+  claim every i, angle in angles { identical(result[i], sin(angle)) }
 
-export fn sin_each_phase(phases: [Phase]) -> List<F64> { phases.map(phase => phase.sin()) }
+  angles.map(angle => sin(angle))
+}
 
-export fn cos_each_phase(phases: [Phase]) -> List<F64> { phases.map(phase => phase.cos()) }
+// Returns the cosine of each angle, in order.
+export fn cos_each(angles: [F64]) -> List<F64> {
+  claim result.size == angles.size
+  claim every i, angle in angles { identical(result[i], cos(angle)) }
 
-export fn tan_each_phase(phases: [Phase]) -> List<F64> { phases.map(phase => phase.tan()) }
+  angles.map(angle => cos(angle))
+}
+
+// Returns the tangent of each angle, in order.
+export fn tan_each(angles: [F64]) -> List<F64> {
+  claim result.size == angles.size
+  claim every i, angle in angles { identical(result[i], tan(angle)) }
+
+  angles.map(angle => tan(angle))
+}
+
+// Returns the sine of each phase, in order.
+export fn sin_each_phase(phases: [Phase]) -> List<F64> {
+  claim result.size == phases.size
+  claim every i, phase in phases { identical(result[i], phase.sin()) }
+
+  phases.map(phase => phase.sin())
+}
+
+// Returns the cosine of each phase, in order.
+export fn cos_each_phase(phases: [Phase]) -> List<F64> {
+  claim result.size == phases.size
+  claim every i, phase in phases { identical(result[i], phase.cos()) }
+
+  phases.map(phase => phase.cos())
+}
+
+// Returns the tangent of each phase, in order.
+export fn tan_each_phase(phases: [Phase]) -> List<F64> {
+  claim result.size == phases.size
+  claim every i, phase in phases { identical(result[i], phase.tan()) }
+
+  phases.map(phase => phase.tan())
+}
