@@ -129,3 +129,9 @@ test "an undefined angle doesn't spoil the rest of a slice" {
   sines = sin_each([1e22, F64.infinity(), 0.5])
   expect sines[0] == -0.8522008497671888 and sines[1].is_nan() and sines[2] == 0.479425538604203
 }
+
+test "a phase that adds up to zero has the sign of its parts' sum" {
+  expect bits_of(all_three_of_phase(-0.0, -0.0)) == bits_of([-0.0, 1.0, -0.0])
+  expect bits_of(all_three_of_phase(-0.0, 0.0)) == bits_of([0.0, 1.0, 0.0])
+  expect bits_of(all_three_of_phase(-1e300, 1e300)) == bits_of([0.0, 1.0, 0.0])
+}
