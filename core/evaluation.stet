@@ -1,5 +1,4 @@
 // Puts reduction and the series together, and tries again with more words when in doubt.
-import hint
 import ./angle { Angle }
 import ./estimate { Estimate }
 import ./reduction { Reduced, reduce }
@@ -31,8 +30,6 @@ fn of_tiny_angle(function: Function, angle: Angle) -> F64 {
 }
 
 fn with_more_words(function: Function, angle: Angle) -> F64 {
-  hint.no_inline()
-
   settled<2, 4>(function, angle) else { with_most_words(function, angle) }
 }
 
@@ -40,8 +37,6 @@ fn with_more_words(function: Function, angle: Angle) -> F64 {
 // continued fractions, so 34 spare words are always enough. If even this rounding is in doubt, the
 // answer is still within one unit in the last place.
 fn with_most_words(function: Function, angle: Angle) -> F64 {
-  hint.no_inline()
-
   reduced = reduce<4, 38>(angle) else panic("no angle is this close to a multiple of a right angle")
   approximate(function, reduced).nearest_double()
 }
