@@ -55,12 +55,21 @@ inline fn split<n, m>(turn: Fraction<m>) -> Reduced<n>? {
 
   // This is below 1/8 of a turn, and within 4 units.
   distance = offset.flipped_if(is_negative)
+  remainder = (try leading_words<n, m>(distance)).times(two_pi<n>())
+  Reduced { quadrant: Int(quadrant), is_negative, remainder }
+}
+
+// Keeps n words of a distance that's within 4 units, from its first 1 bit on. Returns none if it
+// has too few.
+inline fn leading_words<n, m>(distance: Fraction<m>) -> Estimate<n>? {
   zeros = distance.leading_zeros()
 
   // With 2 bits to spare, those 4 units are at most one of the remainder's. Dropping the later bits
   // costs another.
   if zeros > 64 * (m - n) - 2 { return none }
-  remainder = Estimate { fraction: distance.window<n>(zeros), exponent: -zeros, error: 2 }
-  two_pi = Estimate { fraction: quarter_pi.first_words<n>(), exponent: 3, error: 1 }
-  Reduced { quadrant: Int(quadrant), is_negative, remainder: remainder.times(two_pi) }
+  Estimate { fraction: distance.window<n>(zeros), exponent: -zeros, error: 2 }
+}
+
+inline fn two_pi<n>() -> Estimate<n> {
+  Estimate { fraction: quarter_pi.first_words<n>(), exponent: 3, error: 1 }
 }

@@ -2,8 +2,8 @@ import random
 import ../tests/angles {
   any_double, best_multiplier, closest_to_right_angle, double_between, finite, hardest_double,
 }
-import ../tests/exact { Ratio, covers, power_of_two }
-import ../tests/reference { Reduction, precision, reduction, scaled }
+import ../tests/exact { Ratio, Word, covers, fraction_of, power_of_two, units }
+import ../tests/reference { Reduction, pi, precision, reduction, scaled }
 
 fn check<n>(actual: Reduced<n>?, spare_words: Int, expected: Reduction) {
   reduced = actual else {
@@ -60,6 +60,29 @@ test "reduction agrees with long division when the low part cancels the hardest 
   for exponent in -52..=971 {
     high = hardest_double(exponent)
     check_angle(high, -Ratio.scaled(reduction(scaled(high)).remainder, -precision).nearest_double())
+  }
+}
+
+// In a whole reduction, slack in one term of the bound can hide another that's too small. So these
+// two try each term alone.
+test "the bound on two pi covers Machin's" {
+  expected = Ratio.scaled(pi, 1 - precision)
+  expect covers(two_pi<1>(), expected)
+  expect covers(two_pi<2>(), expected)
+  expect covers(two_pi<4>(), expected)
+}
+
+fn check_leading_words<n>(distance: Fraction<4>) {
+  leading = leading_words<n, 4>(distance) else return
+  for error in [-4, 4] {
+    expect covers(leading, Ratio.scaled(units(distance).add_int(error), -64 * 4))
+  }
+}
+
+test "the bound on a distance's leading words covers 4 units either way" (words: [Word; 4]) {
+  for zeros in 0..=192 {
+    check_leading_words<1>(fraction_of<4>(words).shifted_right(zeros))
+    check_leading_words<2>(fraction_of<4>(words).shifted_right(zeros))
   }
 }
 

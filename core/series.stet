@@ -26,10 +26,13 @@ fn make_inverse_factorials() -> [Fraction<max_words>; coefficient_count] {
 
 // Returns the angle's sine or else its cosine, normalized. The angle is a reduction's remainder.
 pub inline fn sine_or_cosine<n>(angle: Estimate<n>, is_sine: Bool) -> Estimate<n> {
-  square = angle.times(angle).with_exponent(0)
+  series = sum_series(angle.times(angle).with_exponent(0), first: Int(is_sine))
+  if is_sine { series.times(angle).normalized() } else { series }
+}
 
-  // Horner's rule, for cos x = 1/0! - x^2/2! + ..., or sin x / x = 1/1! - x^2/3! + ...
-  first = Int(is_sine)
+// Given x^2, sums cos x = 1/0! - x^2/2! + ... if `first` is 0, or sin x / x = 1/1! - x^2/3! + ...
+// if it's 1, by Horner's rule.
+inline fn sum_series<n>(square: Estimate<n>, first: Int) -> Estimate<n> {
   var sum = inverse_factorials[first + 2 * (term_counts[n] - 1)].first_words<n>()
   for term in reverse 0..term_counts[n] - 1 {
     sum = inverse_factorials[first + 2 * term].first_words<n>().minus(sum.times(square.fraction))
@@ -38,6 +41,5 @@ pub inline fn sine_or_cosine<n>(angle: Estimate<n>, is_sine: Bool) -> Estimate<n
   // A step subtracts one rounded-down number from another, so it's off by at most a unit, and each
   // later step multiplies that by x^2 < 0.62. That adds up to under 2.7 units, or 3 with the terms
   // left out. The sum also moves by at most half as much as x^2 does.
-  series = Estimate { fraction: sum, exponent: 0, error: 3 + (square.error + 1) / 2 }
-  if is_sine { series.times(angle).normalized() } else { series }
+  Estimate { fraction: sum, exponent: 0, error: 3 + (square.error + 1) / 2 }
 }

@@ -56,3 +56,28 @@ test "the bound covers the true sine and cosine" (seed: u64) {
 test "the bound holds for the largest remainder, and for tiny ones" {
   check_each_size(quarter_pi, each(0, -1, -32, -64, -128, -2100), each(0, 5))
 }
+
+// A real square has an error of its own, whose slack can hide too small a bound on the sum's. This
+// one is exact, or has an error so large that the sum's own doesn't matter.
+fn check_sum<n>(root: u64, error: Int) {
+  x = whole(root).shl(precision - 32)
+  square = Fraction { words: [root * root, 0, 0, 0] }.first_words<n>()
+  cosine = Ratio.scaled(taylor(x, 0), -precision)
+  sine_over_x = Ratio { top: taylor(x, 1), bottom: x }
+  offset = Fraction<n>.of_units(u64(error))
+  for fraction in [square.plus(offset), square.minus(offset)] {
+    estimate = Estimate { fraction, exponent: 0, error }
+    expect covers(sum_series(estimate, first: 0), cosine)
+    expect covers(sum_series(estimate, first: 1), sine_over_x)
+  }
+}
+
+test "each term of the sum's bound is enough alone" (seed: u64) {
+  var rng = random.new(seed)
+  root = u64(100 + rng.below(0xc900_0000))  // Up to 0.785, scaled by 2^32.
+  for error in [0, 500] {
+    check_sum<1>(root, error)
+    check_sum<2>(root, error)
+    check_sum<4>(root, error)
+  }
+}
