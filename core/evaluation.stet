@@ -1,7 +1,7 @@
 // Puts reduction and the series together, and tries again with more words when in doubt.
 import ./angle { Angle }
 import ./estimate { Estimate }
-import ./reduction { Reduced, reduce }
+import ./reduction { Reduced, reduce, reduce_fully }
 import ./series { sine_or_cosine }
 
 pub type Function = sine | cosine | tangent
@@ -33,12 +33,9 @@ fn with_more_words(function: Function, angle: Angle) -> F64 {
   settled<2, 4>(function, angle) else { with_most_words(function, angle) }
 }
 
-// No sum of two doubles but 0 is within 2^-2110 of a multiple of a right angle, as a test shows by
-// continued fractions, so 34 spare words are always enough. If even this rounding is in doubt, the
-// answer is still within one unit in the last place.
+// If even this rounding is in doubt, the answer is still within one unit in the last place.
 fn with_most_words(function: Function, angle: Angle) -> F64 {
-  reduced = reduce<4, 38>(angle) else panic("no angle is this close to a multiple of a right angle")
-  approximate(function, reduced).nearest_double()
+  approximate(function, reduce_fully(angle)).nearest_double()
 }
 
 // Reduces in m words and sums in n. Returns the nearest double, or none if that's in doubt.

@@ -2,6 +2,8 @@ import random
 import ../tests/angles { any_double, double_between, finite }
 import ../tests/exact { Ratio, covers }
 import ../tests/reference { scaled, true_values }
+import ./constants { max_words }
+import ./reduction { most_words }
 
 fn check_bound<n>(function: Function, angle: Reduced<n>?, expected: Ratio) {
   approximation = approximate(function, angle else return)
@@ -16,7 +18,7 @@ fn check_every_attempt(high: F64, low: F64 = 0.0) {
     function = Function.all[i]
     check_bound(function, reduce<1, 2>(angle), expected)
     check_bound(function, reduce<2, 4>(angle), expected)
-    check_bound(function, reduce<4, 38>(angle), expected)
+    check_bound<max_words>(function, reduce_fully(angle), expected)
     expect with_most_words(function, angle) == expected.nearest_double()
   }
 }
@@ -55,6 +57,6 @@ test "a rounding that two words leave in doubt is settled by four" {
   angle = finite(high, low)
   expected = true_values(scaled(high).add(scaled(low)))[Int(function)].nearest_double()
   expect settled<2, 4>(function, angle) is none
-  expect settled<4, 38>(function, angle) == expected
+  expect settled<max_words, most_words>(function, angle) == expected
   expect evaluate(function, angle) == expected
 }

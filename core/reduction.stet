@@ -4,7 +4,7 @@
 // 2/pi add only whole turns, and the late ones too little to matter. So only a window of them is
 // used. The exponent says where the window is, and the work is the same for any size of angle.
 import ./angle { Angle }
-import ./constants { quarter_pi, stored_words, two_over_pi }
+import ./constants { max_words, quarter_pi, stored_words, two_over_pi }
 import ./estimate { Estimate }
 import ./fraction { Fraction }
 
@@ -30,6 +30,16 @@ pub inline fn reduce<n, m>(angle: Angle) -> Reduced<n>? {
   var turn = turns<m>(angle.high)
   if angle.low != 0.0 { turn = turn.plus(turns<m>(angle.low)) }
   split<n, m>(turn)
+}
+
+// No sum of two doubles but 0 is within 2^-2110 of a multiple of a right angle, so 34 spare words
+// are always enough.
+pub const most_words = max_words + 34
+
+// Reduces in so many words that it never has to give up.
+pub inline fn reduce_fully(angle: Angle) -> Reduced<max_words> {
+  reduce<max_words, most_words>(angle)
+    else panic("no angle is this close to a right angle's multiple")
 }
 
 // Returns angle / (2 pi) modulo 1, within 1.001 units.

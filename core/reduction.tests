@@ -2,7 +2,9 @@ import random
 import ../tests/angles {
   any_double, best_multiplier, closest_to_right_angle, double_between, finite, hardest_double,
 }
-import ../tests/exact { Ratio, Word, covers, fraction_of, power_of_two, units }
+import ../tests/exact {
+  Ratio, Word, covers, fraction_of, last_words, power_of_two, quotient, units,
+}
 import ../tests/reference { Reduction, pi, precision, reduction, scaled }
 
 fn check<n>(actual: Reduced<n>?, spare_words: Int, expected: Reduction) {
@@ -23,7 +25,7 @@ fn check_angle(high: F64, low: F64 = 0.0) {
   expected = reduction(scaled(high).add(scaled(low)))
   check(reduce<1, 2>(angle), 1, expected)
   check(reduce<2, 4>(angle), 2, expected)
-  check(reduce<4, 38>(angle), 34, expected)
+  check(reduce<max_words, most_words>(angle), most_words - max_words, expected)
 }
 
 test "reduction agrees with long division at every exponent" {
@@ -88,9 +90,14 @@ test "the bound on a distance's leading words covers 4 units either way" (words:
 
 // Every sum of two doubles is 2^-1074 times a whole number below 2^2099, and of all of those, this
 // finds the closest to a multiple of a right angle.
-test "no sum of two doubles uses up 34 spare words" {
+test "no sum of two doubles uses up the last attempt's spare words" {
   closest = best_multiplier(-1074, power_of_two(2099)).shl(precision - 1074)
   zeros = precision - reduction(closest).remainder.magnitude.bit_length()
   expect zeros < 2110
-  expect zeros + 3 <= 64 * 34 - 2  // As a fraction of a turn, it has up to 3 more.
+  expect zeros + 3 <= 64 * (most_words - max_words) - 2  // As a turn, it has up to 3 more.
+
+  turn = quotient(closest.shl(64 * most_words - 1), pi)
+  reduced = split<max_words, most_words>(last_words(turn))
+  expect reduced is not none
+  check(reduced, most_words - max_words, reduction(closest))
 }

@@ -17,6 +17,13 @@ pub fn units<n>(fraction: Fraction<n>) -> Integer {
   Nat.from_limbs(fraction.words[..].reversed()).to_integer()
 }
 
+// The fraction that has this many units, modulo 1. The count can't be negative.
+pub fn last_words<n>(count: Integer) -> Fraction<n> {
+  var words = [u64(0); n]
+  for i, limb in count.magnitude.limbs.first_items(n) { words[n - 1 - i] = limb }
+  Fraction { words }
+}
+
 pub data Ratio { top: Integer, bottom: Integer }
 
 pub fn Ratio.scaled(top: Integer, exponent: Int) -> Ratio {
