@@ -4,29 +4,70 @@
 // its last bit, and errors are counted in those units. The sizes are known when the package is
 // built, so nothing allocates, and the loops of a short fraction unroll to a few instructions.
 
+part proofs/fraction
+
 // The most significant word is first, so a fraction's first words are a shorter one, rounded down.
 pub data Fraction<n> { words: [u64; n] }
 
+// The number of units that make 1, in a fraction of this many words.
+pub spec fn one(word_count: Int) -> Int {
+  claim result > 0
+
+  pow2(64 * word_count)
+}
+
+pub spec fn Fraction.units(self) -> Int {
+  claim 0 <= result < one(n)
+
+  value_of(@words)
+}
+
+// The integer that has these words for its digits.
+pub spec fn value_of(words: [u64]) -> Int {
+  claim 0 <= result < one(words.size)
+
+  if words.size == 0 { return 0 }
+  proof one_more_word(words.size - 1)
+  proof mul_monotonic(words[0], u64.max_value(), one(words.size - 1))
+  words[0] * one(words.size - 1) + value_of(words[1..])
+}
+
 pub inline fn Fraction.of_units(units: u64) -> Fraction<n> {
+  claim result.units() == units
+
   var words = [u64(0); n]
   words[n - 1] = units
+  proof zeros_are_zero(words[..n - 1])
+  proof value_splits(words, n - 1)
   Fraction { words }
 }
 
 // Rounds down to m words.
 pub inline fn Fraction.first_words<n, m>(self) -> Fraction<m> {
+  claim result.units() == @units() / one(n - m)
+
   var words = [u64(0); m]
   for i in 0..m { words[i] = @words[i] }
+  prove words == @words[..m]
+  proof value_splits(@words, m)
   Fraction { words }
 }
 
 // Adds modulo 1.
 pub inline fn Fraction.plus(self, other: Fraction<n>) -> Fraction<n> {
+  claim result.units() == (@units() + other.units()) % one(n)
+
   var words = [u64(0); n], carry: u64 = 0
   for i in reverse 0..n {
+    invariant carry <= 1
+    invariant carry * one(n - i) + value_of(words[i..])
+      == value_of(@words[i..]) + value_of(other.words[i..])
+
+    spec sum = @words[i] + other.words[i] + carry
     partial = @words[i] +% other.words[i]
     words[i] = partial +% carry
     carry = u64(partial < @words[i]) | u64(words[i] < partial)
+    proof word_and_carry(sum, words[i], carry, n - i - 1)
   }
 
   Fraction { words }
@@ -34,11 +75,19 @@ pub inline fn Fraction.plus(self, other: Fraction<n>) -> Fraction<n> {
 
 // Subtracts modulo 1.
 pub inline fn Fraction.minus(self, other: Fraction<n>) -> Fraction<n> {
+  claim result.units() == (@units() - other.units()).floor_mod(one(n))
+
   var words = [u64(0); n], borrow: u64 = 0
   for i in reverse 0..n {
+    invariant borrow <= 1
+    invariant value_of(words[i..]) - borrow * one(n - i)
+      == value_of(@words[i..]) - value_of(other.words[i..])
+
+    spec difference = @words[i] - other.words[i] - borrow
     partial = @words[i] -% other.words[i]
     words[i] = partial -% borrow
     borrow = u64(@words[i] < other.words[i]) | u64(partial < borrow)
+    proof word_and_carry(difference, words[i], -borrow, n - i - 1)
   }
 
   Fraction { words }
@@ -47,21 +96,43 @@ pub inline fn Fraction.minus(self, other: Fraction<n>) -> Fraction<n> {
 // If asked to, flips every bit, which negates the fraction modulo 1 and leaves it one unit low.
 // It doesn't branch, since the sign of a remainder can't be predicted.
 pub inline fn Fraction.flipped_if(self, should_flip: Bool) -> Fraction<n> {
+  claim result.units() == if should_flip { one(n) - 1 - @units() } else { @units() }
+
   mask = u64(0) -% u64(should_flip)
   var words = [u64(0); n]
-  for i in 0..n { words[i] = @words[i] ^ mask }
+  for i in 0..n {
+    invariant every k in 0..i {
+      words[k] == if should_flip { u64.max_value() - @words[k] } else { @words[k] }
+    }
+
+    words[i] = @words[i] ^ mask
+  }
+
+  proof if should_flip { flipping_negates(@words, words) } else { prove words == @words }
   Fraction { words }
 }
 
 // Multiplies, and rounds down.
 pub inline fn Fraction.times(self, other: Fraction<n>) -> Fraction<n> {
+  claim result.units() == @units() * other.units() / one(n)
+
   var product = [u64(0); 2 * n]
   for i in reverse 0..n {
+    invariant value_of(product[i..]) == value_of(@words[i..]) * other.units()
+
+    spec before = product
     var carry: u64 = 0
     for j in reverse 0..n {
+      invariant product[..i + j + 1] == before[..i + j + 1]
+      invariant carry * one(2 * n - i - j - 1) + value_of(product[i + j + 1..])
+        == value_of(before[i + j + 1..]) + @words[i] * value_of(other.words[j..]) * one(n - i - 1)
+
+      spec sum = @words[i] * other.words[j] + before[i + j + 1] + carry
       (high, low) = multiply_add(@words[i], other.words[j], product[i + j + 1], carry)
       product[i + j + 1] = low
       carry = high
+      proof word_and_carry(sum, low, carry, 2 * n - i - j - 2)
+      proof one_of_sum(n - j - 1, n - i - 1)
     }
 
     product[i] = carry
@@ -72,8 +143,13 @@ pub inline fn Fraction.times(self, other: Fraction<n>) -> Fraction<n> {
 
 // Multiplies by a whole number, and returns the product's whole part and its fraction, exactly.
 pub inline fn Fraction.times_whole(self, factor: u64) -> (u64, Fraction<n>) {
+  claim result.0 * one(n) + result.1.units() == @units() * factor
+
   var words = [u64(0); n], carry: u64 = 0
   for i in reverse 0..n {
+    invariant carry * one(n - i) + value_of(words[i..]) == value_of(@words[i..]) * factor
+
+    proof one_more_word(n - i - 1)
     (high, low) = multiply_add(@words[i], factor, 0, carry)
     words[i] = low
     carry = high
@@ -114,7 +190,12 @@ pub inline fn Fraction.over(self, divisor: Fraction<n>) -> Fraction<n> {
 }
 
 pub inline fn Fraction.is_below(self, other: Fraction<n>) -> Bool {
+  claim result == (@units() < other.units())
+
   for i in 0..n - 1 {
+    invariant @units() - other.units() == value_of(@words[i..]) - value_of(other.words[i..])
+
+    proof scaling_keeps_order(@words[i], other.words[i], one(n - i - 1))
     if @words[i] != other.words[i] { return @words[i] < other.words[i] }
   }
 
@@ -175,6 +256,8 @@ inline fn join(high: u64, low: u64, start: Shift) -> u64 {
 
 // Returns the high and low words of a b + c + d, which always fits in two.
 inline fn multiply_add(a: u64, b: u64, c: u64, d: u64) -> (u64, u64) {
+  claim result.0 * one(1) + result.1 == a * b + c + d
+
   partial = (a *% b) +% c
   low = partial +% d
   (a.mul_high(b) +% u64(partial < c) +% u64(low < d), low)
