@@ -4,7 +4,7 @@
 // its last bit, and errors are counted in those units. The sizes are known when the package is
 // built, so nothing allocates, and the loops of a short fraction unroll to a few instructions.
 
-part proofs/fraction
+part proofs/fraction, proofs/shifts
 
 // The most significant word is first, so a fraction's first words are a shorter one, rounded down.
 pub data Fraction<n> { words: [u64; n] }
@@ -204,8 +204,16 @@ pub inline fn Fraction.is_below(self, other: Fraction<n>) -> Bool {
 
 // Counts the zeros before the first 1 bit. Zero has 64 n.
 pub inline fn Fraction.leading_zeros(self) -> Size {
+  claim result <= 64 * n and (result == 64 * n) == (@units() == 0)
+  claim if @units() > 0 { one(n) / 2 <= @units() * pow2(result) < one(n) }
+
   for i in 0..n {
-    if @words[i] != 0 { return 64 * i + @words[i].leading_zeros() }
+    invariant @units() == value_of(@words[i..])
+
+    if @words[i] != 0 {
+      proof first_word_has_first_bit(@words[i..], i)
+      return 64 * i + @words[i].leading_zeros()
+    }
   }
 
   64 * n
@@ -215,35 +223,53 @@ pub inline fn Fraction.leading_zeros(self) -> Size {
 // 2^start, modulo 1 and rounded down. They all have to be there, with at least one bit to spare.
 pub inline fn Fraction.window<n, m>(self, start: Size) -> Fraction<m> {
   require start < 64 * (n - m)
+  claim result.units() == @units() * pow2(start) / one(n - m) % one(m)
 
   var words = [u64(0); m]
   for i in 0..m {
+    invariant are_joined(words[..i], @words[start / 64..], start % 64)
+
     at = start / 64 + i
     words[i] = join(@words[at], @words[at + 1], start % 64)
   }
 
+  proof joining_makes_window(words, @words, start / 64, start % 64)
   Fraction { words }
 }
 
 // Doubles the fraction `count` times, modulo 1.
 pub inline fn Fraction.shifted_left(self, count: Shift) -> Fraction<n> {
+  claim result.units() == @units() * pow2(count) % one(n)
+
   var words = [u64(0); n]
   for i in 0..n {
+    invariant are_joined(words[..i], @words + [0], count)
+
     words[i] = join(@words[i], if i + 1 < n { @words[i + 1] } else { 0 }, count)
   }
 
+  proof joining_shifts_left(words, @words, count)
   Fraction { words }
 }
 
 // Halves the fraction `count` times, and rounds down.
 pub inline fn Fraction.shifted_right(self, count: Size) -> Fraction<n> {
+  claim result.units() == @units() / pow2(count)
+
+  spec padded = after_zeros(count / 64 + 1, @words)
   var words = [u64(0); n]
   for i in 0..n {
+    invariant are_joined(words[..i], padded, 64 - count % 64)
+    invariant every k in i..n { words[k] == 0 }
+
     at = i - count / 64
     if at >= 0 { words[i] = @words[at] >> (count % 64) }
     if at >= 1 { words[i] |= (@words[at - 1] <<% 1) <<% (63 - count % 64) }
+    proof shifts_join_from_right(padded[i], padded[i + 1], count % 64)
+    prove words[i] == joined(padded[i], padded[i + 1], 64 - count % 64)
   }
 
+  proof joining_shifts_right(words, @words, count)
   Fraction { words }
 }
 
@@ -251,6 +277,9 @@ type Shift = Int where 0 <= it < 64
 
 // Returns the 64 bits that begin `start` bits into a pair of words.
 inline fn join(high: u64, low: u64, start: Shift) -> u64 {
+  claim result == joined(high, low, start)
+
+  proof shifts_join_from_left(high, low, start)
   (high <<% start) | ((low >> 1) >> (63 - start))
 }
 
