@@ -33,7 +33,7 @@ pub spec fn value_of(words: [u64]) -> Int {
 }
 
 pub inline fn Fraction.of_units(units: u64) -> Fraction<n> {
-  claim result.units() == units
+  claim result.units() == units and result.words[n - 1] == units
 
   var words = [u64(0); n]
   words[n - 1] = units
@@ -161,32 +161,75 @@ pub inline fn Fraction.times_whole(self, factor: u64) -> (u64, Fraction<n>) {
 // Divides, and rounds down. This is long division with words for digits (Knuth's algorithm D).
 pub inline fn Fraction.over(self, divisor: Fraction<n>) -> Fraction<n> {
   require divisor.words[0] >= 1 << 63, @is_below(divisor)
+  claim result.units() == @units() * one(n) / divisor.units()
 
   var words = [u64(0); n], rest = self
   for i in 0..n {
-    var brought_down = Fraction<n>.of_units(0)
-    for j in 1..n { brought_down.words[j - 1] = rest.words[j] }
+    invariant rest.units() < divisor.units()
+    invariant value_of(words[..i]) * divisor.units() + rest.units() == @units() * one(i)
 
-    // A digit that's guessed from the leading words is never too small, and at most 2 too large.
-    var digit = u64.max_value()
-    if rest.words[0] < divisor.words[0] {
-      digit = rest.words[0].div_wide(brought_down.words[0], divisor.words[0]).0
-    }
-
-    (whole, product) = divisor.times_whole(digit)
-    var overdrawn = (whole +% u64(brought_down.is_below(product))) -% rest.words[0]
-    rest = brought_down.minus(product)
-    for _ in 0..2 {
-      if overdrawn == 0 { break }
-      digit -= 1
-      rest = rest.plus(divisor)
-      overdrawn -= u64(rest.is_below(divisor))
-    }
-
-    words[i] = digit
+    spec before = words[..i]
+    (words[i], rest) = rest.next_digit(divisor)
+    prove words[..i + 1][..i] == before
+    proof last_word_is_last_digit(words[..i + 1])
+    proof one_more_word(i)
   }
 
+  proof division_is_unique(@units() * one(n), divisor.units(), value_of(words), rest.units())
   Fraction { words }
+}
+
+// Brings down a zero word, and returns the quotient's next digit and what's left to divide.
+inline fn Fraction.next_digit(self, divisor: Fraction<n>) -> (u64, Fraction<n>) {
+  proved require divisor.words[0] >= 1 << 63, @units() < divisor.units()
+  claim result.1.units() < divisor.units()
+  claim result.0 * divisor.units() + result.1.units() == @units() * one(1)
+
+  var brought_down = Fraction<n>.of_units(0)
+  for j in 1..n {
+    invariant brought_down.words[n - 1] == 0
+      and every k in 1..j { brought_down.words[k - 1] == @words[k] }
+
+    brought_down.words[j - 1] = @words[j]
+  }
+
+  proof bringing_down(@words, brought_down.words)
+
+  // A digit that's guessed from the leading words is never too small, and at most 2 too large.
+  var digit = u64.max_value()
+  if @words[0] < divisor.words[0] {
+    digit = @words[0].div_wide(brought_down.words[0], divisor.words[0]).0
+  }
+
+  proof guess_is_close(@words[0], brought_down.words, divisor.words, digit)
+
+  (whole, product) = divisor.times_whole(digit)
+  borrow = u64(brought_down.is_below(product))
+  var overdrawn = (whole +% borrow) -% @words[0]
+  var rest = brought_down.minus(product)
+  spec var balance = @units() * one(1) - digit * divisor.units()
+  prove rest.units() == brought_down.units() - product.units() + borrow * one(n)
+  prove balance == rest.units() - (whole + borrow - @words[0]) * one(n)
+  proof overdraft_is_small(balance, rest.units(), whole + borrow - @words[0], one(n))
+  prove overdrawn == whole + borrow - @words[0]
+  for corrections in 0..2 {
+    invariant balance == @units() * one(1) - digit * divisor.units()
+    invariant balance == rest.units() - overdrawn * one(n)
+    invariant (corrections - 2) * divisor.units() <= balance < divisor.units()
+
+    if overdrawn == 0 { break }
+    prove balance < 0
+    prove digit > 0
+    digit -= 1
+    spec balance += divisor.units()
+    spec sum = rest.units() + divisor.units()
+    rest = rest.plus(divisor)
+    prove rest.units() == if sum < one(n) { sum } else { sum - one(n) }
+    overdrawn -= u64(rest.is_below(divisor))
+  }
+
+  prove overdrawn == 0
+  (digit, rest)
 }
 
 pub inline fn Fraction.is_below(self, other: Fraction<n>) -> Bool {

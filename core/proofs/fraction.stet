@@ -50,3 +50,50 @@ proof fn word_and_carry(total: Int, word: Int, carry: Int, later_words: Int) {
 
   one_more_word(later_words)
 }
+
+proof fn last_word_is_last_digit(words: [u64]) {
+  require words.size > 0
+  claim value_of(words) == value_of(words[..words.size - 1]) * (1 << 64) + words[words.size - 1]
+
+  value_splits(words, words.size - 1)
+}
+
+proof fn bringing_down(words: [u64], brought_down: [u64]) {
+  require words.size == brought_down.size > 0, brought_down[words.size - 1] == 0
+  require every k in 1..words.size { brought_down[k - 1] == words[k] }
+  claim value_of(words) * (1 << 64) == words[0] * one(words.size) + value_of(brought_down)
+
+  last_word_is_last_digit(brought_down)
+  prove brought_down[..words.size - 1] == words[1..]
+  one_more_word(words.size - 1)
+}
+
+// Knuth's theorems A and B, in section 4.3.1 of The Art of Computer Programming.
+proof fn guess_is_close(first: u64, later: [u64], divisor: [u64], digit: u64) {
+  spec dividend = first * one(later.size) + value_of(later)
+  spec leading = first * (1 << 64) + later[0]
+
+  require later.size == divisor.size > 0, divisor[0] >= 1 << 63
+  require dividend < value_of(divisor) * (1 << 64), digit * divisor[0] <= leading
+  require digit == u64.max_value() or leading < (digit + 1) * divisor[0]
+
+  claim -2 * value_of(divisor) <= dividend - digit * value_of(divisor) < value_of(divisor)
+
+  weight = one(divisor.size - 1)
+  one_more_word(divisor.size - 1)
+  prove leading * weight <= dividend < (leading + 1) * weight
+  mul_monotonic(1 << 63, divisor[0], weight)
+  mul_monotonic(digit * divisor[0], leading, weight)
+  mul_monotonic(value_of(divisor), (divisor[0] + 1) * weight, digit)
+  mul_monotonic(digit, 1 << 64, weight)
+  if digit < u64.max_value() {
+    mul_monotonic(leading + 1, (digit + 1) * divisor[0], weight)
+    mul_monotonic(divisor[0] * weight, value_of(divisor), digit + 1)
+  }
+}
+
+proof fn overdraft_is_small(balance: Int, rest: Int, overdrawn: Int, unit_count: Int) {
+  require 0 <= rest < unit_count, -2 * unit_count <= balance < unit_count
+  require balance == rest - overdrawn * unit_count
+  claim 0 <= overdrawn <= 2
+}
