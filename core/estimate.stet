@@ -2,7 +2,10 @@
 //
 // Whichever true values the operands of a method stand for, its result's bound covers the true
 // result. So the bound at the end of a calculation says whether the rounding is in doubt.
-import ./fraction { Fraction }
+part proofs/estimate
+
+import ./fraction { Fraction, one }
+import ./rational { Rational, equals_are_within, exponents_add, scaling_twice, sizes_multiply }
 
 // In units of a fraction's last bit. Even with one word, 512 units are only a quarter of a double's
 // last place, so `nearest_double` is always within one place of the true value.
@@ -11,14 +14,32 @@ pub type Error = Int where 0 <= it < 512
 // The true value is between (fraction - error) 2^exponent and (fraction + error) 2^exponent.
 pub data Estimate<n> { fraction: Fraction<n>, exponent: Int, error: Error }
 
+// Whether x is inside the bound, so that it could be the true value.
+pub spec fn Estimate.covers(self, x: Rational) -> Bool {
+  opaque
+  x.scaled(64 * n - @exponent).is_within(@fraction.units(), @error)
+}
+
 // A double keeps 53 bits of the first word.
 const dropped_bits = 11
 
-pub inline fn Estimate.is_normalized(self) -> Bool { @fraction.words[0] >= 1 << 63 }
+pub inline fn Estimate.is_normalized(self) -> Bool {
+  claim result == (2 * @fraction.units() >= one(n))
+
+  @fraction.words[0] >= 1 << 63
+}
 
 // Brings a fraction that's at least 1/4 up to at least 1/2.
 pub inline fn Estimate.normalized(self) -> Estimate<n> {
   require @fraction.words[0] >= 1 << 62
+  claim result.is_normalized()
+  claim every x: Rational {
+    if @covers(x) { result.covers(x) }
+  } by {
+    if not @is_normalized() {
+      doubling_is_covered(x, 64 * n - @exponent, @fraction.units(), @error)
+    }
+  }
 
   shift = Int(not @is_normalized())
   Estimate {
@@ -31,6 +52,12 @@ pub inline fn Estimate.normalized(self) -> Estimate<n> {
 // Returns the same number, written with an exponent that's at least as large.
 pub inline fn Estimate.with_exponent(self, exponent: Int) -> Estimate<n> {
   require exponent >= @exponent
+  claim every x: Rational {
+    if @covers(x) { result.covers(x) }
+  } by {
+    halving_is_covered(x, 64 * n - @exponent, @fraction.units(), @error, exponent - @exponent)
+    shift_can_be_capped(@error, exponent - @exponent)
+  }
 
   // The fraction and the error are both rounded down, and each loses less than a unit.
   shift = exponent - @exponent
@@ -39,6 +66,14 @@ pub inline fn Estimate.with_exponent(self, exponent: Int) -> Estimate<n> {
 }
 
 pub inline fn Estimate.times(self, other: Estimate<n>) -> Estimate<n> {
+  claim every x: Rational {
+    every y: Rational {
+      if @covers(x) and other.covers(y) { result.covers(x.times(y)) }
+    }
+  } by {
+    product_is_covered(self, other, result, x, y)
+  }
+
   // Each error is multiplied by a fraction below 1. The product of the two errors and the rounding
   // add less than a unit each.
   Estimate {
@@ -50,16 +85,31 @@ pub inline fn Estimate.times(self, other: Estimate<n>) -> Estimate<n> {
 
 pub inline fn Estimate.over(self, divisor: Estimate<n>) -> Estimate<n> {
   require divisor.is_normalized()
+  claim every x: Rational {
+    every y: Rational {
+      if @covers(x) and divisor.covers(y) { y.top > 0 and result.covers(x.over(y)) }
+    }
+  }
 
   dividend = @with_exponent(@exponent + Int(not @fraction.is_below(divisor.fraction)))
 
   // The quotient is below 1 and the divisor is at least 1/2, so each error at most doubles. The
   // second-order terms and the rounding add less than a unit each.
-  Estimate {
+  quotient = Estimate {
     fraction: dividend.fraction.over(divisor.fraction),
     exponent: dividend.exponent - divisor.exponent,
     error: 2 * (dividend.error + divisor.error) + 2,
   }
+
+  prove every x: Rational {
+    every y: Rational {
+      if @covers(x) and divisor.covers(y) { y.top > 0 and quotient.covers(x.over(y)) }
+    }
+  } by {
+    quotient_is_covered(dividend, divisor, quotient, x, y)
+  }
+
+  quotient
 }
 
 pub inline fn Estimate.nearest_double(self) -> F64 {

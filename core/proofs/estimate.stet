@@ -1,0 +1,224 @@
+// Why each operation's error bound is enough.
+part of estimate
+
+proof fn doubling_is_covered(x: Rational, scale: Int, center: Int, error: Int) {
+  require x.scaled(scale).is_within(center, error)
+  claim x.scaled(scale + 1).is_within(2 * center, 2 * error)
+
+  scaling_twice(x, scale, 1)
+  equals_are_within(x.scaled(scale).scaled(1), x.scaled(scale + 1), 2 * center, 2 * error)
+}
+
+pub proof fn halving_is_covered(x: Rational, scale: Int, center: Int, error: Int, count: Int) {
+  spec divisor = pow2(count)
+
+  require x.scaled(scale).is_within(center, error), center >= 0, error >= 0, count >= 0
+
+  claim x.scaled(scale - count).is_within(center / divisor, error / divisor + 2)
+
+  before = x.scaled(scale)
+  mul_monotonic((center / divisor - error / divisor - 2) * divisor, center - error, before.bottom)
+  mul_monotonic(center + error, (center / divisor + error / divisor + 2) * divisor, before.bottom)
+  prove pow2(-count) == 1
+  scaling_twice(x, scale, -count)
+  equals_are_within(
+    before.scaled(-count),
+    x.scaled(scale - count),
+    center / divisor,
+    error / divisor + 2,
+  )
+}
+
+proof fn shift_can_be_capped(error: Error, count: Int) {
+  require count >= 0
+  claim error >> min(count, 63) == error / pow2(count)
+
+  if count < 63 { pow2_is_shift(count) } else { pow2_grows(63, count) }
+}
+
+// `unit_count` is the number of units that make 1.
+pub proof fn product_is_within(
+  x: Rational,
+  y: Rational,
+  a: Int,
+  b: Int,
+  a_error: Int,
+  b_error: Int,
+  unit_count: Int,
+) {
+  require 0 <= a < unit_count, 0 <= b < unit_count, a_error * b_error <= unit_count
+  require x.is_within(a, a_error), y.is_within(b, b_error)
+  claim Rational { top: x.top * y.top, bottom: x.bottom * y.bottom * unit_count }.is_within(
+    a * b / unit_count,
+    a_error + b_error + 2,
+  )
+
+  x_gap = x.top - a * x.bottom
+  y_gap = y.top - b * y.bottom
+  bottom = x.bottom * y.bottom
+  mul_monotonic(a, unit_count, x.bottom)
+  mul_monotonic(b, unit_count, y.bottom)
+  sizes_multiply(x_gap, b * y.bottom, a_error * x.bottom, unit_count * y.bottom)
+  sizes_multiply(y_gap, a * x.bottom, b_error * y.bottom, unit_count * x.bottom)
+  sizes_multiply(x_gap, y_gap, a_error * x.bottom, b_error * y.bottom)
+  mul_monotonic(a_error * b_error, unit_count, bottom)
+  mul_monotonic(a * b / unit_count * unit_count, a * b, bottom)
+  mul_monotonic(a * b, (a * b / unit_count + 1) * unit_count, bottom)
+}
+
+proof fn scaling_a_product(x: Rational, y: Rational, j: Int, k: Int) {
+  claim x.scaled(j).times(y.scaled(k)).is_equal_to(x.times(y).scaled(j + k))
+
+  exponents_add(j, k)
+  multiply_both_sides(
+    pow2(j) * pow2(k) * pow2(-j - k),
+    pow2(j + k) * pow2(-j) * pow2(-k),
+    x.top * x.bottom * y.top * y.bottom,
+  )
+}
+
+proof fn scaling_equals(x: Rational, y: Rational, k: Int) {
+  require x.is_equal_to(y)
+  claim x.scaled(k).is_equal_to(y.scaled(k))
+
+  multiply_both_sides(x.top * y.bottom, y.top * x.bottom, pow2(k) * pow2(-k))
+}
+
+// If x is y 2^j, then x 2^k is y 2^(j + k).
+pub proof fn rescaling(x: Rational, y: Rational, j: Int, k: Int, center: Int, error: Int) {
+  require x.is_equal_to(y.scaled(j)), x.scaled(k).is_within(center, error)
+  claim y.scaled(j + k).is_within(center, error)
+
+  scaling_equals(x, y.scaled(j), k)
+  equals_are_within(x.scaled(k), y.scaled(j).scaled(k), center, error)
+  scaling_twice(y, j, k)
+  equals_are_within(y.scaled(j).scaled(k), y.scaled(j + k), center, error)
+}
+
+proof fn product_is_covered<n>(
+  a: Estimate<n>,
+  b: Estimate<n>,
+  product: Estimate<n>,
+  x: Rational,
+  y: Rational,
+) {
+  require a.covers(x), b.covers(y)
+  require product.fraction.units() == a.fraction.units() * b.fraction.units() / one(n)
+  require product.exponent == a.exponent + b.exponent, product.error == a.error + b.error + 2
+  claim product.covers(x.times(y))
+
+  j = 64 * n - a.exponent
+  k = 64 * n - b.exponent
+  product_grows(a.error, b.error, 512, 512)
+  product_is_within(
+    x.scaled(j),
+    y.scaled(k),
+    a.fraction.units(),
+    b.fraction.units(),
+    a.error,
+    b.error,
+    one(n),
+  )
+  scaling_a_product(x, y, j, k)
+  rescaling(
+    x.scaled(j).times(y.scaled(k)),
+    x.times(y),
+    j + k,
+    -64 * n,
+    product.fraction.units(),
+    product.error,
+  )
+}
+
+proof fn quotient_is_within(
+  x: Rational,
+  y: Rational,
+  a: Int,
+  b: Int,
+  a_error: Error,
+  b_error: Error,
+  unit_count: Int,
+) {
+  require 0 <= a < b, 1 << 64 <= unit_count <= 2 * b
+  require x.is_within(a, a_error), y.is_within(b, b_error)
+  claim y.top > 0
+  claim Rational { top: x.top * y.bottom * unit_count, bottom: x.bottom * y.top }.is_within(
+    a * unit_count / b,
+    2 * (a_error + b_error) + 2,
+  )
+
+  quotient = a * unit_count / b
+  error = 2 * (a_error + b_error) + 2
+  bottom = x.bottom * y.bottom
+  mul_monotonic(1, b - b_error, y.bottom)
+  prove y.top > 0
+  scaling_keeps_order(a, b, unit_count)
+  quotient_bound(a * unit_count, b, unit_count)
+  mul_monotonic(quotient, unit_count, x.bottom)
+  mul_monotonic(0, unit_count, y.bottom)
+  sizes_multiply(
+    x.top - a * x.bottom,
+    unit_count * y.bottom,
+    a_error * x.bottom,
+    unit_count * y.bottom,
+  )
+  sizes_multiply(
+    y.top - b * y.bottom,
+    quotient * x.bottom,
+    b_error * y.bottom,
+    unit_count * x.bottom,
+  )
+  sizes_multiply(a * unit_count - quotient * b, bottom, b, bottom)
+  product_grows(error, b_error, 2048, 512)
+  mul_monotonic(unit_count, 2 * b, a_error + b_error)
+  mul_monotonic(b + (a_error + b_error) * unit_count, error * (b - b_error), bottom)
+  mul_monotonic((b - b_error) * y.bottom, y.top, error * x.bottom)
+}
+
+proof fn scaling_a_quotient(x: Rational, y: Rational, j: Int, k: Int) {
+  require y.scaled(k).top > 0
+  claim y.top > 0 and x.scaled(j).over(y.scaled(k)).is_equal_to(x.over(y).scaled(j - k))
+
+  scaling_keeps_order(y.top, 0, pow2(k))
+  exponents_add(j, -k)
+  multiply_both_sides(
+    pow2(j) * pow2(-k) * pow2(k - j),
+    pow2(j - k) * pow2(-j) * pow2(k),
+    x.top * x.bottom * y.top * y.bottom,
+  )
+}
+
+proof fn quotient_is_covered<n>(
+  a: Estimate<n>,
+  b: Estimate<n>,
+  quotient: Estimate<n>,
+  x: Rational,
+  y: Rational,
+) {
+  require a.covers(x), b.covers(y), b.is_normalized(), a.fraction.units() < b.fraction.units()
+  require quotient.fraction.units() == a.fraction.units() * one(n) / b.fraction.units()
+  require quotient.exponent == a.exponent - b.exponent,
+    quotient.error == 2 * (a.error + b.error) + 2
+  claim y.top > 0 and quotient.covers(x.over(y))
+
+  j = 64 * n - a.exponent
+  k = 64 * n - b.exponent
+  quotient_is_within(
+    x.scaled(j),
+    y.scaled(k),
+    a.fraction.units(),
+    b.fraction.units(),
+    a.error,
+    b.error,
+    one(n),
+  )
+  scaling_a_quotient(x, y, j, k)
+  rescaling(
+    x.scaled(j).over(y.scaled(k)),
+    x.over(y),
+    j - k,
+    64 * n,
+    quotient.fraction.units(),
+    quotient.error,
+  )
+}

@@ -1,0 +1,82 @@
+// Exact rational numbers, which stand for true values in claims. None of this is ever built.
+
+// It needn't be in lowest terms, so compare two with `is_equal_to`.
+pub spec data Rational { top: Int, bottom: Int } where bottom > 0
+
+pub spec fn Rational.of(whole: Int) -> Rational { Rational { top: whole, bottom: 1 } }
+
+pub spec fn Rational.times(self, other: Rational) -> Rational {
+  Rational { top: @top * other.top, bottom: @bottom * other.bottom }
+}
+
+// Dividing by 0 gives 0.
+pub spec fn Rational.over(self, other: Rational) -> Rational {
+  if other.top > 0 {
+    return Rational { top: @top * other.bottom, bottom: @bottom * other.top }
+  }
+
+  if other.top < 0 {
+    return Rational { top: -@top * other.bottom, bottom: @bottom * -other.top }
+  }
+
+  Rational.of(0)
+}
+
+// This times 2^exponent, for an exponent of either sign. `pow2` of a negative number is 1.
+pub spec fn Rational.scaled(self, exponent: Int) -> Rational {
+  Rational { top: @top * pow2(exponent), bottom: @bottom * pow2(-exponent) }
+}
+
+pub spec fn Rational.is_equal_to(self, other: Rational) -> Bool {
+  @top * other.bottom == other.top * @bottom
+}
+
+// Whether it's at most `error` from `center`.
+pub spec fn Rational.is_within(self, center: Int, error: Int) -> Bool {
+  (center - error) * @bottom <= @top <= (center + error) * @bottom
+}
+
+pub proof fn equals_are_within(x: Rational, y: Rational, center: Int, error: Int) {
+  require x.is_within(center, error), x.is_equal_to(y)
+  claim y.is_within(center, error)
+
+  mul_monotonic((center - error) * x.bottom, x.top, y.bottom)
+  mul_monotonic(x.top, (center + error) * x.bottom, y.bottom)
+  scaling_keeps_order((center - error) * y.bottom, y.top, x.bottom)
+  scaling_keeps_order(y.top, (center + error) * y.bottom, x.bottom)
+}
+
+pub proof fn exponents_add(j: Int, k: Int) {
+  claim pow2(j) * pow2(k) * pow2(-j - k) == pow2(j + k) * pow2(-j) * pow2(-k)
+
+  pow2_of_sum(max(j, 0), max(k, 0))
+  pow2_of_sum(max(j, 0) + max(k, 0), max(-j - k, 0))
+  pow2_of_sum(max(-j, 0), max(-k, 0))
+  pow2_of_sum(max(-j, 0) + max(-k, 0), max(j + k, 0))
+  prove pow2(j) == pow2(max(j, 0)) and pow2(-j) == pow2(max(-j, 0))
+  prove pow2(k) == pow2(max(k, 0)) and pow2(-k) == pow2(max(-k, 0))
+  prove pow2(j + k) == pow2(max(j + k, 0)) and pow2(-j - k) == pow2(max(-j - k, 0))
+  prove max(j, 0) + max(k, 0) + max(-j - k, 0) == max(-j, 0) + max(-k, 0) + max(j + k, 0)
+}
+
+pub proof fn scaling_twice(x: Rational, j: Int, k: Int) {
+  claim x.scaled(j).scaled(k).is_equal_to(x.scaled(j + k))
+
+  exponents_add(j, k)
+  multiply_both_sides(
+    pow2(j) * pow2(k) * pow2(-j - k),
+    pow2(j + k) * pow2(-j) * pow2(-k),
+    x.top * x.bottom,
+  )
+}
+
+// A product's size is at most the product of its factors' limits.
+pub proof fn sizes_multiply(a: Int, b: Int, most_a: Int, most_b: Int) {
+  require -most_a <= a <= most_a, -most_b <= b <= most_b
+  claim -most_a * most_b <= a * b <= most_a * most_b
+
+  mul_nonnegative(most_a - a, most_b - b)
+  mul_nonnegative(most_a - a, most_b + b)
+  mul_nonnegative(most_a + a, most_b - b)
+  mul_nonnegative(most_a + a, most_b + b)
+}
