@@ -6,9 +6,10 @@ part proofs/estimate
 
 import ./fraction { Fraction, one }
 import ./rational { Rational, equals_are_within, exponents_add, scaling_twice, sizes_multiply }
+import ./rounded { Rounded }
 
 // In units of a fraction's last bit. Even with one word, 512 units are only a quarter of a double's
-// last place, so `nearest_double` is always within one place of the true value.
+// last place, so `rounded` is always within one place of the true value.
 pub type Error = Int where 0 <= it < 512
 
 // The true value is between (fraction - error) 2^exponent and (fraction + error) 2^exponent.
@@ -112,20 +113,39 @@ pub inline fn Estimate.over(self, divisor: Estimate<n>) -> Estimate<n> {
   quotient
 }
 
-pub inline fn Estimate.nearest_double(self) -> F64 {
+// Returns the 53-bit number that's nearest to the middle of the bound.
+pub inline fn Estimate.rounded(self) -> Rounded {
   require @is_normalized()
+  claim every x: Rational {
+    if @covers(x) {
+      result.is_within_one_place(x) and (@reaches_midpoint() or result.is_nearest_to(x))
+    }
+  } by {
+    rounding_is_close(self, result, x)
+  }
 
   significand = ((@fraction.words[0] >> (dropped_bits - 1)) + 1) >> 1
-  F64(Int(significand)).ldexp(@exponent - 53)
+  Rounded { significand: Int(significand), exponent: @exponent - 53 }
+}
+
+// The number of units in a double's last place.
+spec fn last_place(word_count: Int) -> Int { (1 << dropped_bits) * one(word_count - 1) }
+
+pub spec fn Estimate.reaches_midpoint(self) -> Bool {
+  -@error <= @fraction.units() % last_place(n) - last_place(n) / 2 <= @error
 }
 
 // Whether the bound reaches the midpoint between two doubles, so that the true value might be
-// nearer to another double than to `nearest_double`.
+// nearer to another double than to `rounded`.
 pub inline fn Estimate.is_rounding_in_doubt(self) -> Bool {
   require @is_normalized()
+  claim result == @reaches_midpoint()
 
   var past_midpoint = @fraction
   past_midpoint.words[0] = (@fraction.words[0] % (1 << dropped_bits)) -% (1 << (dropped_bits - 1))
+  prove past_midpoint.words[1..] == @fraction.words[1..]
+  prove past_midpoint.units()
+    == (@fraction.units() % last_place(n) - last_place(n) / 2).floor_mod(one(n))
 
   // That's modulo 1, so one comparison tests whether it's between -error and error.
   error = u64(@error)

@@ -31,7 +31,7 @@ test "a result's bound covers whatever its operands' bounds allow" (a: Sample, b
 
 fn check_rounding<n>(estimate: Estimate<n>) {
   doubles = ends(estimate).map(end => end.nearest_double())
-  expect doubles.has(estimate.nearest_double())
+  expect doubles.has(estimate.rounded().to_double())
   expect estimate.is_rounding_in_doubt() or doubles[0] == doubles[1]
 }
 

@@ -47,7 +47,7 @@ inline fn settled<n, m>(function: Function, angle: Angle) -> F64? {
 type Approximation<n> { is_negative: Bool, magnitude: Estimate<n> }
 
 inline fn Approximation.nearest_double(self) -> F64 {
-  F64.from_bits(@magnitude.nearest_double().bits() | (u64(@is_negative) << 63))
+  F64.from_bits(@magnitude.rounded().to_double().bits() | (u64(@is_negative) << 63))
 }
 
 inline fn approximate<n>(function: Function, angle: Reduced<n>) -> Approximation<n> {

@@ -5,6 +5,14 @@ pub spec data Rational { top: Int, bottom: Int } where bottom > 0
 
 pub spec fn Rational.of(whole: Int) -> Rational { Rational { top: whole, bottom: 1 } }
 
+pub spec fn Rational.negated_if(self, should_negate: Bool) -> Rational {
+  Rational { top: if should_negate { -@top } else { @top }, bottom: @bottom }
+}
+
+pub spec fn Rational.minus(self, other: Rational) -> Rational {
+  Rational { top: @top * other.bottom - other.top * @bottom, bottom: @bottom * other.bottom }
+}
+
 pub spec fn Rational.times(self, other: Rational) -> Rational {
   Rational { top: @top * other.top, bottom: @bottom * other.bottom }
 }
@@ -79,4 +87,25 @@ pub proof fn sizes_multiply(a: Int, b: Int, most_a: Int, most_b: Int) {
   mul_nonnegative(most_a - a, most_b + b)
   mul_nonnegative(most_a + a, most_b - b)
   mul_nonnegative(most_a + a, most_b + b)
+}
+
+pub proof fn equality_is_transitive(x: Rational, y: Rational, z: Rational) {
+  require x.is_equal_to(y), y.is_equal_to(z)
+  claim x.is_equal_to(z)
+
+  multiply_both_sides(x.top * y.bottom, y.top * x.bottom, z.bottom)
+  multiply_both_sides(y.top * z.bottom, z.top * y.bottom, x.bottom)
+  scaling_keeps_order(x.top * z.bottom, z.top * x.bottom, y.bottom)
+}
+
+// Multiplying the top and the bottom by the same factor changes nothing.
+pub proof fn factor_cancels(x: Rational, y: Rational, factor: Int) {
+  require x.top == y.top * factor, x.bottom == y.bottom * factor
+  claim x.is_equal_to(y) and y.is_equal_to(x)
+}
+
+pub proof fn common_term_cancels(term: Rational, x: Rational, y: Rational) {
+  claim term.minus(x).minus(term.minus(y)).is_equal_to(y.minus(x))
+
+  factor_cancels(term.minus(x).minus(term.minus(y)), y.minus(x), term.bottom * term.bottom)
 }

@@ -6,13 +6,18 @@
 import ./angle { Angle }
 import ./constants { max_words, quarter_pi, stored_words, two_over_pi }
 import ./estimate { Estimate }
-import ./fraction { Fraction }
+import ./fraction { Fraction, one }
+import ./series { is_remainder }
 
 pub type Quadrant = Int where 0 <= it < 4
 
 // The angle is `quadrant` right angles, plus or minus `remainder` radians, modulo a whole turn.
-// The remainder is below pi/4, its exponent is at most 0, and its fraction is above 0.39.
-pub data Reduced<n> { quadrant: Quadrant, is_negative: Bool, remainder: Estimate<n> }
+pub type Reduced<n> {
+  pub readonly quadrant: Quadrant,
+  pub readonly is_negative: Bool,
+  pub readonly remainder: Estimate<n>,
+}
+  claim is_remainder(@remainder)
 
 // The window of a small angle starts before the point, by up to 1,076 bits.
 const padding_words = 17
@@ -61,25 +66,56 @@ inline fn split<n, m>(turn: Fraction<m>) -> Reduced<n>? {
   quadrant = (turn.words[0] +% (1 << 61)) >> 62
   var offset = turn
   offset.words[0] -%= quadrant << 62
+  prove offset.words[1..] == turn.words[1..]
   is_negative = offset.words[0] >> 63 == 1
+
+  prove offset.words[0] < 1 << 61 or offset.words[0] >= 7 << 61
+  prove if is_negative { 8 * offset.units() >= 7 * one(m) } else { 8 * offset.units() < one(m) }
 
   // This is below 1/8 of a turn, and within 4 units.
   distance = offset.flipped_if(is_negative)
-  remainder = (try leading_words<n, m>(distance)).times(two_pi<n>())
+  leading = try leading_words<n, m>(distance)
+  turn_in_radians = two_pi<n>()
+  remainder = leading.times(turn_in_radians)
+  proof product_grows(
+    one(n),
+    785 * one(n),
+    2 * leading.fraction.units(),
+    1000 * turn_in_radians.fraction.units(),
+  )
+  proof product_grows(
+    leading.fraction.units(),
+    1000 * turn_in_radians.fraction.units(),
+    one(n),
+    786 * one(n),
+  )
   Reduced { quadrant: Int(quadrant), is_negative, remainder }
 }
 
 // Keeps n words of a distance that's within 4 units, from its first 1 bit on. Returns none if it
 // has too few.
 inline fn leading_words<n, m>(distance: Fraction<m>) -> Estimate<n>? {
+  proved require 8 * distance.units() < one(m)
+  claim if result is some(leading) {
+    leading.is_normalized() and -64 * m <= leading.exponent <= -3 and leading.error <= 2
+  }
+
   zeros = distance.leading_zeros()
 
   // With 2 bits to spare, those 4 units are at most one of the remainder's. Dropping the later bits
   // costs another.
   if zeros > 64 * (m - n) - 2 { return none }
+  proof if zeros < 3 {
+    pow2_grows(zeros, 2)
+    mul_monotonic(pow2(zeros), 4, distance.units())
+  }
+
   Estimate { fraction: distance.window<n>(zeros), exponent: -zeros, error: 2 }
 }
 
 inline fn two_pi<n>() -> Estimate<n> {
+  claim 785 * one(n) <= 1000 * result.fraction.units() <= 786 * one(n)
+  claim result.exponent == 3 and result.error <= 1
+
   Estimate { fraction: quarter_pi.first_words<n>(), exponent: 3, error: 1 }
 }

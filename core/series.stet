@@ -1,7 +1,14 @@
 // The Taylor series of sine and cosine, for an angle from 0 to pi/4.
+part proofs/series
+
 import ./constants { max_words }
 import ./estimate { Estimate }
-import ./fraction { Fraction }
+import ./fraction { Fraction, one }
+import ./rational {
+  Rational, common_term_cancels, equality_is_transitive, equals_are_within, factor_cancels,
+  sizes_multiply,
+}
+import ./truth { Terms, factorial, taylor, taylor_cosine, taylor_sine }
 
 // For each number of words, the terms it takes for the first one left out to be under 1/4 of a
 // unit.
@@ -24,22 +31,109 @@ fn make_inverse_factorials() -> [Fraction<max_words>; coefficient_count] {
   items
 }
 
+// What the series needs of an angle. Its fraction is from 0.39 to just over pi/4.
+pub spec fn is_remainder<n>(angle: Estimate<n>) -> Bool {
+  -64 * 64 <= angle.exponent <= 0
+    and angle.error <= 5
+    and 390 * one(n) <= 1000 * angle.fraction.units() <= 786 * one(n)
+}
+
 // Returns the angle's sine or else its cosine, normalized. The angle is a reduction's remainder.
 pub inline fn sine_or_cosine<n>(angle: Estimate<n>, is_sine: Bool) -> Estimate<n> {
-  series = sum_series(angle.times(angle).with_exponent(0), first: Int(is_sine))
-  if is_sine { series.times(angle).normalized() } else { series }
+  proved require is_remainder(angle)
+  claim result.is_normalized() and result.error <= 34 and angle.exponent - 1 <= result.exponent <= 0
+  claim every x: Rational {
+    every terms: Terms {
+      if angle.covers(x) {
+        result.covers(
+          if is_sine { taylor_sine(x, terms.count) } else { taylor_cosine(x, terms.count) }
+        )
+      }
+    }
+  }
+
+  square = angle.times(angle).with_exponent(0)
+  proof product_grows(
+    1000 * angle.fraction.units(),
+    1000 * angle.fraction.units(),
+    786 * one(n),
+    786 * one(n),
+  )
+  prove square.fraction.units() <= angle.fraction.units() * angle.fraction.units() / one(n)
+  prove every x: Rational {
+    if angle.covers(x) { square.covers(x.times(x)) and x.times(x).top >= 0 }
+  }
+
+  series = sum_series(square, first: Int(is_sine))
+  prove every x: Rational {
+    every terms: Terms {
+      if angle.covers(x) { series.covers(taylor(Int(is_sine), x.times(x), terms.count)) }
+    }
+  } by {
+    prove square.covers(x.times(x))
+  }
+
+  proof product_grows(
+    69 * one(n),
+    390 * one(n),
+    100 * series.fraction.units(),
+    1000 * angle.fraction.units(),
+  )
+  if not is_sine { return series }
+  sine = series.times(angle)
+  prove every x: Rational {
+    every terms: Terms {
+      if angle.covers(x) { sine.covers(taylor_sine(x, terms.count)) }
+    }
+  } by {
+    prove series.covers(taylor(1, x.times(x), terms.count))
+  }
+
+  sine.normalized()
 }
 
 // Given x^2, sums cos x = 1/0! - x^2/2! + ... if `first` is 0, or sin x / x = 1/1! - x^2/3! + ...
 // if it's 1, by Horner's rule.
 inline fn sum_series<n>(square: Estimate<n>, first: Int) -> Estimate<n> {
-  var sum = inverse_factorials[first + 2 * (term_counts[n] - 1)].first_words<n>()
+  proved require 0 <= first <= 1,
+    square.exponent == 0,
+    1000 * square.fraction.units() <= 618 * one(n)
+  claim 100 * result.fraction.units() >= 69 * one(n)
+  claim result.exponent == 0 and 2 * result.error <= 7 + square.error
+  claim every y: Rational {
+    every terms: Terms {
+      if square.covers(y) and y.top >= 0 { result.covers(taylor(first, y, terms.count)) }
+    }
+  } by {
+    sum_is_covered(square, result, first, y, terms)
+  }
+
+  spec computed = Rational { top: square.fraction.units(), bottom: one(n) }
+  var sum = coefficient<n>(first + 2 * (term_counts[n] - 1))
+  proof step_is_close(first + 2 * (term_counts[n] - 1), computed, 0, 0, sum.units())
   for term in reverse 0..term_counts[n] - 1 {
-    sum = inverse_factorials[first + 2 * term].first_words<n>().minus(sum.times(square.fraction))
+    invariant is_close(sum.units(), first + 2 * term, computed, term_counts[n] - term)
+
+    proof step_is_close(
+      first + 2 * term,
+      computed,
+      term_counts[n] - term - 1,
+      sum.units(),
+      coefficient<n>(first + 2 * term).units(),
+    )
+    sum = coefficient<n>(first + 2 * term).minus(sum.times(square.fraction))
   }
 
   // A step subtracts one rounded-down number from another, so it's off by at most a unit, and each
   // later step multiplies that by x^2 < 0.62. That adds up to under 2.7 units, or 3 with the terms
   // left out. The sum also moves by at most half as much as x^2 does.
   Estimate { fraction: sum, exponent: 0, error: 3 + (square.error + 1) / 2 }
+}
+
+// Returns 1/k!, low by at most a unit.
+inline fn coefficient<n>(k: Int) -> Fraction<n> {
+  proved require 0 <= k < coefficient_count
+  claim result.units() == (one(n) - 1) / factorial(k) by { cases k }
+
+  inverse_factorials[k].first_words<n>()
 }

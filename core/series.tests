@@ -1,10 +1,10 @@
 import big
 import random
 import ../tests/exact { Ratio, covers, power_of_two, quotient, units, whole }
-import ../tests/reference { pi, precision, taylor }
+import ../tests/reference { pi, precision }
 import ./constants { quarter_pi }
 
-fn factorial(k: Int) -> big.Integer {
+fn big_factorial(k: Int) -> big.Integer {
   var product = whole(1)
   for factor in 1..=k { product = product.mul_int(factor) }
   product
@@ -13,7 +13,7 @@ fn factorial(k: Int) -> big.Integer {
 test "each coefficient is 1/k!, low by at most a unit" {
   almost_one = power_of_two(64 * max_words).sub_int(1)
   for k, coefficient in inverse_factorials {
-    expect units(coefficient) == quotient(almost_one, factorial(k))
+    expect units(coefficient) == quotient(almost_one, big_factorial(k))
   }
 }
 
@@ -21,7 +21,9 @@ test "the first term that's left out is under a quarter of a unit" {
   above_quarter_pi = pi.shr(2 + precision - 64).add_int(1)  // Scaled by 2^64.
   for words in 1..=max_words {
     power = 2 * term_counts[words]
-    expect above_quarter_pi.pow(power).shl(64 * words + 2).compare(factorial(power).shl(64 * power))
+    expect above_quarter_pi.pow(power)
+        .shl(64 * words + 2)
+        .compare(big_factorial(power).shl(64 * power))
       < 0
   }
 }
@@ -34,7 +36,7 @@ fn check<n>(fraction: Fraction<max_words>, exponent: Int, error: Int) {
     expect estimate.is_normalized()
     for offset in [-error, error] {
       x = units(angle.fraction).add_int(offset).shl(precision + exponent - 64 * n)
-      expect covers(estimate, Ratio.scaled(taylor(x, Int(is_sine)), -precision))
+      expect covers(estimate, Ratio.scaled(reference.taylor(x, Int(is_sine)), -precision))
     }
   }
 }
@@ -62,8 +64,8 @@ test "the bound holds for the largest remainder, and for tiny ones" {
 fn check_sum<n>(root: u64, error: Int) {
   x = whole(root).shl(precision - 32)
   square = Fraction { words: [root * root, 0, 0, 0] }.first_words<n>()
-  cosine = Ratio.scaled(taylor(x, 0), -precision)
-  sine_over_x = Ratio { top: taylor(x, 1), bottom: x }
+  cosine = Ratio.scaled(reference.taylor(x, 0), -precision)
+  sine_over_x = Ratio { top: reference.taylor(x, 1), bottom: x }
   offset = Fraction<n>.of_units(u64(error))
   for fraction in [square.plus(offset), square.minus(offset)] {
     estimate = Estimate { fraction, exponent: 0, error }

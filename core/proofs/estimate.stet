@@ -222,3 +222,60 @@ proof fn quotient_is_covered<n>(
     quotient.error,
   )
 }
+
+proof fn rounding_is_close<n>(estimate: Estimate<n>, rounded: Rounded, x: Rational) {
+  spec units = estimate.fraction.units()
+
+  require estimate.covers(x), estimate.is_normalized(), rounded.exponent == estimate.exponent - 53
+  require rounded.significand == (units + last_place(n) / 2) / last_place(n)
+
+  claim rounded.is_within_one_place(x)
+  claim estimate.reaches_midpoint() or rounded.is_nearest_to(x)
+
+  // A quarter of a place is 2^(64 n - 55) units.
+  quarter_places = x.scaled(2 - rounded.exponent)
+  scaling_twice(x, 2 - rounded.exponent, 64 * n - 55)
+  equals_are_within(
+    x.scaled(64 * n - estimate.exponent),
+    quarter_places.scaled(64 * n - 55),
+    units,
+    estimate.error,
+  )
+  quarter = last_place(n) / 4
+  prove (units - estimate.error) * quarter_places.bottom
+    <= quarter_places.top * quarter
+    <= (units + estimate.error) * quarter_places.bottom
+  middle = 4 * rounded.significand
+  widest_gap_below = if rounded.significand == 1 << 52 { 1 } else { 4 }
+  ends_are_inside(
+    quarter_places,
+    quarter,
+    units,
+    estimate.error,
+    middle - widest_gap_below,
+    middle + 4,
+  )
+  if not estimate.reaches_midpoint() {
+    prove (units + last_place(n) / 2) % last_place(n) > estimate.error by {
+      cases units % last_place(n) < last_place(n) / 2
+    }
+
+    prove (units + last_place(n) / 2) % last_place(n) + estimate.error < last_place(n) by {
+      cases units % last_place(n) < last_place(n) / 2
+    }
+
+    gap_below = if rounded.significand == 1 << 52 { 1 } else { 2 }
+    ends_are_inside(quarter_places, quarter, units, estimate.error, middle - gap_below, middle + 2)
+  }
+}
+
+proof fn ends_are_inside(x: Rational, scale: Int, center: Int, error: Int, low: Int, high: Int) {
+  require scale > 0, (center - error) * x.bottom <= x.top * scale <= (center + error) * x.bottom
+  require low * scale < center - error, center + error < high * scale
+  claim low * x.bottom < x.top < high * x.bottom
+
+  scaling_keeps_order(low * scale, center - error, x.bottom)
+  scaling_keeps_order(center + error, high * scale, x.bottom)
+  scaling_keeps_order(low * x.bottom, x.top, scale)
+  scaling_keeps_order(x.top, high * x.bottom, scale)
+}
