@@ -1,8 +1,12 @@
 // An angle that's the exact sum of two finite doubles.
+import ./rational { Rational }
+import ./truth { exact_sum }
 
 // If the sum is in a double's range, then `high` is the double nearest to it. If it isn't, both
 // parts are huge. So an angle is tiny or zero just when its `high` is.
 pub type Angle { pub readonly high: F64, pub readonly low: F64 }
+
+pub spec fn Angle.exact(self) -> Rational { exact_sum(@high, @low) }
 
 // Returns none for an infinity or a NaN.
 pub inline fn Angle.of(value: F64) -> Angle? {

@@ -1,5 +1,6 @@
 // The stored bits of 2/pi, and pi/4, which is worked out from them when the package is built.
-import ./fraction { Fraction }
+import ./fraction { Fraction, one }
+import ./rational { Rational }
 
 // Enough for the widest window of the largest double.
 pub const stored_words = 55
@@ -22,6 +23,21 @@ pub const two_over_pi = Fraction<stored_words> {
     0xcdc4_ef09_366c_d43f, 0x5dd7_de16_de3b_5892, 0x9bde_2822_d2e8_8628, 0x4d58_e232_cac6_16e3,
     0x08cb_7de0_50c0_17a7, 0x1df3_5be0_1834_132e, 0x6212_8301_4883_5b8e,
   ],
+}
+
+// Whether 2/pi would have the stored bits. The claims hold for every such number, and a test shows
+// that the real pi is among them.
+pub spec fn could_be_pi(pi: Rational) -> Bool {
+  opaque
+  stored_bits() * pi.top <= 2 * one(stored_words) * pi.bottom <= (stored_bits() + 1) * pi.top
+}
+
+pub spec fn stored_bits() -> Int {
+  opaque
+
+  claim result > 0
+
+  two_over_pi.units()
 }
 
 // The most words that a series is summed in.

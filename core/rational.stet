@@ -30,6 +30,11 @@ pub spec fn Rational.over(self, other: Rational) -> Rational {
   Rational.of(0)
 }
 
+// What's left after taking away the nearest whole number. It's from -1/2 up to 1/2.
+pub spec fn Rational.past_nearest_whole(self) -> Rational {
+  Rational { top: @top - (2 * @top + @bottom).floor_div(2 * @bottom) * @bottom, bottom: @bottom }
+}
+
 // This times 2^exponent, for an exponent of either sign. `pow2` of a negative number is 1.
 pub spec fn Rational.scaled(self, exponent: Int) -> Rational {
   Rational { top: @top * pow2(exponent), bottom: @bottom * pow2(-exponent) }

@@ -3,11 +3,17 @@
 // A double is a whole number times 2^exponent. When that's multiplied by 2/pi, the early bits of
 // 2/pi add only whole turns, and the late ones too little to matter. So only a window of them is
 // used. The exponent says where the window is, and the work is the same for any size of angle.
+part proofs/reduction
+
 import ./angle { Angle }
-import ./constants { max_words, quarter_pi, stored_words, two_over_pi }
+import ./constants { could_be_pi, max_words, quarter_pi, stored_bits, stored_words, two_over_pi }
 import ./estimate { Estimate }
-import ./fraction { Fraction, one }
+import ./fraction {
+  Fraction, common_factor_cancels, one, one_of_sum, value_of, value_splits, zeros_are_zero,
+}
+import ./rational { Rational, equals_are_within, scaling_twice, sizes_multiply }
 import ./series { is_remainder }
+import ./truth { multiple_of_least, radians_past, turns_past, whole_turn }
 
 pub type Quadrant = Int where 0 <= it < 4
 
@@ -18,6 +24,11 @@ pub type Reduced<n> {
   pub readonly remainder: Estimate<n>,
 }
   claim is_remainder(@remainder)
+
+// Whether the remainder's bound covers what's really left of the angle after `quadrant`.
+pub spec fn Reduced.is_reduction_of(self, angle: Rational, pi: Rational) -> Bool {
+  @remainder.covers(radians_past(angle, @quadrant, pi).negated_if(@is_negative))
+}
 
 // The window of a small angle starts before the point, by up to 1,076 bits.
 const padding_words = 17
@@ -32,9 +43,21 @@ fn with_padding(bits: Fraction<stored_words>) -> Fraction<padding_words + stored
 // Reduces in m words, and returns a remainder of n. Near a multiple of a right angle the leading
 // bits cancel, and if they take up the spare words, the result is none.
 pub inline fn reduce<n, m>(angle: Angle) -> Reduced<n>? {
-  var turn = turns<m>(angle.high)
-  if angle.low != 0.0 { turn = turn.plus(turns<m>(angle.low)) }
-  split<n, m>(turn)
+  claim if result is some(reduced) {
+    every pi: Rational {
+      if could_be_pi(pi) { reduced.is_reduction_of(angle.exact(), pi) }
+    }
+  }
+
+  turn = turns_of_sum<m>(angle)
+  reduced = try split<n, m>(turn)
+  prove every pi: Rational {
+    if could_be_pi(pi) { reduced.is_reduction_of(angle.exact(), pi) }
+  } by {
+    stored_bits_are_enough(angle, turn.units(), m, pi)
+  }
+
+  reduced
 }
 
 // No sum of two doubles but 0 is within 2^-2110 of a multiple of a right angle, so 34 spare words
@@ -47,8 +70,32 @@ pub inline fn reduce_fully(angle: Angle) -> Reduced<max_words> {
     else panic("no angle is this close to a right angle's multiple")
 }
 
+// Returns angle / (2 pi) modulo 1, within 2.002 units.
+inline fn turns_of_sum<m>(angle: Angle) -> Fraction<m> {
+  claim is_turn_of(angle.exact().top, result.units(), m, thousandths: 2002)
+
+  high = turns<m>(angle.high)
+  if angle.low == 0.0 {
+    prove multiple_of_least(angle.low) == 0
+    proof adding_nothing(multiple_of_least(angle.high), high.units(), m)
+    return high
+  }
+
+  low = turns<m>(angle.low)
+  proof turns_add(
+    multiple_of_least(angle.high),
+    multiple_of_least(angle.low),
+    high.units(),
+    low.units(),
+    m,
+  )
+  high.plus(low)
+}
+
 // Returns angle / (2 pi) modulo 1, within 1.001 units.
 inline fn turns<m>(angle: F64) -> Fraction<m> {
+  claim is_turn_of(multiple_of_least(angle), result.units(), m, thousandths: 1001)
+
   bits = angle.bits()
   biased_exponent = Int((bits >> 52) & 0x7ff)
   significand = (bits & ((1 << 52) - 1)) | (u64(biased_exponent > 0) << 52)
@@ -57,20 +104,39 @@ inline fn turns<m>(angle: F64) -> Fraction<m> {
   // A turn is four right angles, so the window starts 2 bits early. It has an extra word, because
   // the significand multiplies its error by up to 2^53.
   window = padded_bits.window<m + 1>(64 * padding_words + exponent - 2)
-  (_, product) = window.times_whole(significand)
+  (_carry, product) = window.times_whole(significand)
+  proof {
+    size = significand * pow2(exponent + 1074)
+    prove significand == bits % (1 << 52) + if biased_exponent > 0 { 1 << 52 } else { 0 }
+    prove multiple_of_least(angle) == if bits >> 63 == 1 { -size } else { size }
+    padding_adds_nothing()
+    window_is_enough(significand, exponent + 1074, m, _carry, product.units())
+  }
+
   product.first_words<m>().flipped_if(bits >> 63 == 1)
 }
 
 // Splits a fraction of a turn, which is within 3 units, at the nearest right angle.
 inline fn split<n, m>(turn: Fraction<m>) -> Reduced<n>? {
+  claim if result is some(reduced) {
+    every exact: Rational {
+      every pi: Rational {
+        if is_near(exact, turn.units(), m) and could_be_pi(pi) {
+          reduced.remainder.covers(
+            turns_past(exact, reduced.quadrant)
+              .times(whole_turn(pi))
+              .negated_if(reduced.is_negative)
+          )
+        }
+      }
+    }
+  }
+
   quadrant = (turn.words[0] +% (1 << 61)) >> 62
   var offset = turn
   offset.words[0] -%= quadrant << 62
-  prove offset.words[1..] == turn.words[1..]
+  proof taking_right_angles(turn.words, offset.words, quadrant)
   is_negative = offset.words[0] >> 63 == 1
-
-  prove offset.words[0] < 1 << 61 or offset.words[0] >= 7 << 61
-  prove if is_negative { 8 * offset.units() >= 7 * one(m) } else { 8 * offset.units() < one(m) }
 
   // This is below 1/8 of a turn, and within 4 units.
   distance = offset.flipped_if(is_negative)
@@ -89,6 +155,20 @@ inline fn split<n, m>(turn: Fraction<m>) -> Reduced<n>? {
     one(n),
     786 * one(n),
   )
+  prove every exact: Rational {
+    every pi: Rational {
+      if is_near(exact, turn.units(), m) and could_be_pi(pi) {
+        remainder.covers(turns_past(exact, quadrant).times(whole_turn(pi)).negated_if(is_negative))
+      }
+    }
+  } by {
+    past = turns_past(exact, quadrant)
+    distance_is_close(exact, turn.units(), offset.units(), quadrant, is_negative, m)
+    prove leading.covers(past.negated_if(is_negative)) and turn_in_radians.covers(whole_turn(pi))
+    prove past.negated_if(is_negative).times(whole_turn(pi))
+      == past.times(whole_turn(pi)).negated_if(is_negative)
+  }
+
   Reduced { quadrant: Int(quadrant), is_negative, remainder }
 }
 
@@ -98,6 +178,12 @@ inline fn leading_words<n, m>(distance: Fraction<m>) -> Estimate<n>? {
   proved require 8 * distance.units() < one(m)
   claim if result is some(leading) {
     leading.is_normalized() and -64 * m <= leading.exponent <= -3 and leading.error <= 2
+  }
+
+  claim if result is some(leading) {
+    every x: Rational {
+      if is_distance(x, distance.units(), m) { leading.covers(x) }
+    }
   }
 
   zeros = distance.leading_zeros()
@@ -110,12 +196,24 @@ inline fn leading_words<n, m>(distance: Fraction<m>) -> Estimate<n>? {
     mul_monotonic(pow2(zeros), 4, distance.units())
   }
 
-  Estimate { fraction: distance.window<n>(zeros), exponent: -zeros, error: 2 }
+  leading = Estimate { fraction: distance.window<n>(zeros), exponent: -zeros, error: 2 }
+  prove every x: Rational {
+    if is_distance(x, distance.units(), m) { leading.covers(x) }
+  } by {
+    leading_words_are_close(x, distance.units(), zeros, n, m)
+  }
+
+  leading
 }
 
 inline fn two_pi<n>() -> Estimate<n> {
   claim 785 * one(n) <= 1000 * result.fraction.units() <= 786 * one(n)
   claim result.exponent == 3 and result.error <= 1
+  claim every pi: Rational {
+    if could_be_pi(pi) { result.covers(whole_turn(pi)) }
+  } by {
+    two_pi_is_close(pi, n)
+  }
 
   Estimate { fraction: quarter_pi.first_words<n>(), exponent: 3, error: 1 }
 }

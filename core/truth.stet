@@ -2,6 +2,36 @@
 // the package's arithmetic.
 import ./rational { Rational }
 
+// A finite double's exact value, as a multiple of 2^-1074. This is IEEE 754's definition.
+pub spec fn multiple_of_least(x: F64) -> Int {
+  biased_exponent = Int(x.bits() / (1 << 52) % (1 << 11))
+  stored = Int(x.bits() % (1 << 52))
+  size = if biased_exponent == 0 {
+    stored
+  } else {
+    ((1 << 52) + stored) * pow2(biased_exponent - 1)
+  }
+
+  if x.bits() >= 1 << 63 { -size } else { size }
+}
+
+// The exact sum of two finite doubles.
+pub spec fn exact_sum(a: F64, b: F64) -> Rational {
+  Rational { top: multiple_of_least(a) + multiple_of_least(b), bottom: pow2(1074) }
+}
+
+pub spec fn whole_turn(pi: Rational) -> Rational { Rational { top: 2 * pi.top, bottom: pi.bottom } }
+
+// How far a number of turns is past so many right angles, leaving out whole turns.
+pub spec fn turns_past(turns: Rational, right_angles: Int) -> Rational {
+  turns.minus(Rational { top: right_angles, bottom: 4 }).past_nearest_whole()
+}
+
+// The same in radians, which is the angle less some multiple of pi/2.
+pub spec fn radians_past(angle: Rational, right_angles: Int, pi: Rational) -> Rational {
+  turns_past(angle.over(whole_turn(pi)), right_angles).times(whole_turn(pi))
+}
+
 pub spec fn factorial(k: Int) -> Int {
   claim result >= 1
 

@@ -15,7 +15,7 @@ proof fn one_more_word(count: Int) {
   pow2_of_sum(64 * count, 64)
 }
 
-proof fn value_splits(words: [u64], at: Int) {
+pub proof fn value_splits(words: [u64], at: Int) {
   require 0 <= at <= words.size
   claim value_of(words) == value_of(words[..at]) * one(words.size - at) + value_of(words[at..])
 
