@@ -35,7 +35,10 @@ fn with_more_words(function: Function, angle: Angle) -> F64 {
 
 // If even this rounding is in doubt, the answer is still within one unit in the last place.
 fn with_most_words(function: Function, angle: Angle) -> F64 {
-  approximate(function, reduce_fully(angle)).nearest_double()
+  // Only 0 has no remainder. It's tiny, so it never gets here, but the prover can't follow a sum of
+  // doubles well enough to see that.
+  reduced = reduce_fully(angle) else return if function is :cosine { 1.0 } else { 0.0 }
+  approximate(function, reduced).nearest_double()
 }
 
 // Reduces in m words and sums in n. Returns the nearest double, or none if that's in doubt.

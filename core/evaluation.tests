@@ -18,7 +18,7 @@ fn check_every_attempt(high: F64, low: F64 = 0.0) {
     function = Function.all[i]
     check_bound(function, reduce<1, 2>(angle), expected)
     check_bound(function, reduce<2, 4>(angle), expected)
-    check_bound<max_words>(function, reduce_fully(angle), expected)
+    check_bound(function, reduce_fully(angle), expected)
     expect with_most_words(function, angle) == expected.nearest_double()
   }
 }
@@ -59,4 +59,9 @@ test "a rounding that two words leave in doubt is settled by four" {
   expect settled<2, 4>(function, angle) is none
   expect settled<max_words, most_words>(function, angle) == expected
   expect evaluate(function, angle) == expected
+}
+
+test "the last attempt is right even for an angle of 0" {
+  expect reduce_fully(finite(0.0)) is none
+  expect Function.all.map(function => with_most_words(function, finite(0.0))) == [0.0, 1.0, 0.0]
 }

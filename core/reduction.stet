@@ -3,7 +3,7 @@
 // A double is a whole number times 2^exponent. When that's multiplied by 2/pi, the early bits of
 // 2/pi add only whole turns, and the late ones too little to matter. So only a window of them is
 // used. The exponent says where the window is, and the work is the same for any size of angle.
-part proofs/reduction
+part proofs/reduction, proofs/closeness
 
 import ./angle { Angle }
 import ./constants { could_be_pi, max_words, quarter_pi, stored_bits, stored_words, two_over_pi }
@@ -43,6 +43,7 @@ fn with_padding(bits: Fraction<stored_words>) -> Fraction<padding_words + stored
 // Reduces in m words, and returns a remainder of n. Near a multiple of a right angle the leading
 // bits cancel, and if they take up the spare words, the result is none.
 pub inline fn reduce<n, m>(angle: Angle) -> Reduced<n>? {
+  claim if m - n >= 34 and angle.exact().top != 0 { result is not none }
   claim if result is some(reduced) {
     every pi: Rational {
       if could_be_pi(pi) { reduced.is_reduction_of(angle.exact(), pi) }
@@ -50,6 +51,10 @@ pub inline fn reduce<n, m>(angle: Angle) -> Reduced<n>? {
   }
 
   turn = turns_of_sum<m>(angle)
+  proof if m - n >= 34 and angle.exact().top != 0 {
+    spare_words_are_enough(angle, turn.units(), n, m)
+  }
+
   reduced = try split<n, m>(turn)
   prove every pi: Rational {
     if could_be_pi(pi) { reduced.is_reduction_of(angle.exact(), pi) }
@@ -64,10 +69,11 @@ pub inline fn reduce<n, m>(angle: Angle) -> Reduced<n>? {
 // are always enough.
 pub const most_words = max_words + 34
 
-// Reduces in so many words that it never has to give up.
-pub inline fn reduce_fully(angle: Angle) -> Reduced<max_words> {
+// Reduces in so many words that only an angle of exactly 0 has no remainder.
+pub inline fn reduce_fully(angle: Angle) -> Reduced<max_words>? {
+  claim if result is none { angle.exact().top == 0 }
+
   reduce<max_words, most_words>(angle)
-    else panic("no angle is this close to a right angle's multiple")
 }
 
 // Returns angle / (2 pi) modulo 1, within 2.002 units.
@@ -118,6 +124,7 @@ inline fn turns<m>(angle: F64) -> Fraction<m> {
 
 // Splits a fraction of a turn, which is within 3 units, at the nearest right angle.
 inline fn split<n, m>(turn: Fraction<m>) -> Reduced<n>? {
+  claim if result is none { is_too_close(turn.units(), n, m) }
   claim if result is some(reduced) {
     every exact: Rational {
       every pi: Rational {
@@ -140,6 +147,10 @@ inline fn split<n, m>(turn: Fraction<m>) -> Reduced<n>? {
 
   // This is below 1/8 of a turn, and within 4 units.
   distance = offset.flipped_if(is_negative)
+  proof if distance.units() < 2 * one(n) {
+    short_distance_is_too_close(turn.units(), offset.units(), Int(quadrant), is_negative, n, m)
+  }
+
   leading = try leading_words<n, m>(distance)
   turn_in_radians = two_pi<n>()
   remainder = leading.times(turn_in_radians)
@@ -176,6 +187,7 @@ inline fn split<n, m>(turn: Fraction<m>) -> Reduced<n>? {
 // has too few.
 inline fn leading_words<n, m>(distance: Fraction<m>) -> Estimate<n>? {
   proved require 8 * distance.units() < one(m)
+  claim if result is none { distance.units() < 2 * one(n) }
   claim if result is some(leading) {
     leading.is_normalized() and -64 * m <= leading.exponent <= -3 and leading.error <= 2
   }
@@ -190,7 +202,11 @@ inline fn leading_words<n, m>(distance: Fraction<m>) -> Estimate<n>? {
 
   // With 2 bits to spare, those 4 units are at most one of the remainder's. Dropping the later bits
   // costs another.
-  if zeros > 64 * (m - n) - 2 { return none }
+  if zeros > 64 * (m - n) - 2 {
+    proof many_zeros_leave_little(distance.units(), zeros, n, m)
+    return none
+  }
+
   proof if zeros < 3 {
     pow2_grows(zeros, 2)
     mul_monotonic(pow2(zeros), 4, distance.units())
