@@ -5,7 +5,10 @@ import ../tests/reference { scaled }
 fn check_sum(a: F64, b: F64) {
   angle = Angle.of_sum(a, b) else panic("both are finite")
   expect scaled(angle.high).add(scaled(angle.low)) == scaled(a).add(scaled(b))
-  expect angle.high == a + b or not (a + b).is_finite()
+  expect angle.nearest == a + b
+  if angle.nearest.is_finite() {
+    expect scaled(angle.nearest).add(scaled(angle.rounding_error())) == scaled(a).add(scaled(b))
+  }
 }
 
 test "a sum loses no digit" (seed: u64) {

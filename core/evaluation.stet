@@ -11,22 +11,22 @@ const tiny = F64(1).ldexp(-54)
 // An undefined angle has an undefined result.
 pub inline fn evaluate(function: Function, given: Angle?) -> F64 {
   angle = given else return F64.nan()
-  if angle.high.abs() < tiny { return of_tiny_angle(function, angle) }
+  if angle.nearest.abs() < tiny { return of_tiny_angle(function, angle) }
 
   // One word settles all but a few results in a hundred.
   settled<1, 2>(function, angle) else { with_more_words(function, angle) }
 }
 
 // The sine and tangent of a tiny angle differ from it by under 2^-109 of it. An angle that isn't on
-// a midpoint between doubles is further than that from one, since `low` has only 53 bits. So the
-// difference only ever breaks a tie, which could take the series over 2,000 bits.
+// a midpoint between doubles is further than that from one, since its parts have only 53 bits each.
+// So the difference only ever breaks a tie, which could take the series over 2,000 bits.
 fn of_tiny_angle(function: Function, angle: Angle) -> F64 {
   if function is :cosine { return 1.0 }
-  neighbor = angle.tied_neighbor() else return angle.high
+  neighbor = angle.tied_neighbor() else return angle.nearest
 
   // The tangent is further from 0 than the angle, and the sine is nearer.
-  is_neighbor_further = neighbor.abs() > angle.high.abs()
-  if is_neighbor_further == (function is :tangent) { neighbor } else { angle.high }
+  is_neighbor_further = neighbor.abs() > angle.nearest.abs()
+  if is_neighbor_further == (function is :tangent) { neighbor } else { angle.nearest }
 }
 
 fn with_more_words(function: Function, angle: Angle) -> F64 {
