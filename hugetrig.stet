@@ -5,10 +5,20 @@
 
 pub module
 
+import ./core/accuracy { is_within_one_place }
 import ./core/angle { Angle }
-import ./core/evaluation { evaluate }
+import ./core/evaluation { evaluate, tiny }
+import ./core/truth { exact_sum }
+
+// The accuracy of a tiny angle, below 2^-54, is only tested.
+spec fn needs_series(angle: F64) -> Bool {
+  claim if result { exact_sum(angle, 0.0).top != 0 }
+
+  angle.is_finite() and angle.abs() >= tiny
+}
 
 export fn sin(angle: F64) -> F64 {
+  claim if needs_series(angle) { is_within_one_place(result, :sine, exact_sum(angle, 0.0)) }
   claim if not angle.is_finite() { result.is_nan() }
   claim terminates
   claim never allocates
@@ -18,6 +28,7 @@ export fn sin(angle: F64) -> F64 {
 }
 
 export fn cos(angle: F64) -> F64 {
+  claim if needs_series(angle) { is_within_one_place(result, :cosine, exact_sum(angle, 0.0)) }
   claim if not angle.is_finite() { result.is_nan() }
   claim terminates
   claim never allocates
@@ -27,6 +38,7 @@ export fn cos(angle: F64) -> F64 {
 }
 
 export fn tan(angle: F64) -> F64 {
+  claim if needs_series(angle) { is_within_one_place(result, :tangent, exact_sum(angle, 0.0)) }
   claim if not angle.is_finite() { result.is_nan() }
   claim terminates
   claim never allocates
@@ -39,7 +51,16 @@ export fn tan(angle: F64) -> F64 {
 // small correction to `high`, but any two will do, even if their sum is too large for a double.
 pub data Phase { high: F64, low: F64 }
 
+// Parts that cancel exactly are tiny too, though the prover can't see that.
+spec fn Phase.needs_series(self) -> Bool {
+  @high.is_finite()
+    and @low.is_finite()
+    and (@high + @low).abs() >= tiny
+    and exact_sum(@high, @low).top != 0
+}
+
 export fn Phase.sin(self) -> F64 {
+  claim if @needs_series() { is_within_one_place(result, :sine, exact_sum(@high, @low)) }
   claim if not (@high.is_finite() and @low.is_finite()) { result.is_nan() }
   claim terminates
   claim never allocates
@@ -49,6 +70,7 @@ export fn Phase.sin(self) -> F64 {
 }
 
 export fn Phase.cos(self) -> F64 {
+  claim if @needs_series() { is_within_one_place(result, :cosine, exact_sum(@high, @low)) }
   claim if not (@high.is_finite() and @low.is_finite()) { result.is_nan() }
   claim terminates
   claim never allocates
@@ -58,6 +80,10 @@ export fn Phase.cos(self) -> F64 {
 }
 
 export fn Phase.tan(self) -> F64 {
+  claim if @needs_series() {
+    is_within_one_place(result, :tangent, exact_sum(@high, @low))
+  }
+
   claim if not (@high.is_finite() and @low.is_finite()) { result.is_nan() }
   claim terminates
   claim never allocates

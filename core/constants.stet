@@ -40,6 +40,15 @@ pub spec fn stored_bits() -> Int {
   two_over_pi.units()
 }
 
+// If nothing could be pi, the claims about accuracy would say nothing.
+pub proof fn something_could_be_pi() {
+  spec pi = Rational { top: 2 * one(stored_words), bottom: stored_bits() }
+
+  claim could_be_pi(pi) and pi.times(Rational.of(1_000_000_000)).is_within(3_141_592_654, 1)
+
+  unfold stored_bits()
+}
+
 // The most words that a series is summed in.
 pub const max_words = 4
 

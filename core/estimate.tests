@@ -31,7 +31,14 @@ test "a result's bound covers whatever its operands' bounds allow" (a: Sample, b
 
 fn check_rounding<n>(estimate: Estimate<n>) {
   doubles = ends(estimate).map(end => end.nearest_double())
-  expect doubles.has(estimate.rounded().to_double())
+  if estimate.error == 0 and estimate.is_rounding_in_doubt() {
+    // It's exactly on a midpoint, and rounds up, where the reference would round to even.
+    above = ends(Estimate { ..estimate, error: 1 })[1]
+    expect estimate.rounded().to_double() == above.nearest_double()
+  } else {
+    expect doubles.has(estimate.rounded().to_double())
+  }
+
   expect estimate.is_rounding_in_doubt() or doubles[0] == doubles[1]
 }
 
@@ -56,7 +63,7 @@ fn check_near_midpoint<n>(first_word: u64, error: Error) {
 
 test "the rounding is in doubt exactly when the bound reaches a midpoint" {
   first_word = each(u64(0x8000_0000_0000_0400), 0xabcd_ef01_2345_6c00, 0xffff_ffff_ffff_fc00)
-  error = each(1, 17, 500)
+  error = each(0, 1, 17, 500)
   check_near_midpoint<1>(first_word, error)
   check_near_midpoint<2>(first_word, error)
   check_near_midpoint<4>(first_word, error)

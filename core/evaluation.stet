@@ -1,15 +1,29 @@
 // Puts reduction and the series together, and tries again with more words when in doubt.
+part proofs/evaluation
+
+import ./accuracy { Answer, is_nearer_than, is_nearest, is_within_one_place }
 import ./angle { Angle }
+import ./constants { could_be_pi }
 import ./estimate { Estimate }
+import ./rational { Rational }
 import ./reduction { Reduced, reduce, reduce_fully }
-import ./series { sine_or_cosine }
+import ./rounded { Rounded }
+import ./series { is_from_series, sine_or_cosine }
+import ./truth {
+  Function, Terms, radians_past, shifted_sine, taylor_cosine, taylor_sine, true_value,
+}
 
-pub type Function = sine | cosine | tangent
-
-const tiny = F64(1).ldexp(-54)
+pub const tiny = F64(1).ldexp(-54)
 
 // An undefined angle has an undefined result.
 pub inline fn evaluate(function: Function, given: Angle?) -> F64 {
+  claim if given is none { result.is_nan() }
+  claim if given is some(angle) and angle.nearest.abs() >= tiny and angle.exact().top != 0 {
+    is_within_one_place(result, function, angle.exact())
+      and (is_nearest(result, function, angle.exact())
+        or identical(result, with_most_words(function, angle)))
+  }
+
   angle = given else return F64.nan()
   if angle.nearest.abs() < tiny { return of_tiny_angle(function, angle) }
 
@@ -30,44 +44,115 @@ fn of_tiny_angle(function: Function, angle: Angle) -> F64 {
 }
 
 fn with_more_words(function: Function, angle: Angle) -> F64 {
+  claim if angle.exact().top != 0 { is_within_one_place(result, function, angle.exact()) }
+  claim is_nearest(result, function, angle.exact())
+    or identical(result, with_most_words(function, angle))
+
   settled<2, 4>(function, angle) else { with_most_words(function, angle) }
 }
 
 // If even this rounding is in doubt, the answer is still within one unit in the last place.
 fn with_most_words(function: Function, angle: Angle) -> F64 {
+  claim if angle.exact().top != 0 { is_within_one_place(result, function, angle.exact()) }
+
   // Only 0 has no remainder. It's tiny, so it never gets here, but the prover can't follow a sum of
   // doubles well enough to see that.
   reduced = reduce_fully(angle) else return if function is :cosine { 1.0 } else { 0.0 }
-  approximate(function, reduced).nearest_double()
+  approximation = approximate(function, reduced)
+  rounded = approximation.magnitude.rounded()
+  proof rounding_is_accurate(
+    function,
+    angle.exact(),
+    reduced,
+    approximation,
+    rounded,
+    half_places: 2,
+  )
+  rounded.to_double(approximation.is_negative)
 }
 
 // Reduces in m words and sums in n. Returns the nearest double, or none if that's in doubt.
 inline fn settled<n, m>(function: Function, angle: Angle) -> F64? {
-  approximation = approximate(function, try reduce<n, m>(angle))
-  if approximation.magnitude.is_rounding_in_doubt() { none } else { approximation.nearest_double() }
+  claim if result is some(value) {
+    is_nearest(value, function, angle.exact())
+      and is_within_one_place(value, function, angle.exact())
+  }
+
+  reduced = try reduce<n, m>(angle)
+  approximation = approximate(function, reduced)
+  if approximation.magnitude.is_rounding_in_doubt() { return none }
+  rounded = approximation.magnitude.rounded()
+  proof rounding_is_accurate(
+    function,
+    angle.exact(),
+    reduced,
+    approximation,
+    rounded,
+    half_places: 1,
+  )
+  proof rounding_is_accurate(
+    function,
+    angle.exact(),
+    reduced,
+    approximation,
+    rounded,
+    half_places: 2,
+  )
+  rounded.to_double(approximation.is_negative)
 }
 
 type Approximation<n> { is_negative: Bool, magnitude: Estimate<n> }
 
-inline fn Approximation.nearest_double(self) -> F64 {
-  F64.from_bits(@magnitude.rounded().to_double().bits() | (u64(@is_negative) << 63))
+spec fn Approximation.covers(self, x: Rational) -> Bool {
+  @magnitude.covers(x.negated_if(@is_negative))
 }
 
 inline fn approximate<n>(function: Function, angle: Reduced<n>) -> Approximation<n> {
+  claim result.magnitude.is_normalized()
+  claim every r: Rational {
+    every terms: Terms {
+      if angle.covers(r) {
+        result.covers(true_value(function, r, angle.quadrant, terms))
+      }
+    }
+  }
+
   match function {
     :sine => sine(angle, right_angles_ahead: 0)
     :cosine => sine(angle, right_angles_ahead: 1)
-    :tangent => {
-      top = sine(angle, right_angles_ahead: 0)
-      bottom = sine(angle, right_angles_ahead: 1)
-      magnitude = top.magnitude.over(bottom.magnitude).normalized()
-      Approximation { is_negative: top.is_negative != bottom.is_negative, magnitude }
-    }
+    :tangent => sine(angle, right_angles_ahead: 0).over(sine(angle, right_angles_ahead: 1))
   }
+}
+
+inline fn Approximation.over(self, divisor: Approximation<n>) -> Approximation<n> {
+  proved require is_from_series(@magnitude), is_from_series(divisor.magnitude)
+  claim result.magnitude.is_normalized()
+  claim every x: Rational {
+    every y: Rational {
+      if @covers(x) and divisor.covers(y) { result.covers(x.over(y)) }
+    }
+  } by {
+    signs_divide(x, y, @is_negative, divisor.is_negative)
+  }
+
+  magnitude = @magnitude.over(divisor.magnitude).normalized()
+  Approximation { is_negative: @is_negative != divisor.is_negative, magnitude }
 }
 
 // In quadrants 0 to 3, the sine is sin r, cos r, -sin r and -cos r, for the signed remainder r.
 inline fn sine<n>(angle: Reduced<n>, right_angles_ahead: Int) -> Approximation<n> {
+  proved require 0 <= right_angles_ahead <= 1
+  claim is_from_series(result.magnitude)
+  claim every r: Rational {
+    every terms: Terms {
+      if angle.covers(r) {
+        result.covers(shifted_sine(r, angle.quadrant + right_angles_ahead, terms))
+      }
+    }
+  } by {
+    sine_is_odd_and_cosine_even(r, angle.is_negative, terms)
+  }
+
   quadrant = (angle.quadrant + right_angles_ahead) % 4
   is_sine = quadrant % 2 == 0
   Approximation {

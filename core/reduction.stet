@@ -25,9 +25,14 @@ pub type Reduced<n> {
 }
   claim is_remainder(@remainder)
 
-// Whether the remainder's bound covers what's really left of the angle after `quadrant`.
+// Whether the signed remainder r is inside the bound.
+pub spec fn Reduced.covers(self, r: Rational) -> Bool {
+  @remainder.covers(r.negated_if(@is_negative))
+}
+
+// Whether the bound covers what's really left of the angle after `quadrant` right angles.
 pub spec fn Reduced.is_reduction_of(self, angle: Rational, pi: Rational) -> Bool {
-  @remainder.covers(radians_past(angle, @quadrant, pi).negated_if(@is_negative))
+  @covers(radians_past(angle, @quadrant, pi))
 }
 
 // The window of a small angle starts before the point, by up to 1,076 bits.

@@ -38,10 +38,15 @@ pub spec fn is_remainder<n>(angle: Estimate<n>) -> Bool {
     and 390 * one(n) <= 1000 * angle.fraction.units() <= 786 * one(n)
 }
 
+// What a quotient needs of a sine and a cosine, for its own error and exponent to fit.
+pub spec fn is_from_series<n>(value: Estimate<n>) -> Bool {
+  value.is_normalized() and value.error <= 34 and -64 * 64 - 1 <= value.exponent <= 0
+}
+
 // Returns the angle's sine or else its cosine, normalized. The angle is a reduction's remainder.
 pub inline fn sine_or_cosine<n>(angle: Estimate<n>, is_sine: Bool) -> Estimate<n> {
   proved require is_remainder(angle)
-  claim result.is_normalized() and result.error <= 34 and angle.exponent - 1 <= result.exponent <= 0
+  claim is_from_series(result)
   claim every x: Rational {
     every terms: Terms {
       if angle.covers(x) {

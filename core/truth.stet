@@ -1,6 +1,7 @@
-// The true values that claims compare results with. None of this is ever built, and it uses none of
-// the package's arithmetic.
+// The true values that claims compare results with. They use none of the package's arithmetic.
 import ./rational { Rational }
+
+pub type Function = sine | cosine | tangent
 
 // A finite double's exact value, as a multiple of 2^-1074. This is IEEE 754's definition.
 pub spec fn multiple_of_least(x: F64) -> Int {
@@ -54,3 +55,23 @@ pub spec fn taylor_cosine(x: Rational, terms: Int) -> Rational { taylor(0, x.tim
 
 // A claim about the series covers each of its partial sums from the 28th on, and so its limit too.
 pub spec data Terms { count: Int } where count >= 28
+
+// The sine of r plus so many right angles.
+pub spec fn shifted_sine(r: Rational, right_angles: Int, terms: Terms) -> Rational {
+  match right_angles % 4 {
+    0 => taylor_sine(r, terms.count)
+    1 => taylor_cosine(r, terms.count)
+    2 => taylor_sine(r, terms.count).negated_if(true)
+    else => taylor_cosine(r, terms.count).negated_if(true)
+  }
+}
+
+// The function's value at r plus `quadrant` right angles.
+pub spec fn true_value(function: Function, r: Rational, quadrant: Int, terms: Terms) -> Rational {
+  opaque
+  match function {
+    :sine => shifted_sine(r, quadrant, terms)
+    :cosine => shifted_sine(r, quadrant + 1, terms)
+    :tangent => shifted_sine(r, quadrant, terms).over(shifted_sine(r, quadrant + 1, terms))
+  }
+}
