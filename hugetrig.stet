@@ -5,6 +5,8 @@
 
 pub module
 
+must not panic
+
 import ./core/accuracy { is_within_one_place }
 import ./core/angle { Angle }
 import ./core/evaluation { evaluate, tiny }
@@ -20,6 +22,7 @@ spec fn needs_series(angle: F64) -> Bool {
 export fn sin(angle: F64) -> F64 {
   claim if needs_series(angle) { is_within_one_place(result, :sine, exact_sum(angle, 0.0)) }
   claim if not angle.is_finite() { result.is_nan() }
+  claim never panics
   claim terminates
   claim never allocates
   tested claim if angle.is_finite() { -1.0 <= result <= 1.0 }
@@ -30,6 +33,7 @@ export fn sin(angle: F64) -> F64 {
 export fn cos(angle: F64) -> F64 {
   claim if needs_series(angle) { is_within_one_place(result, :cosine, exact_sum(angle, 0.0)) }
   claim if not angle.is_finite() { result.is_nan() }
+  claim never panics
   claim terminates
   claim never allocates
   tested claim if angle.is_finite() { -1.0 <= result <= 1.0 }
@@ -40,6 +44,7 @@ export fn cos(angle: F64) -> F64 {
 export fn tan(angle: F64) -> F64 {
   claim if needs_series(angle) { is_within_one_place(result, :tangent, exact_sum(angle, 0.0)) }
   claim if not angle.is_finite() { result.is_nan() }
+  claim never panics
   claim terminates
   claim never allocates
   tested claim if angle.is_finite() { result.is_finite() }
@@ -62,6 +67,7 @@ spec fn Phase.needs_series(self) -> Bool {
 export fn Phase.sin(self) -> F64 {
   claim if @needs_series() { is_within_one_place(result, :sine, exact_sum(@high, @low)) }
   claim if not (@high.is_finite() and @low.is_finite()) { result.is_nan() }
+  claim never panics
   claim terminates
   claim never allocates
   tested claim if @high.is_finite() and @low.is_finite() { -1.0 <= result <= 1.0 }
@@ -72,6 +78,7 @@ export fn Phase.sin(self) -> F64 {
 export fn Phase.cos(self) -> F64 {
   claim if @needs_series() { is_within_one_place(result, :cosine, exact_sum(@high, @low)) }
   claim if not (@high.is_finite() and @low.is_finite()) { result.is_nan() }
+  claim never panics
   claim terminates
   claim never allocates
   tested claim if @high.is_finite() and @low.is_finite() { -1.0 <= result <= 1.0 }
@@ -85,6 +92,7 @@ export fn Phase.tan(self) -> F64 {
   }
 
   claim if not (@high.is_finite() and @low.is_finite()) { result.is_nan() }
+  claim never panics
   claim terminates
   claim never allocates
   tested claim if @high.is_finite() and @low.is_finite() { result.is_finite() }

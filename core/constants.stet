@@ -52,11 +52,15 @@ pub proof fn something_could_be_pi() {
 // The most words that a series is summed in.
 pub const max_words = 4
 
-// Rounded down.
-pub const quarter_pi: Fraction<max_words> = half_over(two_over_pi).first_words<max_words>()
+// The most words that an angle is reduced in. No sum of two doubles but 0 is within 2^-2110 of a
+// multiple of a right angle, so 34 spare words are always enough.
+pub const most_words = max_words + 34
 
-fn half_over<n>(divisor: Fraction<n>) -> Fraction<n> {
-  var half = Fraction<n>.of_units(0)
+// Rounded down.
+pub const quarter_pi: Fraction<max_words> = half_over_stored_bits().first_words<max_words>()
+
+fn half_over_stored_bits() -> Fraction<stored_words> {
+  var half = Fraction<stored_words>.of_units(0)
   half.words[0] = u64(1) << 63
-  half.over(divisor)
+  half.over(two_over_pi)
 }

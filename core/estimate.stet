@@ -12,6 +12,9 @@ import ./rounded { Rounded }
 // last place, so `rounded` is always within one place of the true value.
 pub type Error = Int where 0 <= it < 512
 
+// Far more than any angle needs, and far less than would overflow.
+const max_exponent = 1 << 20
+
 // The true value is between (fraction - error) 2^exponent and (fraction + error) 2^exponent.
 pub data Estimate<n> { fraction: Fraction<n>, exponent: Int, error: Error }
 
@@ -32,8 +35,10 @@ pub inline fn Estimate.is_normalized(self) -> Bool {
 
 // Brings a fraction that's at least 1/4 up to at least 1/2.
 pub inline fn Estimate.normalized(self) -> Estimate<n> {
-  require @fraction.words[0] >= 1 << 62
+  require @error < 256, @exponent >= -max_exponent
+  proved require 4 * @fraction.units() >= one(n)
   claim result.is_normalized()
+  claim @exponent - 1 <= result.exponent <= @exponent and result.error <= 2 * @error
   claim every x: Rational {
     if @covers(x) { result.covers(x) }
   } by {
@@ -52,7 +57,9 @@ pub inline fn Estimate.normalized(self) -> Estimate<n> {
 
 // Returns the same number, written with an exponent that's at least as large.
 pub inline fn Estimate.with_exponent(self, exponent: Int) -> Estimate<n> {
-  require exponent >= @exponent
+  require @error < 510, -max_exponent <= @exponent <= exponent <= max_exponent
+  claim result.exponent == exponent and result.error <= @error + 2
+  claim result.fraction.units() == @fraction.units() / pow2(exponent - @exponent)
   claim every x: Rational {
     if @covers(x) { result.covers(x) }
   } by {
@@ -67,6 +74,10 @@ pub inline fn Estimate.with_exponent(self, exponent: Int) -> Estimate<n> {
 }
 
 pub inline fn Estimate.times(self, other: Estimate<n>) -> Estimate<n> {
+  require @error + other.error < 510
+  require -max_exponent <= @exponent <= max_exponent,
+    -max_exponent <= other.exponent <= max_exponent
+  claim result.exponent == @exponent + other.exponent and result.error == @error + other.error + 2
   claim every x: Rational {
     every y: Rational {
       if @covers(x) and other.covers(y) { result.covers(x.times(y)) }
@@ -85,7 +96,13 @@ pub inline fn Estimate.times(self, other: Estimate<n>) -> Estimate<n> {
 }
 
 pub inline fn Estimate.over(self, divisor: Estimate<n>) -> Estimate<n> {
-  require divisor.is_normalized()
+  require @error + divisor.error < 253
+  require -max_exponent <= @exponent < max_exponent,
+    -max_exponent <= divisor.exponent <= max_exponent
+  proved require divisor.is_normalized()
+  claim 0 <= result.exponent - (@exponent - divisor.exponent) <= 1
+  claim result.error <= 2 * (@error + divisor.error) + 6
+  claim if @is_normalized() { 4 * result.fraction.units() >= one(n) }
   claim every x: Rational {
     every y: Rational {
       if @covers(x) and divisor.covers(y) { y.top > 0 and result.covers(x.over(y)) }
@@ -102,6 +119,13 @@ pub inline fn Estimate.over(self, divisor: Estimate<n>) -> Estimate<n> {
     error: 2 * (dividend.error + divisor.error) + 2,
   }
 
+  prove dividend.fraction.units() >= @fraction.units() / 2 by {
+    cases dividend.exponent == @exponent
+  }
+
+  prove quotient.fraction.units() == dividend.fraction.units() * one(n) / divisor.fraction.units()
+  proof quotient_is_no_smaller(dividend.fraction.units(), divisor.fraction.units(), one(n))
+  prove quotient.fraction.units() >= @fraction.units() / 2
   prove every x: Rational {
     every y: Rational {
       if @covers(x) and divisor.covers(y) { y.top > 0 and quotient.covers(x.over(y)) }
@@ -115,7 +139,8 @@ pub inline fn Estimate.over(self, divisor: Estimate<n>) -> Estimate<n> {
 
 // Returns the 53-bit number that's nearest to the middle of the bound.
 pub inline fn Estimate.rounded(self) -> Rounded {
-  require @is_normalized()
+  require @exponent >= -max_exponent
+  proved require @is_normalized()
   claim every x: Rational {
     if @covers(x) {
       result.is_within_one_place(x) and (@reaches_midpoint() or result.is_nearest_to(x))
@@ -138,7 +163,7 @@ pub spec fn Estimate.reaches_midpoint(self) -> Bool {
 // Whether the bound reaches the midpoint between two doubles, so that the true value might be
 // nearer to another double than to `rounded`.
 pub inline fn Estimate.is_rounding_in_doubt(self) -> Bool {
-  require @is_normalized()
+  proved require @is_normalized()
   claim result == @reaches_midpoint()
 
   var past_midpoint = @fraction

@@ -3,12 +3,12 @@ part proofs/evaluation
 
 import ./accuracy { Answer, is_nearer_than, is_nearest, is_within_one_place }
 import ./angle { Angle }
-import ./constants { could_be_pi }
+import ./constants { could_be_pi, most_words }
 import ./estimate { Estimate }
 import ./rational { Rational }
 import ./reduction { Reduced, reduce, reduce_fully }
 import ./rounded { Rounded }
-import ./series { is_from_series, sine_or_cosine }
+import ./series { sine_or_cosine }
 import ./truth {
   Function, Terms, radians_past, shifted_sine, taylor_cosine, taylor_sine, true_value,
 }
@@ -109,6 +109,7 @@ spec fn Approximation.covers(self, x: Rational) -> Bool {
 
 inline fn approximate<n>(function: Function, angle: Reduced<n>) -> Approximation<n> {
   claim result.magnitude.is_normalized()
+  claim -64 * most_words - 2 <= result.magnitude.exponent <= 64 * most_words + 2
   claim every r: Rational {
     every terms: Terms {
       if angle.covers(r) {
@@ -125,8 +126,10 @@ inline fn approximate<n>(function: Function, angle: Reduced<n>) -> Approximation
 }
 
 inline fn Approximation.over(self, divisor: Approximation<n>) -> Approximation<n> {
-  proved require is_from_series(@magnitude), is_from_series(divisor.magnitude)
+  proved require @magnitude.is_normalized(), divisor.magnitude.is_normalized()
+  proved require @magnitude.error <= 34, divisor.magnitude.error <= 34
   claim result.magnitude.is_normalized()
+  claim -1 <= result.magnitude.exponent - (@magnitude.exponent - divisor.magnitude.exponent) <= 1
   claim every x: Rational {
     every y: Rational {
       if @covers(x) and divisor.covers(y) { result.covers(x.over(y)) }
@@ -142,7 +145,8 @@ inline fn Approximation.over(self, divisor: Approximation<n>) -> Approximation<n
 // In quadrants 0 to 3, the sine is sin r, cos r, -sin r and -cos r, for the signed remainder r.
 inline fn sine<n>(angle: Reduced<n>, right_angles_ahead: Int) -> Approximation<n> {
   proved require 0 <= right_angles_ahead <= 1
-  claim is_from_series(result.magnitude)
+  claim result.magnitude.is_normalized()
+  claim -64 * most_words - 1 <= result.magnitude.exponent <= 0 and result.magnitude.error <= 34
   claim every r: Rational {
     every terms: Terms {
       if angle.covers(r) {

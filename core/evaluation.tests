@@ -3,7 +3,6 @@ import ../tests/angles { any_double, double_between, finite }
 import ../tests/exact { Ratio, covers }
 import ../tests/reference { scaled, true_values }
 import ./constants { max_words }
-import ./reduction { most_words }
 
 fn check_bound<n>(function: Function, angle: Reduced<n>?, expected: Ratio) {
   approximation = approximate(function, angle else return)

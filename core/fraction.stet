@@ -160,7 +160,7 @@ pub inline fn Fraction.times_whole(self, factor: u64) -> (u64, Fraction<n>) {
 
 // Divides, and rounds down. This is long division with words for digits (Knuth's algorithm D).
 pub inline fn Fraction.over(self, divisor: Fraction<n>) -> Fraction<n> {
-  require divisor.words[0] >= 1 << 63, @is_below(divisor)
+  proved require divisor.words[0] >= 1 << 63, @units() < divisor.units()
   claim result.units() == @units() * one(n) / divisor.units()
 
   var words = [u64(0); n], rest = self

@@ -6,7 +6,9 @@
 part proofs/reduction, proofs/closeness
 
 import ./angle { Angle }
-import ./constants { could_be_pi, max_words, quarter_pi, stored_bits, stored_words, two_over_pi }
+import ./constants {
+  could_be_pi, max_words, most_words, quarter_pi, stored_bits, stored_words, two_over_pi,
+}
 import ./estimate { Estimate }
 import ./fraction {
   Fraction, common_factor_cancels, one, one_of_sum, value_of, value_splits, zeros_are_zero,
@@ -22,7 +24,7 @@ pub type Reduced<n> {
   pub readonly quadrant: Quadrant,
   pub readonly is_negative: Bool,
   pub readonly remainder: Estimate<n>,
-}
+} where -64 * most_words <= remainder.exponent <= 0 and remainder.error <= 5
   claim is_remainder(@remainder)
 
 // Whether the signed remainder r is inside the bound.
@@ -69,10 +71,6 @@ pub inline fn reduce<n, m>(angle: Angle) -> Reduced<n>? {
 
   reduced
 }
-
-// No sum of two doubles but 0 is within 2^-2110 of a multiple of a right angle, so 34 spare words
-// are always enough.
-pub const most_words = max_words + 34
 
 // Reduces in so many words that only an angle of exactly 0 has no remainder.
 pub inline fn reduce_fully(angle: Angle) -> Reduced<max_words>? {
@@ -193,9 +191,8 @@ inline fn split<n, m>(turn: Fraction<m>) -> Reduced<n>? {
 inline fn leading_words<n, m>(distance: Fraction<m>) -> Estimate<n>? {
   proved require 8 * distance.units() < one(m)
   claim if result is none { distance.units() < 2 * one(n) }
-  claim if result is some(leading) {
-    leading.is_normalized() and -64 * m <= leading.exponent <= -3 and leading.error <= 2
-  }
+  claim if result is some(leading) { leading.is_normalized() }
+  claim if result is some(leading) { -64 * m <= leading.exponent <= -3 and leading.error <= 2 }
 
   claim if result is some(leading) {
     every x: Rational {

@@ -1,11 +1,8 @@
 // Positive numbers that have a double's 53 bits, and what it means to round a true value to one.
 import ./rational { Rational }
 
-// Rounding up may carry into a 54th bit.
-pub type Significand = Int where 1 << 52 <= it <= 1 << 53
-
 // The number is significand 2^exponent.
-pub data Rounded { significand: Significand, exponent: Int }
+pub data Rounded { significand: Int, exponent: Int }
 
 // Gives it a sign. This is exact, unless the number is outside the range of normal doubles.
 pub inline fn Rounded.to_double(self, is_negative: Bool = false) -> F64 {
@@ -20,11 +17,12 @@ pub spec fn Rounded.is_within_one_place(self, x: Rational) -> Bool {
 // Whether x is strictly between the midpoints on either side of this number.
 pub spec fn Rounded.is_nearest_to(self, x: Rational) -> Bool { @is_nearer_than(x, half_places: 1) }
 
-// Below a power of two, the places are half as wide.
+// Rounding up may carry into a 54th bit. Below a power of two, the places are half as wide.
 pub spec fn Rounded.is_nearer_than(self, x: Rational, half_places: Int) -> Bool {
   opaque
   quarter_places = x.scaled(2 - @exponent)
   low = 4 * @significand - if @significand == 1 << 52 { half_places } else { 2 * half_places }
   high = 4 * @significand + 2 * half_places
-  low * quarter_places.bottom < quarter_places.top < high * quarter_places.bottom
+  1 << 52 <= @significand <= 1 << 53
+    and low * quarter_places.bottom < quarter_places.top < high * quarter_places.bottom
 }

@@ -1,7 +1,7 @@
 // The Taylor series of sine and cosine, for an angle from 0 to pi/4.
 part proofs/series
 
-import ./constants { max_words }
+import ./constants { max_words, most_words }
 import ./estimate { Estimate }
 import ./fraction { Fraction, one }
 import ./rational {
@@ -33,20 +33,15 @@ fn make_inverse_factorials() -> [Fraction<max_words>; coefficient_count] {
 
 // What the series needs of an angle. Its fraction is from 0.39 to just over pi/4.
 pub spec fn is_remainder<n>(angle: Estimate<n>) -> Bool {
-  -64 * 64 <= angle.exponent <= 0
-    and angle.error <= 5
-    and 390 * one(n) <= 1000 * angle.fraction.units() <= 786 * one(n)
-}
-
-// What a quotient needs of a sine and a cosine, for its own error and exponent to fit.
-pub spec fn is_from_series<n>(value: Estimate<n>) -> Bool {
-  value.is_normalized() and value.error <= 34 and -64 * 64 - 1 <= value.exponent <= 0
+  390 * one(n) <= 1000 * angle.fraction.units() <= 786 * one(n)
 }
 
 // Returns the angle's sine or else its cosine, normalized. The angle is a reduction's remainder.
 pub inline fn sine_or_cosine<n>(angle: Estimate<n>, is_sine: Bool) -> Estimate<n> {
+  require -64 * most_words <= angle.exponent <= 0, angle.error <= 5
   proved require is_remainder(angle)
-  claim is_from_series(result)
+  claim result.is_normalized()
+  claim -64 * most_words - 1 <= result.exponent <= 0 and result.error <= 34
   claim every x: Rational {
     every terms: Terms {
       if angle.covers(x) {

@@ -279,3 +279,12 @@ proof fn ends_are_inside(x: Rational, scale: Int, center: Int, error: Int, low: 
   scaling_keeps_order(low * x.bottom, x.top, scale)
   scaling_keeps_order(x.top, high * x.bottom, scale)
 }
+
+// Dividing by a fraction makes a number no smaller.
+proof fn quotient_is_no_smaller(dividend: Int, divisor: Int, unit_count: Int) {
+  require dividend >= 0, 0 < divisor <= unit_count
+  claim dividend * unit_count / divisor >= dividend
+
+  mul_monotonic(divisor, unit_count, dividend)
+  quotient_bound(dividend * unit_count, divisor, dividend)
+}
