@@ -4,7 +4,7 @@
 // result. So the bound at the end of a calculation says whether the rounding is in doubt.
 part proofs/estimate
 
-import ./fraction { Fraction, one }
+import ./fraction { Fraction, one, one_of_sum, value_of }
 import ./rational { Rational, equals_are_within, exponents_add, scaling_twice, sizes_multiply }
 import ./rounded { Rounded }
 
@@ -77,6 +77,7 @@ pub inline fn Estimate.times(self, other: Estimate<n>) -> Estimate<n> {
   require @error + other.error < 510
   require -max_exponent <= @exponent <= max_exponent,
     -max_exponent <= other.exponent <= max_exponent
+  claim result.fraction.units() == @fraction.units() * other.fraction.units() / one(n)
   claim result.exponent == @exponent + other.exponent and result.error == @error + other.error + 2
   claim every x: Rational {
     every y: Rational {
@@ -109,7 +110,12 @@ pub inline fn Estimate.over(self, divisor: Estimate<n>) -> Estimate<n> {
     }
   }
 
-  dividend = @with_exponent(@exponent + Int(not @fraction.is_below(divisor.fraction)))
+  halvings = Int(not @fraction.is_below(divisor.fraction))
+  dividend = @with_exponent(@exponent + halvings)
+  prove dividend.fraction.units()
+      == if halvings == 0 { @fraction.units() } else { @fraction.units() / 2 } by {
+    cases halvings
+  }
 
   // The quotient is below 1 and the divisor is at least 1/2, so each error at most doubles. The
   // second-order terms and the rounding add less than a unit each.
@@ -119,13 +125,7 @@ pub inline fn Estimate.over(self, divisor: Estimate<n>) -> Estimate<n> {
     error: 2 * (dividend.error + divisor.error) + 2,
   }
 
-  prove dividend.fraction.units() >= @fraction.units() / 2 by {
-    cases dividend.exponent == @exponent
-  }
-
-  prove quotient.fraction.units() == dividend.fraction.units() * one(n) / divisor.fraction.units()
   proof quotient_is_no_smaller(dividend.fraction.units(), divisor.fraction.units(), one(n))
-  prove quotient.fraction.units() >= @fraction.units() / 2
   prove every x: Rational {
     every y: Rational {
       if @covers(x) and divisor.covers(y) { y.top > 0 and quotient.covers(x.over(y)) }
@@ -168,9 +168,7 @@ pub inline fn Estimate.is_rounding_in_doubt(self) -> Bool {
 
   var past_midpoint = @fraction
   past_midpoint.words[0] = (@fraction.words[0] % (1 << dropped_bits)) -% (1 << (dropped_bits - 1))
-  prove past_midpoint.words[1..] == @fraction.words[1..]
-  prove past_midpoint.units()
-    == (@fraction.units() % last_place(n) - last_place(n) / 2).floor_mod(one(n))
+  proof distance_past_midpoint(@fraction.words, past_midpoint.words)
 
   // That's modulo 1, so one comparison tests whether it's between -error and error.
   error = u64(@error)

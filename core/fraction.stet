@@ -208,9 +208,7 @@ inline fn Fraction.next_digit(self, divisor: Fraction<n>) -> (u64, Fraction<n>) 
   var overdrawn = (whole +% borrow) -% @words[0]
   var rest = brought_down.minus(product)
   spec var balance = @units() * one(1) - digit * divisor.units()
-  prove rest.units() == brought_down.units() - product.units() + borrow * one(n)
-  prove balance == rest.units() - (whole + borrow - @words[0]) * one(n)
-  proof overdraft_is_small(balance, rest.units(), whole + borrow - @words[0], one(n))
+  proof subtracting_overdraws(@words[0], brought_down.units(), whole, product.units(), one(n))
   prove overdrawn == whole + borrow - @words[0]
   for corrections in 0..2 {
     invariant balance == @units() * one(1) - digit * divisor.units()
@@ -218,13 +216,10 @@ inline fn Fraction.next_digit(self, divisor: Fraction<n>) -> (u64, Fraction<n>) 
     invariant (corrections - 2) * divisor.units() <= balance < divisor.units()
 
     if overdrawn == 0 { break }
-    prove balance < 0
-    prove digit > 0
+    proof adding_back(balance, rest.units(), overdrawn, divisor.units(), one(n))
     digit -= 1
     spec balance += divisor.units()
-    spec sum = rest.units() + divisor.units()
     rest = rest.plus(divisor)
-    prove rest.units() == if sum < one(n) { sum } else { sum - one(n) }
     overdrawn -= u64(rest.is_below(divisor))
   }
 

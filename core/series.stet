@@ -3,7 +3,7 @@ part proofs/series
 
 import ./constants { max_words, most_words }
 import ./estimate { Estimate }
-import ./fraction { Fraction, one }
+import ./fraction { Fraction, dividing_twice, one, one_of_sum }
 import ./rational {
   Rational, common_term_cancels, equality_is_transitive, equals_are_within, factor_cancels,
   sizes_multiply,
@@ -52,44 +52,44 @@ pub inline fn sine_or_cosine<n>(angle: Estimate<n>, is_sine: Bool) -> Estimate<n
     }
   }
 
-  square = angle.times(angle).with_exponent(0)
-  proof product_grows(
-    1000 * angle.fraction.units(),
-    1000 * angle.fraction.units(),
-    786 * one(n),
-    786 * one(n),
-  )
-  prove square.fraction.units() <= angle.fraction.units() * angle.fraction.units() / one(n)
-  prove every x: Rational {
-    if angle.covers(x) { square.covers(x.times(x)) and x.times(x).top >= 0 }
-  }
-
-  series = sum_series(square, first: Int(is_sine))
+  series = sum_series(square_of(angle), first: Int(is_sine))
   prove every x: Rational {
     every terms: Terms {
       if angle.covers(x) { series.covers(taylor(Int(is_sine), x.times(x), terms.count)) }
     }
-  } by {
-    prove square.covers(x.times(x))
   }
 
-  proof product_grows(
-    69 * one(n),
-    390 * one(n),
-    100 * series.fraction.units(),
-    1000 * angle.fraction.units(),
-  )
-  if not is_sine { return series }
-  sine = series.times(angle)
-  prove every x: Rational {
-    every terms: Terms {
-      if angle.covers(x) { sine.covers(taylor_sine(x, terms.count)) }
+  if is_sine { times_angle(series, angle) } else { series }
+}
+
+inline fn square_of<n>(angle: Estimate<n>) -> Estimate<n> {
+  require -64 * most_words <= angle.exponent <= 0, angle.error <= 5
+  proved require is_remainder(angle)
+  claim result.exponent == 0 and result.error <= 14
+  claim 1000 * result.fraction.units() <= 618 * one(n)
+  claim every x: Rational {
+    if angle.covers(x) { result.covers(x.times(x)) and x.times(x).top >= 0 }
+  }
+
+  proof square_is_small(angle.fraction.units(), one(n), pow2(-2 * angle.exponent))
+  angle.times(angle).with_exponent(0)
+}
+
+// Turns sin x / x into sin x, normalized.
+inline fn times_angle<n>(series: Estimate<n>, angle: Estimate<n>) -> Estimate<n> {
+  require -64 * most_words <= angle.exponent <= 0, angle.error <= 5
+  require series.exponent == 0, series.error <= 10
+  proved require is_remainder(angle), 100 * series.fraction.units() >= 69 * one(n)
+  claim result.is_normalized()
+  claim angle.exponent - 1 <= result.exponent <= 0 and result.error <= 34
+  claim every x: Rational {
+    every y: Rational {
+      if series.covers(y) and angle.covers(x) { result.covers(y.times(x)) }
     }
-  } by {
-    prove series.covers(taylor(1, x.times(x), terms.count))
   }
 
-  sine.normalized()
+  proof sine_is_large(series.fraction.units(), angle.fraction.units(), one(n))
+  series.times(angle).normalized()
 }
 
 // Given x^2, sums cos x = 1/0! - x^2/2! + ... if `first` is 0, or sin x / x = 1/1! - x^2/3! + ...
@@ -133,7 +133,8 @@ inline fn sum_series<n>(square: Estimate<n>, first: Int) -> Estimate<n> {
 // Returns 1/k!, low by at most a unit.
 inline fn coefficient<n>(k: Int) -> Fraction<n> {
   proved require 0 <= k < coefficient_count
-  claim result.units() == (one(n) - 1) / factorial(k) by { cases k }
+  claim result.units() == (one(n) - 1) / factorial(k)
 
+  proof coefficient_is_rounded_down(k, n)
   inverse_factorials[k].first_words<n>()
 }

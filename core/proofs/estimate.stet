@@ -246,26 +246,42 @@ proof fn rounding_is_close<n>(estimate: Estimate<n>, rounded: Rounded, x: Ration
     <= quarter_places.top * quarter
     <= (units + estimate.error) * quarter_places.bottom
   middle = 4 * rounded.significand
-  widest_gap_below = if rounded.significand == 1 << 52 { 1 } else { 4 }
+  is_power_of_two = rounded.significand == 1 << 52
+  midpoints_are_outside(units, estimate.error, rounded.significand, quarter)
   ends_are_inside(
     quarter_places,
     quarter,
     units,
     estimate.error,
-    middle - widest_gap_below,
+    middle - if is_power_of_two { 1 } else { 4 },
     middle + 4,
   )
   if not estimate.reaches_midpoint() {
-    prove (units + last_place(n) / 2) % last_place(n) > estimate.error by {
-      cases units % last_place(n) < last_place(n) / 2
-    }
+    ends_are_inside(
+      quarter_places,
+      quarter,
+      units,
+      estimate.error,
+      middle - if is_power_of_two { 1 } else { 2 },
+      middle + 2,
+    )
+  }
+}
 
-    prove (units + last_place(n) / 2) % last_place(n) + estimate.error < last_place(n) by {
-      cases units % last_place(n) < last_place(n) / 2
-    }
+proof fn midpoints_are_outside(units: Int, error: Error, significand: Int, quarter: Int) {
+  spec past_midpoint = units % (4 * quarter) - 2 * quarter
+  spec gap = units - 4 * significand * quarter
 
-    gap_below = if rounded.significand == 1 << 52 { 1 } else { 2 }
-    ends_are_inside(quarter_places, quarter, units, estimate.error, middle - gap_below, middle + 2)
+  require units >= 0, quarter > 0, significand == (units + 2 * quarter) / (4 * quarter)
+
+  claim gap.abs() <= 2 * quarter
+  claim if past_midpoint.abs() > error { gap.abs() + error < 2 * quarter }
+
+  whole = units / (4 * quarter)
+  if past_midpoint < 0 {
+    division_is_unique(units + 2 * quarter, 4 * quarter, whole, past_midpoint + 4 * quarter)
+  } else {
+    division_is_unique(units + 2 * quarter, 4 * quarter, whole + 1, past_midpoint)
   }
 }
 
@@ -287,4 +303,33 @@ proof fn quotient_is_no_smaller(dividend: Int, divisor: Int, unit_count: Int) {
 
   mul_monotonic(divisor, unit_count, dividend)
   quotient_bound(dividend * unit_count, divisor, dividend)
+}
+
+proof fn distance_past_midpoint(words: [u64], past: [u64]) {
+  spec place = last_place(words.size)
+  spec distance = value_of(words) % place - place / 2
+
+  require words.size == past.size > 0, past[1..] == words[1..]
+  require past[0] == (words[0] % (1 << dropped_bits)) -% (1 << (dropped_bits - 1))
+
+  claim value_of(past) == if distance < 0 { distance + one(words.size) } else { distance }
+
+  weight = one(words.size - 1)
+  dropped = words[0] % (1 << dropped_bits)
+  half = 1 << (dropped_bits - 1)
+  one_of_sum(words.size - 1, 1)
+  multiply_both_sides(
+    words[0],
+    words[0] / (1 << dropped_bits) * (1 << dropped_bits) + dropped,
+    weight,
+  )
+  scaling_keeps_order(dropped, 1 << dropped_bits, weight)
+  division_is_unique(
+    value_of(words),
+    place,
+    words[0] / (1 << dropped_bits),
+    dropped * weight + value_of(words[1..]),
+  )
+  scaling_keeps_order(dropped, half, weight)
+  multiply_both_sides(past[0], dropped - half + if dropped < half { 1 << 64 } else { 0 }, weight)
 }

@@ -92,8 +92,37 @@ proof fn guess_is_close(first: u64, later: [u64], divisor: [u64], digit: u64) {
   }
 }
 
-proof fn overdraft_is_small(balance: Int, rest: Int, overdrawn: Int, unit_count: Int) {
-  require 0 <= rest < unit_count, -2 * unit_count <= balance < unit_count
-  require balance == rest - overdrawn * unit_count
+// The dividend and the product each have a whole part and a fraction.
+proof fn subtracting_overdraws(
+  whole: Int,
+  fraction: Int,
+  whole_taken: Int,
+  taken: Int,
+  unit_count: Int,
+) {
+  spec balance = (whole - whole_taken) * unit_count + fraction - taken
+  spec overdrawn = whole_taken + Int(fraction < taken) - whole
+
+  require 0 <= fraction < unit_count,
+    0 <= taken < unit_count,
+    -2 * unit_count <= balance < unit_count
+
+  claim balance == (fraction - taken).floor_mod(unit_count) - overdrawn * unit_count
   claim 0 <= overdrawn <= 2
+
+  scaling_keeps_order((fraction - taken).floor_div(unit_count), -Int(fraction < taken), unit_count)
+}
+
+// A sum wraps around just when it comes out below what was added.
+proof fn adding_back(balance: Int, rest: Int, overdrawn: Int, divisor: Int, unit_count: Int) {
+  spec sum = (rest + divisor) % unit_count
+
+  require 0 <= rest < unit_count, 0 <= divisor < unit_count, overdrawn > 0
+  require balance == rest - overdrawn * unit_count
+
+  claim balance < 0 and balance + divisor == sum - (overdrawn - Int(sum < divisor)) * unit_count
+
+  carry = Int(rest + divisor >= unit_count)
+  mul_monotonic(1, overdrawn, unit_count)
+  division_is_unique(rest + divisor, unit_count, carry, rest + divisor - carry * unit_count)
 }

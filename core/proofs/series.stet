@@ -2,6 +2,54 @@
 // step, the terms that are left out, and the error in the square.
 part of series
 
+proof fn table_is_right(k: Int) {
+  require 0 <= k < coefficient_count
+  claim inverse_factorials[k].units() == (one(max_words) - 1) / factorial(k) by { cases k }
+}
+
+proof fn coefficient_is_rounded_down(k: Int, words: Int) {
+  spec dropped = one(max_words - words)
+
+  require 0 <= k < coefficient_count, 0 <= words <= max_words
+
+  claim inverse_factorials[k].units() / dropped == (one(words) - 1) / factorial(k)
+
+  table_is_right(k)
+  one_of_sum(words, max_words - words)
+  divisions_commute(one(max_words) - 1, one(words) - 1, dropped, factorial(k))
+}
+
+proof fn divisions_commute(long: Int, short: Int, dropped: Int, divisor: Int) {
+  require short >= 0, dropped > 0, divisor > 0, long + 1 == (short + 1) * dropped
+  claim long / divisor / dropped == short / divisor
+
+  division_is_unique(long, dropped, short, dropped - 1)
+  dividing_twice(long, divisor, dropped)
+  dividing_twice(long, dropped, divisor)
+}
+
+proof fn square_is_small(angle: Int, unit_count: Int, divisor: Int) {
+  require 0 <= 1000 * angle <= 786 * unit_count, unit_count > 0, divisor > 0
+  claim 1000 * (angle * angle / unit_count / divisor) <= 618 * unit_count
+
+  square = angle * angle / unit_count
+  product_grows(1000 * angle, 1000 * angle, 786 * unit_count, 786 * unit_count)
+  scaling_keeps_order(1000 * square, 618 * unit_count, unit_count)
+  prove square / divisor <= square
+}
+
+proof fn sine_is_large(series: Int, angle: Int, unit_count: Int) {
+  require 100 * series >= 69 * unit_count, 1000 * angle >= 390 * unit_count, unit_count >= 100
+  claim 4 * (series * angle / unit_count) >= unit_count
+
+  product_grows(69 * unit_count, 390 * unit_count, 100 * series, 1000 * angle)
+  scaling_keeps_order(
+    100_000 * (series * angle / unit_count + 1),
+    69 * 390 * unit_count,
+    unit_count,
+  )
+}
+
 // What holds of the sum after each step, where `y.bottom` units make 1. It's within 2.7 units of
 // the same terms' exact sum, and below their first. Once it's complete, it's at least 0.69.
 spec fn is_close(sum: Int, k: Int, y: Rational, terms: Int) -> Bool {
