@@ -34,7 +34,12 @@ pub fn hardest_double(exponent: Int) -> F64 {
 // a right angle. That's the last denominator of a convergent of 2^exponent / (pi/2) below the
 // limit.
 pub fn best_multiplier(exponent: Int, limit: Integer) -> Integer {
-  last_denominator(power_of_two(precision + exponent + 1), pi, limit)
+  best_multiplier_of(power_of_two(precision + exponent), limit)
+}
+
+// The same for any angle, which is scaled by 2^precision.
+pub fn best_multiplier_of(angle: Integer, limit: Integer) -> Integer {
+  last_denominator(angle.shl(1), pi, limit)
 }
 
 fn last_denominator(top: Integer, bottom: Integer, limit: Integer) -> Integer {
