@@ -10,6 +10,11 @@ const powers_of_ten = [1, 10, 300]
 const most_nanoseconds = 3000.0
 const most_ratio = 2.0
 
+// This phase's tangent is so near a midpoint between doubles that it needs every attempt. Even a
+// million of those should take only a few seconds.
+const hardest = Phase { high: 1.5348115637934423, low: -1.0104072819854016e-19 }
+const most_nanoseconds_for_hardest = 5000.0
+
 fn nanoseconds_each(work: fn() -> List<F64>) -> F64 {
   start = Clock.monotonic()
   results = work()
@@ -32,6 +37,17 @@ fn measure<T>(name: Str, inputs: [List<T>], function: fn([T]) -> List<F64>) -> B
   times.all(time => time <= most_nanoseconds and time <= most_ratio * times[0])
 }
 
+fn measure_hardest() -> Bool {
+  phases = List.filled(count, hardest)
+  var time = F64.infinity()
+  for _ in 0..3 {
+    time = min(time, nanoseconds_each(() => hugetrig.tan_each_phase(phases)))
+  }
+
+  print_row("hardest tangent", [time.to_fixed(1)])
+  time <= most_nanoseconds_for_hardest
+}
+
 fn print_row(name: Str, cells: [Text]) {
   Console.print(name.pad_end(16) + cells.map(cell => cell.pad_start(8)).join(""))
 }
@@ -52,6 +68,7 @@ fn main() -> u8 {
     measure("sin_each_phase", phases, input => hugetrig.sin_each_phase(input)),
     measure("cos_each_phase", phases, input => hugetrig.cos_each_phase(input)),
     measure("tan_each_phase", phases, input => hugetrig.tan_each_phase(input)),
+    measure_hardest(),
   ]
 
   if verdicts.all(is_fast => is_fast) { return 0 }
