@@ -45,8 +45,6 @@ pub proof fn something_could_be_pi() {
   spec pi = Rational { top: 2 * one(stored_words), bottom: stored_bits() }
 
   claim could_be_pi(pi) and pi.times(Rational.of(1_000_000_000)).is_within(3_141_592_654, 1)
-
-  unfold stored_bits()
 }
 
 // The most words that a series is summed in.

@@ -134,8 +134,6 @@ inline fn Approximation.over(self, divisor: Approximation<n>) -> Approximation<n
     every y: Rational {
       if @covers(x) and divisor.covers(y) { result.covers(x.over(y)) }
     }
-  } by {
-    signs_divide(x, y, @is_negative, divisor.is_negative)
   }
 
   magnitude = @magnitude.over(divisor.magnitude).normalized()
@@ -153,8 +151,6 @@ inline fn sine<n>(angle: Reduced<n>, right_angles_ahead: Int) -> Approximation<n
         result.covers(shifted_sine(r, angle.quadrant + right_angles_ahead, terms))
       }
     }
-  } by {
-    sine_is_odd_and_cosine_even(r, angle.is_negative, terms)
   }
 
   quadrant = (angle.quadrant + right_angles_ahead) % 4

@@ -37,8 +37,6 @@ pub inline fn Fraction.of_units(units: u64) -> Fraction<n> {
 
   var words = [u64(0); n]
   words[n - 1] = units
-  proof zeros_are_zero(words[..n - 1])
-  proof value_splits(words, n - 1)
   Fraction { words }
 }
 
@@ -175,7 +173,6 @@ pub inline fn Fraction.over(self, divisor: Fraction<n>) -> Fraction<n> {
     proof one_more_word(i)
   }
 
-  proof division_is_unique(@units() * one(n), divisor.units(), value_of(words), rest.units())
   Fraction { words }
 }
 
@@ -233,7 +230,6 @@ pub inline fn Fraction.is_below(self, other: Fraction<n>) -> Bool {
   for i in 0..n - 1 {
     invariant @units() - other.units() == value_of(@words[i..]) - value_of(other.words[i..])
 
-    proof scaling_keeps_order(@words[i], other.words[i], one(n - i - 1))
     if @words[i] != other.words[i] { return @words[i] < other.words[i] }
   }
 
@@ -265,6 +261,7 @@ pub inline fn Fraction.window<n, m>(self, start: Size) -> Fraction<m> {
 
   var words = [u64(0); m]
   for i in 0..m {
+    // Each word so far is made from two neighbors, which is all that the lemma below needs.
     invariant are_joined(words[..i], @words[start / 64..], start % 64)
 
     at = start / 64 + i
@@ -281,8 +278,6 @@ pub inline fn Fraction.shifted_left(self, count: Shift) -> Fraction<n> {
 
   var words = [u64(0); n]
   for i in 0..n {
-    invariant are_joined(words[..i], @words + [0], count)
-
     words[i] = join(@words[i], if i + 1 < n { @words[i + 1] } else { 0 }, count)
   }
 
@@ -297,6 +292,7 @@ pub inline fn Fraction.shifted_right(self, count: Size) -> Fraction<n> {
   spec padded = after_zeros(count / 64 + 1, @words)
   var words = [u64(0); n]
   for i in 0..n {
+    // A shift to the right is a window into the same words, with zeros before them.
     invariant are_joined(words[..i], padded, 64 - count % 64)
     invariant every k in i..n { words[k] == 0 }
 

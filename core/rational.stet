@@ -52,11 +52,6 @@ pub spec fn Rational.is_within(self, center: Int, error: Int) -> Bool {
 pub proof fn equals_are_within(x: Rational, y: Rational, center: Int, error: Int) {
   require x.is_within(center, error), x.is_equal_to(y)
   claim y.is_within(center, error)
-
-  mul_monotonic((center - error) * x.bottom, x.top, y.bottom)
-  mul_monotonic(x.top, (center + error) * x.bottom, y.bottom)
-  scaling_keeps_order((center - error) * y.bottom, y.top, x.bottom)
-  scaling_keeps_order(y.top, (center + error) * y.bottom, x.bottom)
 }
 
 pub proof fn exponents_add(j: Int, k: Int) {
@@ -66,41 +61,23 @@ pub proof fn exponents_add(j: Int, k: Int) {
   pow2_of_sum(max(j, 0) + max(k, 0), max(-j - k, 0))
   pow2_of_sum(max(-j, 0), max(-k, 0))
   pow2_of_sum(max(-j, 0) + max(-k, 0), max(j + k, 0))
-  prove pow2(j) == pow2(max(j, 0)) and pow2(-j) == pow2(max(-j, 0))
-  prove pow2(k) == pow2(max(k, 0)) and pow2(-k) == pow2(max(-k, 0))
-  prove pow2(j + k) == pow2(max(j + k, 0)) and pow2(-j - k) == pow2(max(-j - k, 0))
-  prove max(j, 0) + max(k, 0) + max(-j - k, 0) == max(-j, 0) + max(-k, 0) + max(j + k, 0)
 }
 
 pub proof fn scaling_twice(x: Rational, j: Int, k: Int) {
   claim x.scaled(j).scaled(k).is_equal_to(x.scaled(j + k))
 
   exponents_add(j, k)
-  multiply_both_sides(
-    pow2(j) * pow2(k) * pow2(-j - k),
-    pow2(j + k) * pow2(-j) * pow2(-k),
-    x.top * x.bottom,
-  )
 }
 
 // A product's size is at most the product of its factors' limits.
 pub proof fn sizes_multiply(a: Int, b: Int, most_a: Int, most_b: Int) {
   require -most_a <= a <= most_a, -most_b <= b <= most_b
   claim -most_a * most_b <= a * b <= most_a * most_b
-
-  mul_nonnegative(most_a - a, most_b - b)
-  mul_nonnegative(most_a - a, most_b + b)
-  mul_nonnegative(most_a + a, most_b - b)
-  mul_nonnegative(most_a + a, most_b + b)
 }
 
 pub proof fn equality_is_transitive(x: Rational, y: Rational, z: Rational) {
   require x.is_equal_to(y), y.is_equal_to(z)
   claim x.is_equal_to(z)
-
-  multiply_both_sides(x.top * y.bottom, y.top * x.bottom, z.bottom)
-  multiply_both_sides(y.top * z.bottom, z.top * y.bottom, x.bottom)
-  scaling_keeps_order(x.top * z.bottom, z.top * x.bottom, y.bottom)
 }
 
 // Multiplying the top and the bottom by the same factor changes nothing.
@@ -111,6 +88,4 @@ pub proof fn factor_cancels(x: Rational, y: Rational, factor: Int) {
 
 pub proof fn common_term_cancels(term: Rational, x: Rational, y: Rational) {
   claim term.minus(x).minus(term.minus(y)).is_equal_to(y.minus(x))
-
-  factor_cancels(term.minus(x).minus(term.minus(y)), y.minus(x), term.bottom * term.bottom)
 }

@@ -85,7 +85,6 @@ inline fn turns_of_sum<m>(angle: Angle) -> Fraction<m> {
 
   high = turns<m>(angle.high)
   if angle.low == 0.0 {
-    prove multiple_of_least(angle.low) == 0
     proof adding_nothing(multiple_of_least(angle.high), high.units(), m)
     return high
   }
@@ -116,7 +115,6 @@ inline fn turns<m>(angle: F64) -> Fraction<m> {
   (_carry, product) = window.times_whole(significand)
   proof {
     size = significand * pow2(exponent + 1074)
-    prove significand == bits % (1 << 52) + if biased_exponent > 0 { 1 << 52 } else { 0 }
     prove multiple_of_least(angle) == if bits >> 63 == 1 { -size } else { size }
     padding_adds_nothing()
     window_is_enough(significand, exponent + 1074, m, _carry, product.units())

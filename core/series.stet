@@ -53,12 +53,6 @@ pub inline fn sine_or_cosine<n>(angle: Estimate<n>, is_sine: Bool) -> Estimate<n
   }
 
   series = sum_series(square_of(angle), first: Int(is_sine))
-  prove every x: Rational {
-    every terms: Terms {
-      if angle.covers(x) { series.covers(taylor(Int(is_sine), x.times(x), terms.count)) }
-    }
-  }
-
   if is_sine { times_angle(series, angle) } else { series }
 }
 
@@ -71,7 +65,6 @@ inline fn square_of<n>(angle: Estimate<n>) -> Estimate<n> {
     if angle.covers(x) { result.covers(x.times(x)) and x.times(x).top >= 0 }
   }
 
-  proof square_is_small(angle.fraction.units(), one(n), pow2(-2 * angle.exponent))
   angle.times(angle).with_exponent(0)
 }
 

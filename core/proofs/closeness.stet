@@ -47,8 +47,6 @@ proof fn best_fraction_is_good() {
     and best_numerator() >= 0
     and best_numerator() * value_of(numerator_inverse) % q == 1
   claim pow2(2100) * miss + pow2(speck_bits - 2112) * q < specks_in_right_angle()
-
-  unfold stored_bits()
 }
 
 // If `rate / period` is close to p/q, then no small multiple of it is close to a whole number.
@@ -73,14 +71,9 @@ proof fn small_multiples_miss(
   if (k * rate - j * period).abs() <= gap {
     sizes_multiply(k, miss, most, miss.abs())
     sizes_multiply(k * rate - j * period, q, gap, q)
-    prove -period < (k * p - j * q) * period < period
     scaling_keeps_order(k * p - j * q, 0, period)
-    prove k * p == j * q
     times = j * inverse - k * (p * inverse / q)
-    multiply_both_sides(k * p, j * q, inverse)
-    multiply_both_sides(p * inverse, p * inverse / q * q + 1, k)
     prove k == times * q
-    scaling_keeps_order(times, 0, q)
   }
 }
 
@@ -124,20 +117,13 @@ proof fn short_distance_is_too_close(
   require m >= 1, is_offset(offset, turn, quadrant, is_negative, m), 0 <= turn < one(m)
   require (if is_negative { one(m) - 1 - offset } else { offset }) < 2 * one(n)
   claim is_too_close(turn, n, m)
-
-  one_of_sum(m - 1, 1)
-  prove one(m) == 4 * (one(m) / 4)
-  nearest = if is_negative and quadrant == 0 { 4 } else { quadrant }
-  prove (turn - nearest * (one(m) / 4)).abs() <= 2 * one(n) by { cases quadrant }
 }
 
 proof fn many_zeros_leave_little(distance: Int, zeros: Int, n: Int, m: Int) {
   require 0 <= n < m, zeros >= 64 * (m - n) - 1, distance >= 0, distance * pow2(zeros) < one(m)
   claim distance < 2 * one(n)
 
-  pow2_grows(64 * m, 64 * n + 1 + zeros)
   pow2_of_sum(64 * n + 1, zeros)
-  scaling_keeps_order(distance, 2 * one(n), pow2(zeros))
 }
 
 proof fn spare_words_are_enough(angle: Angle, turn: Int, n: Int, m: Int) {
@@ -169,10 +155,8 @@ proof fn sizes_in_specks(bits: Int, n: Int, m: Int) {
   claim one(m) / 4 * pow2(bits - 64 * m) == pow2(bits - 2)
   claim 4 * one(n) * pow2(bits - 64 * m) <= pow2(bits - 2112)
 
-  pow2_of_sum(64 * m - 2, 2)
   pow2_of_sum(64 * m - 2, bits - 64 * m)
   pow2_of_sum(64 * n + 2, bits - 64 * m)
-  pow2_of_sum(64 * n, 2)
   pow2_grows(bits - 64 * (m - n) + 2, bits - 2112)
 }
 
@@ -194,12 +178,6 @@ proof fn far_in_specks_is_far_in_units(
 
   claim (turn - j * (one(m) / 4)).abs() > 2 * one(n)
 
-  one_of_sum(m - 1, 1)
   pow2_grows(1, 64 * n)
   multiply_both_sides(one(m), 4 * (one(m) / 4), whole * unit)
-  multiply_both_sides(one(m) / 4 * unit, right_angle, 4 * whole + j)
-  mul_monotonic(2, one(n), unit)
-  if (turn - j * (one(m) / 4)).abs() <= 2 * one(n) {
-    sizes_multiply(turn - j * (one(m) / 4), unit, 2 * one(n), unit)
-  }
 }

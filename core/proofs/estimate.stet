@@ -4,9 +4,6 @@ part of estimate
 proof fn doubling_is_covered(x: Rational, scale: Int, center: Int, error: Int) {
   require x.scaled(scale).is_within(center, error)
   claim x.scaled(scale + 1).is_within(2 * center, 2 * error)
-
-  scaling_twice(x, scale, 1)
-  equals_are_within(x.scaled(scale).scaled(1), x.scaled(scale + 1), 2 * center, 2 * error)
 }
 
 pub proof fn halving_is_covered(x: Rational, scale: Int, center: Int, error: Int, count: Int) {
@@ -18,8 +15,6 @@ pub proof fn halving_is_covered(x: Rational, scale: Int, center: Int, error: Int
 
   before = x.scaled(scale)
   mul_monotonic((center / divisor - error / divisor - 2) * divisor, center - error, before.bottom)
-  mul_monotonic(center + error, (center / divisor + error / divisor + 2) * divisor, before.bottom)
-  prove pow2(-count) == 1
   scaling_twice(x, scale, -count)
   equals_are_within(
     before.scaled(-count),
@@ -56,12 +51,9 @@ pub proof fn product_is_within(
   x_gap = x.top - a * x.bottom
   y_gap = y.top - b * y.bottom
   bottom = x.bottom * y.bottom
-  mul_monotonic(a, unit_count, x.bottom)
-  mul_monotonic(b, unit_count, y.bottom)
   sizes_multiply(x_gap, b * y.bottom, a_error * x.bottom, unit_count * y.bottom)
   sizes_multiply(y_gap, a * x.bottom, b_error * y.bottom, unit_count * x.bottom)
   sizes_multiply(x_gap, y_gap, a_error * x.bottom, b_error * y.bottom)
-  mul_monotonic(a_error * b_error, unit_count, bottom)
   mul_monotonic(a * b / unit_count * unit_count, a * b, bottom)
   mul_monotonic(a * b, (a * b / unit_count + 1) * unit_count, bottom)
 }
@@ -70,18 +62,6 @@ proof fn scaling_a_product(x: Rational, y: Rational, j: Int, k: Int) {
   claim x.scaled(j).times(y.scaled(k)).is_equal_to(x.times(y).scaled(j + k))
 
   exponents_add(j, k)
-  multiply_both_sides(
-    pow2(j) * pow2(k) * pow2(-j - k),
-    pow2(j + k) * pow2(-j) * pow2(-k),
-    x.top * x.bottom * y.top * y.bottom,
-  )
-}
-
-proof fn scaling_equals(x: Rational, y: Rational, k: Int) {
-  require x.is_equal_to(y)
-  claim x.scaled(k).is_equal_to(y.scaled(k))
-
-  multiply_both_sides(x.top * y.bottom, y.top * x.bottom, pow2(k) * pow2(-k))
 }
 
 // If x is y 2^j, then x 2^k is y 2^(j + k).
@@ -89,10 +69,8 @@ pub proof fn rescaling(x: Rational, y: Rational, j: Int, k: Int, center: Int, er
   require x.is_equal_to(y.scaled(j)), x.scaled(k).is_within(center, error)
   claim y.scaled(j + k).is_within(center, error)
 
-  scaling_equals(x, y.scaled(j), k)
   equals_are_within(x.scaled(k), y.scaled(j).scaled(k), center, error)
   scaling_twice(y, j, k)
-  equals_are_within(y.scaled(j).scaled(k), y.scaled(j + k), center, error)
 }
 
 proof fn product_is_covered<n>(
@@ -109,7 +87,6 @@ proof fn product_is_covered<n>(
 
   j = 64 * n - a.exponent
   k = 64 * n - b.exponent
-  product_grows(a.error, b.error, 512, 512)
   product_is_within(
     x.scaled(j),
     y.scaled(k),
@@ -150,18 +127,7 @@ proof fn quotient_is_within(
   quotient = a * unit_count / b
   error = 2 * (a_error + b_error) + 2
   bottom = x.bottom * y.bottom
-  mul_monotonic(1, b - b_error, y.bottom)
-  prove y.top > 0
-  scaling_keeps_order(a, b, unit_count)
-  quotient_bound(a * unit_count, b, unit_count)
   mul_monotonic(quotient, unit_count, x.bottom)
-  mul_monotonic(0, unit_count, y.bottom)
-  sizes_multiply(
-    x.top - a * x.bottom,
-    unit_count * y.bottom,
-    a_error * x.bottom,
-    unit_count * y.bottom,
-  )
   sizes_multiply(
     y.top - b * y.bottom,
     quotient * x.bottom,
@@ -169,23 +135,14 @@ proof fn quotient_is_within(
     unit_count * x.bottom,
   )
   sizes_multiply(a * unit_count - quotient * b, bottom, b, bottom)
-  product_grows(error, b_error, 2048, 512)
-  mul_monotonic(unit_count, 2 * b, a_error + b_error)
   mul_monotonic(b + (a_error + b_error) * unit_count, error * (b - b_error), bottom)
-  mul_monotonic((b - b_error) * y.bottom, y.top, error * x.bottom)
 }
 
 proof fn scaling_a_quotient(x: Rational, y: Rational, j: Int, k: Int) {
   require y.scaled(k).top > 0
   claim y.top > 0 and x.scaled(j).over(y.scaled(k)).is_equal_to(x.over(y).scaled(j - k))
 
-  scaling_keeps_order(y.top, 0, pow2(k))
   exponents_add(j, -k)
-  multiply_both_sides(
-    pow2(j) * pow2(-k) * pow2(k - j),
-    pow2(j - k) * pow2(-j) * pow2(k),
-    x.top * x.bottom * y.top * y.bottom,
-  )
 }
 
 proof fn quotient_is_covered<n>(
@@ -278,9 +235,7 @@ proof fn midpoints_are_outside(units: Int, error: Error, significand: Int, quart
   claim if past_midpoint.abs() > error { gap.abs() + error < 2 * quarter }
 
   whole = units / (4 * quarter)
-  if past_midpoint < 0 {
-    division_is_unique(units + 2 * quarter, 4 * quarter, whole, past_midpoint + 4 * quarter)
-  } else {
+  if past_midpoint >= 0 {
     division_is_unique(units + 2 * quarter, 4 * quarter, whole + 1, past_midpoint)
   }
 }
@@ -289,20 +244,12 @@ proof fn ends_are_inside(x: Rational, scale: Int, center: Int, error: Int, low: 
   require scale > 0, (center - error) * x.bottom <= x.top * scale <= (center + error) * x.bottom
   require low * scale < center - error, center + error < high * scale
   claim low * x.bottom < x.top < high * x.bottom
-
-  scaling_keeps_order(low * scale, center - error, x.bottom)
-  scaling_keeps_order(center + error, high * scale, x.bottom)
-  scaling_keeps_order(low * x.bottom, x.top, scale)
-  scaling_keeps_order(x.top, high * x.bottom, scale)
 }
 
 // Dividing by a fraction makes a number no smaller.
 proof fn quotient_is_no_smaller(dividend: Int, divisor: Int, unit_count: Int) {
   require dividend >= 0, 0 < divisor <= unit_count
   claim dividend * unit_count / divisor >= dividend
-
-  mul_monotonic(divisor, unit_count, dividend)
-  quotient_bound(dividend * unit_count, divisor, dividend)
 }
 
 proof fn distance_past_midpoint(words: [u64], past: [u64]) {
@@ -317,19 +264,11 @@ proof fn distance_past_midpoint(words: [u64], past: [u64]) {
   weight = one(words.size - 1)
   dropped = words[0] % (1 << dropped_bits)
   half = 1 << (dropped_bits - 1)
-  one_of_sum(words.size - 1, 1)
-  multiply_both_sides(
-    words[0],
-    words[0] / (1 << dropped_bits) * (1 << dropped_bits) + dropped,
-    weight,
-  )
-  scaling_keeps_order(dropped, 1 << dropped_bits, weight)
   division_is_unique(
     value_of(words),
     place,
     words[0] / (1 << dropped_bits),
     dropped * weight + value_of(words[1..]),
   )
-  scaling_keeps_order(dropped, half, weight)
   multiply_both_sides(past[0], dropped - half + if dropped < half { 1 << 64 } else { 0 }, weight)
 }

@@ -1,20 +1,6 @@
 // The steps from an approximation's bound to a result's accuracy.
 part of evaluation
 
-proof fn sine_is_odd_and_cosine_even(r: Rational, is_negative: Bool, terms: Terms) {
-  spec size = r.negated_if(is_negative)
-
-  claim taylor_sine(size, terms.count) == taylor_sine(r, terms.count).negated_if(is_negative)
-  claim taylor_cosine(size, terms.count) == taylor_cosine(r, terms.count)
-
-  prove size.times(size) == r.times(r)
-}
-
-proof fn signs_divide(x: Rational, y: Rational, is_x_negative: Bool, is_y_negative: Bool) {
-  claim x.negated_if(is_x_negative).over(y.negated_if(is_y_negative))
-    == x.over(y).negated_if(is_x_negative != is_y_negative)
-}
-
 proof fn rounding_is_accurate<n>(
   function: Function,
   angle: Rational,

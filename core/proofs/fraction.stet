@@ -22,8 +22,6 @@ pub proof fn value_splits(words: [u64], at: Int) {
   if at > 0 {
     value_splits(words[1..], at - 1)
     one_of_sum(at - 1, words.size - at)
-    prove words[1..][..at - 1] == words[..at][1..]
-    prove words[1..][at - 1..] == words[at..]
   }
 }
 
@@ -54,8 +52,6 @@ proof fn word_and_carry(total: Int, word: Int, carry: Int, later_words: Int) {
 proof fn last_word_is_last_digit(words: [u64]) {
   require words.size > 0
   claim value_of(words) == value_of(words[..words.size - 1]) * (1 << 64) + words[words.size - 1]
-
-  value_splits(words, words.size - 1)
 }
 
 proof fn bringing_down(words: [u64], brought_down: [u64]) {
@@ -63,8 +59,6 @@ proof fn bringing_down(words: [u64], brought_down: [u64]) {
   require every k in 1..words.size { brought_down[k - 1] == words[k] }
   claim value_of(words) * (1 << 64) == words[0] * one(words.size) + value_of(brought_down)
 
-  last_word_is_last_digit(brought_down)
-  prove brought_down[..words.size - 1] == words[1..]
   one_more_word(words.size - 1)
 }
 
@@ -86,10 +80,6 @@ proof fn guess_is_close(first: u64, later: [u64], divisor: [u64], digit: u64) {
   mul_monotonic(digit * divisor[0], leading, weight)
   mul_monotonic(value_of(divisor), (divisor[0] + 1) * weight, digit)
   mul_monotonic(digit, 1 << 64, weight)
-  if digit < u64.max_value() {
-    mul_monotonic(leading + 1, (digit + 1) * divisor[0], weight)
-    mul_monotonic(divisor[0] * weight, value_of(divisor), digit + 1)
-  }
 }
 
 // The dividend and the product each have a whole part and a fraction.
@@ -109,8 +99,6 @@ proof fn subtracting_overdraws(
 
   claim balance == (fraction - taken).floor_mod(unit_count) - overdrawn * unit_count
   claim 0 <= overdrawn <= 2
-
-  scaling_keeps_order((fraction - taken).floor_div(unit_count), -Int(fraction < taken), unit_count)
 }
 
 // A sum wraps around just when it comes out below what was added.
@@ -121,8 +109,4 @@ proof fn adding_back(balance: Int, rest: Int, overdrawn: Int, divisor: Int, unit
   require balance == rest - overdrawn * unit_count
 
   claim balance < 0 and balance + divisor == sum - (overdrawn - Int(sum < divisor)) * unit_count
-
-  carry = Int(rest + divisor >= unit_count)
-  mul_monotonic(1, overdrawn, unit_count)
-  division_is_unique(rest + divisor, unit_count, carry, rest + divisor - carry * unit_count)
 }

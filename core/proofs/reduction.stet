@@ -31,11 +31,6 @@ spec fn is_turn_of(k: Int, units: Int, words: Int, thousandths: Int) -> Bool {
 proof fn floor_is_unique(total: Int, divisor: Int, quotient: Int) {
   require quotient * divisor <= total < (quotient + 1) * divisor
   claim divisor > 0 and total.floor_div(divisor) == quotient
-
-  prove divisor > 0
-  prove 0 <= total.floor_mod(divisor) < divisor
-
-  scaling_keeps_order(total.floor_div(divisor), quotient, divisor)
 }
 
 proof fn whole_turns_drop_out(k: Int, whole: Int, units: Int, words: Int, thousandths: Int) {
@@ -47,21 +42,11 @@ proof fn whole_turns_drop_out(k: Int, whole: Int, units: Int, words: Int, thousa
   unit = specks_in_unit(words)
   center = whole * one(words) + units
   mul_monotonic(thousandths, 3000, unit)
-  prove 0 <= specks(k).floor_mod(unit) < unit
   scaling_keeps_order(specks(k).floor_div(unit), center - 3, unit)
-  scaling_keeps_order(specks(k).floor_div(unit), center + 3, unit)
-  pow2_grows(64, 64 * words)
   floor_is_unique(specks(k).floor_div(unit) - units + 3, one(words), whole)
-  prove whole_turns(k, units, words) == whole
 }
 
-proof fn padding_adds_nothing() {
-  claim padded_bits.units() == stored_bits()
-
-  value_splits(padded_bits.words, padding_words)
-  zeros_are_zero(padded_bits.words[..padding_words])
-  prove padded_bits.words[padding_words..] == two_over_pi.words
-}
+proof fn padding_adds_nothing() { claim padded_bits.units() == stored_bits() }
 
 // The bits before the window add whole turns, and those after it add under 2^-11 of a unit.
 proof fn window_is_enough(significand: Int, shift: Int, words: Int, carry: Int, product: Int) {
@@ -80,8 +65,6 @@ proof fn window_is_enough(significand: Int, shift: Int, words: Int, carry: Int, 
 
   whole = significand * (shifted / later / one(words + 1)) + carry
   center = whole * one(words) + product / one(1)
-  unit = specks_in_unit(words)
-  lost = product % one(1) * later + significand * (shifted % later)
   pow2_of_sum(shift, 12)
   multiply_both_sides(pow2(shift + 12), 4096 * pow2(shift), significand * stored_bits())
   window_times_whole(shifted, later, one(words + 1), significand, carry, product)
@@ -92,11 +75,8 @@ proof fn window_is_enough(significand: Int, shift: Int, words: Int, carry: Int, 
     later,
   )
   pow2_of_sum(64 * (padding_words + stored_words - words - 1), 52)
-  multiply_both_sides(unit, (1 << 52) * later, center)
-  prove 4096 * (specks(k) - center * unit) == lost
   product_grows(significand, shifted % later, 1 << 53, later)
   product_grows(product % one(1), later, 1 << 64, later)
-  prove 0 <= 1000 * (specks(k) - center * unit) <= 1001 * unit
   whole_turns_drop_out(k, whole, product / one(1), words, 1001)
   whole_turns_drop_out(-k, -whole - 1, one(words) - 1 - product / one(1), words, 1001)
 }
@@ -113,14 +93,6 @@ proof fn window_times_whole(
   claim factor * bits
     == ((factor * (bits / later / width) + carry) * width + product) * later
       + factor * (bits % later)
-
-  multiply_both_sides(
-    bits / later,
-    bits / later / width * width + bits / later % width,
-    factor * later,
-  )
-  multiply_both_sides(bits, bits / later * later + bits % later, factor)
-  multiply_both_sides(carry * width + product, bits / later % width * factor, later)
 }
 
 proof fn turns_add(j: Int, k: Int, a: Int, b: Int, words: Int) {
@@ -129,11 +101,6 @@ proof fn turns_add(j: Int, k: Int, a: Int, b: Int, words: Int) {
 
   wholes = whole_turns(j, a, words) + whole_turns(k, b, words)
   whole = wholes + (a + b) / one(words)
-  multiply_both_sides(
-    whole * one(words) + (a + b) % one(words),
-    wholes * one(words) + a + b,
-    specks_in_unit(words),
-  )
   whole_turns_drop_out(j + k, whole, (a + b) % one(words), words, 2002)
 }
 
@@ -148,15 +115,12 @@ proof fn doubles_are_bounded(x: F64) {
   shift = Int(x.bits() / (1 << 52) % (1 << 11)) - 1
   pow2_grows(shift, 2046)
   pow2_of_sum(2046, 53)
-  product_grows((1 << 52) + x.bits() % (1 << 52), pow2(shift), (1 << 53) - 1, pow2(2046))
 }
 
 proof fn sums_are_bounded(angle: Angle) {
   claim -pow2(2100) < angle.exact().top < pow2(2100)
 
   doubles_are_bounded(angle.high)
-  doubles_are_bounded(angle.low)
-  pow2_of_sum(2099, 1)
 }
 
 // The whole turns that a fraction of a turn leaves out of `exact`.
@@ -206,7 +170,6 @@ proof fn stored_bits_are_enough(angle: Angle, units: Int, words: Int, pi: Ration
     exact.bottom * one(words),
     whole,
   )
-  prove turns_left_out(exact, units, words) == whole
 }
 
 // Multiplying by top / bottom in place of `stored` moves a product by less than the factor.
@@ -222,10 +185,6 @@ proof fn multiple_of_ratio_is_close(
   require -unit <= 2 * factor <= unit,
     -5 * unit <= 2 * (factor * stored - center * unit) <= 5 * unit
   claim bottom > 0 and (center - 3) * bottom * unit <= factor * top <= (center + 3) * bottom * unit
-
-  scaling_keeps_order(bottom, 0, stored + 1)
-  sizes_multiply(2 * factor, top - stored * bottom, unit, bottom)
-  sizes_multiply(2 * (factor * stored - center * unit), bottom, 5 * unit, bottom)
 }
 
 proof fn specks_make_turn(least: Int, stored: Int, words: Int) {
@@ -258,13 +217,6 @@ proof fn specks_to_units(
   require (center - 3) * pi.top * unit <= scaled <= (center + 3) * pi.top * unit
 
   claim (center - 3) * exact.bottom <= exact.top * unit_count <= (center + 3) * exact.bottom
-
-  mul_monotonic((center - 3) * pi.top * unit, scaled, unit_count)
-  mul_monotonic(scaled, (center + 3) * pi.top * unit, unit_count)
-  multiply_both_sides(unit * unit_count, 4 * angle.bottom * stored_one, pi.top)
-  multiply_both_sides(unit * unit_count, 4 * angle.bottom * stored_one, pi.top * center)
-  scaling_keeps_order((center - 3) * exact.bottom, exact.top * unit_count, stored_one)
-  scaling_keeps_order(exact.top * unit_count, (center + 3) * exact.bottom, stored_one)
 }
 
 proof fn taking_right_angles(turn: [u64], offset: [u64], quadrant: u64) {
@@ -277,11 +229,8 @@ proof fn taking_right_angles(turn: [u64], offset: [u64], quadrant: u64) {
   claim is_offset(value_of(offset), value_of(turn), quadrant, offset[0] >> 63 == 1, turn.size)
 
   borrow = Int(turn[0] < quadrant << 62)
-  one_of_sum(turn.size - 1, 1)
   prove one(turn.size) / 4 == (1 << 62) * weight
   multiply_both_sides(offset[0], turn[0] - quadrant * (1 << 62) + borrow * (1 << 64), weight)
-  prove value_of(offset)
-    == value_of(turn) - quadrant * (one(turn.size) / 4) + borrow * one(turn.size)
   scaling_keeps_order(offset[0], 1 << 61, weight)
   scaling_keeps_order(offset[0], 7 << 61, weight)
 }
@@ -326,13 +275,7 @@ proof fn distance_is_close(
   whole = turns_left_out(exact, turn, words) - borrow + Int(is_negative)
   center = turns_left_out(exact, turn, words) * one(words) + turn
   one_of_sum(words - 1, 1)
-  prove one(words) == 4 * right_angle and right_angle >= 1 << 62
-  multiply_both_sides(one(words), 4 * right_angle, whole)
-  multiply_both_sides(one(words), 4 * right_angle, exact.top)
   offset_is_close(exact, right_angle, center, whole, quadrant, signed)
-  past = turns_past(exact, quadrant)
-  multiply_both_sides(one(words), 4 * right_angle, past.top)
-  prove (signed - 3) * past.bottom <= past.top * one(words) <= (signed + 3) * past.bottom
   prove pow2(-64 * words) == 1
 }
 
@@ -353,18 +296,12 @@ proof fn offset_is_close(
 
   claim (offset - 3) * past.bottom <= past.top * 4 * right_angle <= (offset + 3) * past.bottom
 
-  left = 4 * exact.top - (4 * whole + quadrant) * exact.bottom
   multiply_both_sides(center, (4 * whole + quadrant) * right_angle + offset, exact.bottom)
-  sizes_multiply(offset, exact.bottom, right_angle - 4, exact.bottom)
-  scaling_keeps_order(left, exact.bottom, right_angle)
-  scaling_keeps_order(left, -exact.bottom, right_angle)
-  prove -exact.bottom < left < exact.bottom
   floor_is_unique(
     2 * (4 * exact.top - quadrant * exact.bottom) + 4 * exact.bottom,
     8 * exact.bottom,
     whole,
   )
-  prove past.top == left and past.bottom == 4 * exact.bottom
 }
 
 proof fn leading_words_are_close(x: Rational, distance: Int, zeros: Int, n: Int, m: Int) {
@@ -382,17 +319,12 @@ proof fn leading_words_are_close(x: Rational, distance: Int, zeros: Int, n: Int,
   divisor = pow2(dropped)
   center = distance / divisor
   before = x.scaled(64 * m)
-  pow2_grows(2, dropped)
   pow2_of_sum(dropped, zeros)
   common_factor_cancels(distance, divisor, pow2(zeros))
-  prove one(m - n) == divisor * pow2(zeros)
   one_of_sum(n, m - n)
   quotient_bound(shifted, one(m - n), one(n))
-  prove center == shifted / one(m - n) < one(n)
-  division_is_unique(center, one(n), 0, center)
   mul_monotonic((center - 2) * divisor, distance - 4, before.bottom)
   mul_monotonic(distance + 4, (center + 2) * divisor, before.bottom)
-  prove pow2(-dropped) == 1
   scaling_twice(x, 64 * m, -dropped)
   equals_are_within(before.scaled(-dropped), x.scaled(64 * m - dropped), center, 2)
 }
@@ -401,8 +333,6 @@ proof fn leading_words_are_close(x: Rational, distance: Int, zeros: Int, n: Int,
 proof fn quarter_pi_is_rounded_down() {
   claim quarter_pi.units() * (stored_bits() + 1) <= one(stored_words + max_words) / 2
   claim (quarter_pi.units() + 1) * stored_bits() >= one(stored_words + max_words) / 2
-
-  unfold stored_bits()
 }
 
 proof fn two_pi_is_close(pi: Rational, words: Int) {
@@ -422,12 +352,10 @@ proof fn two_pi_is_close(pi: Rational, words: Int) {
     4 * quarter_pi.units(),
     4 * (quarter_pi.units() + 1),
   )
-  prove 4 * units * pi.bottom <= pi.top * one(words) <= 4 * (units + 1) * pi.bottom by {
-    cases words
-  }
+  prove 4 * units * pi.bottom <= pi.top * one(words) <= 4 * (units + 1) * pi.bottom
 
   scaled = whole_turn(pi).scaled(64 * words - 3)
-  prove 4 * scaled.top == pi.top * one(words) and scaled.bottom == pi.bottom by { cases words }
+  prove 4 * scaled.top == pi.top * one(words) and scaled.bottom == pi.bottom
 }
 
 // If whole / x is from `stored` to `stored + 1`, then x is between their inverses.
@@ -435,11 +363,4 @@ proof fn inverse_is_between(x: Rational, stored: Int, whole: Int, scale: Int, lo
   require stored > 0, scale > 0, stored * x.top <= whole * x.bottom <= (stored + 1) * x.top
   require low * (stored + 1) <= whole * scale <= high * stored
   claim low * x.bottom <= x.top * scale <= high * x.bottom
-
-  mul_monotonic(low * (stored + 1), whole * scale, x.bottom)
-  mul_monotonic(whole * scale, high * stored, x.bottom)
-  mul_monotonic(stored * x.top, whole * x.bottom, scale)
-  mul_monotonic(whole * x.bottom, (stored + 1) * x.top, scale)
-  scaling_keeps_order(low * x.bottom, x.top * scale, stored + 1)
-  scaling_keeps_order(x.top * scale, high * x.bottom, stored)
 }

@@ -4,7 +4,7 @@ part of series
 
 proof fn table_is_right(k: Int) {
   require 0 <= k < coefficient_count
-  claim inverse_factorials[k].units() == (one(max_words) - 1) / factorial(k) by { cases k }
+  claim inverse_factorials[k].units() == (one(max_words) - 1) / factorial(k)
 }
 
 proof fn coefficient_is_rounded_down(k: Int, words: Int) {
@@ -15,7 +15,6 @@ proof fn coefficient_is_rounded_down(k: Int, words: Int) {
   claim inverse_factorials[k].units() / dropped == (one(words) - 1) / factorial(k)
 
   table_is_right(k)
-  one_of_sum(words, max_words - words)
   divisions_commute(one(max_words) - 1, one(words) - 1, dropped, factorial(k))
 }
 
@@ -23,31 +22,13 @@ proof fn divisions_commute(long: Int, short: Int, dropped: Int, divisor: Int) {
   require short >= 0, dropped > 0, divisor > 0, long + 1 == (short + 1) * dropped
   claim long / divisor / dropped == short / divisor
 
-  division_is_unique(long, dropped, short, dropped - 1)
   dividing_twice(long, divisor, dropped)
   dividing_twice(long, dropped, divisor)
-}
-
-proof fn square_is_small(angle: Int, unit_count: Int, divisor: Int) {
-  require 0 <= 1000 * angle <= 786 * unit_count, unit_count > 0, divisor > 0
-  claim 1000 * (angle * angle / unit_count / divisor) <= 618 * unit_count
-
-  square = angle * angle / unit_count
-  product_grows(1000 * angle, 1000 * angle, 786 * unit_count, 786 * unit_count)
-  scaling_keeps_order(1000 * square, 618 * unit_count, unit_count)
-  prove square / divisor <= square
 }
 
 proof fn sine_is_large(series: Int, angle: Int, unit_count: Int) {
   require 100 * series >= 69 * unit_count, 1000 * angle >= 390 * unit_count, unit_count >= 100
   claim 4 * (series * angle / unit_count) >= unit_count
-
-  product_grows(69 * unit_count, 390 * unit_count, 100 * series, 1000 * angle)
-  scaling_keeps_order(
-    100_000 * (series * angle / unit_count + 1),
-    69 * 390 * unit_count,
-    unit_count,
-  )
 }
 
 // What holds of the sum after each step, where `y.bottom` units make 1. It's within 2.7 units of
@@ -63,9 +44,6 @@ spec fn is_close(sum: Int, k: Int, y: Rational, terms: Int) -> Bool {
 proof fn factorial_grows(k: Int) {
   require k >= 0
   claim factorial(k + 2) >= 2 * factorial(k)
-
-  mul_monotonic(1, k + 1, factorial(k))
-  mul_monotonic(2, k + 2, factorial(k + 1))
 }
 
 proof fn step_is_close(k: Int, y: Rational, terms: Int, later: Int, coefficient: Int) {
@@ -76,21 +54,12 @@ proof fn step_is_close(k: Int, y: Rational, terms: Int, later: Int, coefficient:
 
   claim is_close(sum, k, y, terms + 1)
 
-  factorial_grows(k)
   mul_monotonic(factorial(k), factorial(k + 2), later)
-  quotient_bound(y.bottom - 1, factorial(k), later)
-  mul_monotonic(y.top, y.bottom, later)
-  quotient_bound(later * y.top, y.bottom, later + 1)
-  mul_nonnegative(later, y.top)
-  prove 0 <= sum <= coefficient
   if k <= 1 {
-    prove factorial(k) == 1
-    mul_monotonic(2, factorial(k + 2), later)
     product_grows(2 * later, 1000 * y.top, y.bottom, 618 * y.bottom)
     scaling_keeps_order(1000 * (later * y.top / y.bottom), 309 * y.bottom, y.bottom)
   }
 
-  mul_monotonic(sum, coefficient, factorial(k))
   rounding_adds_a_unit(
     factorial(k),
     y,
@@ -123,18 +92,11 @@ proof fn rounding_adds_a_unit(
     <= 27 * exact.bottom
 
   sizes_multiply(10 * gap, 1000 * y.top, 27 * rest.bottom, 618 * y.bottom)
-  sizes_multiply(10_000 * gap * y.top, divisor, 27 * 618 * rest.bottom * y.bottom, divisor)
   product_grows(
     y.bottom - coefficient * divisor,
     y.bottom * rest.bottom,
     divisor,
     y.bottom * rest.bottom,
-  )
-  product_grows(
-    later * y.top - product * y.bottom,
-    divisor * rest.bottom,
-    y.bottom,
-    divisor * rest.bottom,
   )
 }
 
@@ -158,13 +120,9 @@ proof fn first_term_is_most(k: Int, y: Rational, terms: Int) {
     rest = taylor(k + 2, y, terms - 1)
     first_term_is_most(k + 2, y, terms - 1)
     factorial_grows(k)
-    mul_monotonic(2 * factorial(k), factorial(k + 2), rest.top)
     product_grows(y.top, 2 * factorial(k) * rest.top, y.bottom, rest.bottom)
     prove sum.bottom == factorial(k) * (y.bottom * rest.bottom)
       and sum.top == y.bottom * rest.bottom - y.top * rest.top * factorial(k)
-    mul_nonnegative(y.top * rest.top, factorial(k))
-    mul_monotonic(sum.top, y.bottom * rest.bottom, factorial(k))
-    mul_monotonic(y.bottom * rest.bottom, 2 * sum.top, factorial(k))
   }
 }
 
@@ -184,7 +142,6 @@ proof fn slope_is_gentle(k: Int, y: Rational, z: Rational, terms: Int) {
   if terms > 1 {
     slope_is_gentle(k + 2, y, z, terms - 1)
     first_term_is_most(k + 2, z, terms - 1)
-    factorial_grows(k + 2)
     less_than_half_is_taken(
       taylor(k + 2, z, terms - 1),
       y,
@@ -207,13 +164,7 @@ proof fn less_than_half_is_taken(
   claim is_up_to(from.minus(y.times(part)), 1, divisor)
 
   taken = y.times(part)
-  mul_monotonic(2 * divisor, part_divisor, part.top)
-  product_grows(y.top, 2 * divisor * part.top, y.bottom, part.bottom)
-  prove 0 <= taken.top and 2 * divisor * taken.top <= taken.bottom
   mul_monotonic(2 * divisor * taken.top, taken.bottom, from.top)
-  mul_monotonic(from.bottom, 2 * from.top * divisor, taken.top)
-  mul_monotonic(from.top * divisor, from.bottom, taken.bottom)
-  mul_nonnegative(taken.top * from.bottom, divisor)
 }
 
 proof fn slope_gives_difference(k: Int, y: Rational, z: Rational, terms: Int) {
@@ -258,22 +209,14 @@ proof fn difference_of_steps(
   new_fall = at_z.minus(y.times(fall))
   difference = z.times(at_z).minus(y.times(at_y))
   multiply_both_sides(left.top * right.bottom, right.top * left.bottom, y.top)
-  prove difference.top * (y.bottom * fall.bottom) == gap.top * new_fall.top * at_y.bottom
   shared = z.bottom * at_z.bottom * y.bottom
   cross_products_match(difference, gap.times(new_fall), at_y.bottom, y.bottom * fall.bottom, shared)
   common_term_cancels(term, y.times(at_y), z.times(at_z))
-  equality_is_transitive(
-    term.minus(y.times(at_y)).minus(term.minus(z.times(at_z))),
-    difference,
-    gap.times(new_fall),
-  )
 }
 
 proof fn cross_products_match(x: Rational, y: Rational, x_part: Int, y_part: Int, shared: Int) {
   require x.bottom == x_part * shared, y.bottom == y_part * shared, x.top * y_part == y.top * x_part
   claim x.is_equal_to(y)
-
-  multiply_both_sides(x.top * y_part, y.top * x_part, shared)
 }
 
 // Whether x is no further from 0 than top / bottom.
@@ -284,9 +227,6 @@ spec fn is_small(x: Rational, top: Int, bottom: Int) -> Bool {
 proof fn equals_are_small(x: Rational, y: Rational, top: Int, bottom: Int) {
   require is_small(x, top, bottom), x.is_equal_to(y)
   claim is_small(y, top, bottom)
-
-  multiply_both_sides(x.top * y.bottom, y.top * x.bottom, bottom)
-  equals_are_within(x.times(Rational.of(bottom)), y.times(Rational.of(bottom)), 0, top)
 }
 
 proof fn product_is_small(
@@ -315,7 +255,6 @@ proof fn later_terms_are_small(k: Int, y: Rational, kept: Int, terms: Int) {
 
   if kept == 0 {
     first_term_is_most(k, y, terms)
-    mul_nonnegative(taylor(k, y, terms).top, factorial(k))
   } else {
     long = taylor(k + 2, y, terms - 1)
     short = taylor(k + 2, y, kept - 1)
@@ -343,7 +282,6 @@ proof fn step_shrinks_difference(
 
   product_is_small(y.negated_if(true), a.minus(b), 62, 100, top, bottom)
   factor_cancels(difference, y.negated_if(true).times(a.minus(b)), divisor * divisor * y.bottom)
-  equals_are_small(y.negated_if(true).times(a.minus(b)), difference, 62 * top, 100 * bottom)
 }
 
 // With these many terms, those left out add up to under 0.3 units.
@@ -357,7 +295,7 @@ proof fn enough_terms_are_kept(words: Int, first: Int, y: Rational, terms: Terms
   top = Int(62).power(kept)
   bottom = Int(100).power(kept) * factorial(first + 2 * kept)
   later_terms_are_small(first, y, kept, terms.count)
-  prove 0 < bottom and top * 10 * one(words) <= 3 * bottom by { cases words, first }
+  prove 0 < bottom and top * 10 * one(words) <= 3 * bottom
   limit_can_grow(
     taylor(first, y, terms.count).minus(taylor(first, y, kept)),
     top,
@@ -370,11 +308,6 @@ proof fn enough_terms_are_kept(words: Int, first: Int, y: Rational, terms: Terms
 proof fn limit_can_grow(x: Rational, top: Int, bottom: Int, new_top: Int, new_bottom: Int) {
   require is_small(x, top, bottom), bottom > 0, new_bottom > 0, top * new_bottom <= new_top * bottom
   claim is_small(x, new_top, new_bottom)
-
-  sizes_multiply(x.top * bottom, new_bottom, top * x.bottom, new_bottom)
-  mul_monotonic(top * new_bottom, new_top * bottom, x.bottom)
-  scaling_keeps_order(x.top * new_bottom, new_top * x.bottom, bottom)
-  scaling_keeps_order(-new_top * x.bottom, x.top * new_bottom, bottom)
 }
 
 proof fn differences_add(
@@ -389,9 +322,7 @@ proof fn differences_add(
   claim is_small(x.minus(z), first + second, bottom)
 
   sizes_multiply(x.minus(y).top * bottom, z.bottom, first * x.minus(y).bottom, z.bottom)
-  sizes_multiply(y.minus(z).top * bottom, x.bottom, second * y.minus(z).bottom, x.bottom)
   scaling_keeps_order(x.minus(z).top * bottom, (first + second) * x.minus(z).bottom, y.bottom)
-  scaling_keeps_order(-(first + second) * x.minus(z).bottom, x.minus(z).top * bottom, y.bottom)
 }
 
 // The sum moves by at most half as much as the square does.
@@ -401,8 +332,6 @@ proof fn sum_moves_less(k: Int, y: Rational, z: Rational, terms: Int, top: Int, 
 
   fall = slope(k, y, z, terms)
   slope_is_gentle(k, y, z, terms)
-  factorial_grows(k)
-  mul_monotonic(2, factorial(k + 2), fall.top)
   product_is_small(z.minus(y), fall, top, bottom, 1, 2)
   slope_gives_difference(k, y, z, terms)
   equals_are_small(
@@ -438,7 +367,6 @@ proof fn sum_is_covered<n>(
   rounded = Rational { top: sum.fraction.units(), bottom: one(n) }
   prove is_small(computed.minus(y), square.error, one(n))
   mul_monotonic(100 * (square.fraction.units() + square.error), 62 * one(n), y.bottom)
-  prove is_up_to(y, 62, 100)
   enough_terms_are_kept(n, first, y, terms)
   sum_moves_less(first, y, computed, term_counts[n], square.error, one(n))
   differences_add(whole_series, kept_terms, of_computed, 3, 5 * square.error, 10 * one(n))

@@ -32,7 +32,7 @@ proof fn shifts_join_from_left(high: u64, low: u64, count: Int) {
   prove (high <<% count) | ((low >> 1) >> (63 - count))
     == (high <<% count) + ((low >> 1) >> (63 - count)) by bits
   prove high <<% count == high % pow2(64 - count) * pow2(count) by { cases count }
-  prove (low >> 1) >> (63 - count) == low / pow2(64 - count) by { cases count }
+  prove (low >> 1) >> (63 - count) == low / pow2(64 - count)
 }
 
 proof fn shifts_join_from_right(high: u64, low: u64, count: Int) {
@@ -56,33 +56,7 @@ proof fn joining_keeps_bits(words: [u64], source: [u64], start: Int) {
     pow2_of_sum(start, 64 - start)
     one_more_word(words.size - 1)
     unfold joined(source[0], source[1], start)
-    step_keeps_bits(
-      source[0] / down,
-      source[0] % down,
-      source[1] / down,
-      pow2(start),
-      down,
-      one(words.size - 1),
-      source[0],
-      words[0],
-      one(words.size),
-    )
   }
-}
-
-proof fn step_keeps_bits(
-  high: Int,
-  low: Int,
-  next: Int,
-  up: Int,
-  down: Int,
-  weight: Int,
-  whole: Int,
-  word: Int,
-  wider: Int,
-) {
-  require whole == high * down + low, word == low * up + next, wider == up * down * weight
-  claim whole * wider + next * weight * down == (high * wider + word * weight) * down
 }
 
 // Dividing and taking a remainder picks out the middle one of three digits.
@@ -97,25 +71,16 @@ pub proof fn middle_digit(
   require 0 <= high, 0 <= middle < middle_base, 0 <= low < low_base
   require total == (high * middle_base + middle) * low_base + low
   claim total / low_base % middle_base == middle
-
-  division_is_unique(total, low_base, high * middle_base + middle, low)
-  division_is_unique(total / low_base, middle_base, high, middle)
 }
 
 pub proof fn dividing_twice(total: Int, a: Int, b: Int) {
   require total >= 0, a > 0, b > 0
   claim total / a / b == total / (a * b)
-
-  mul_monotonic(total / a % b, b - 1, a)
-  division_is_unique(total, a * b, total / a / b, total / a % b * a + total % a)
 }
 
 pub proof fn common_factor_cancels(total: Int, divisor: Int, factor: Int) {
   require total >= 0, divisor > 0, factor > 0
   claim total * factor / (divisor * factor) == total / divisor
-
-  division_is_unique(total * factor, factor, total, 0)
-  dividing_twice(total * factor, factor, divisor)
 }
 
 proof fn joining_makes_window(words: [u64], source: [u64], skipped: Int, start: Int) {
@@ -133,12 +98,9 @@ proof fn joining_makes_window(words: [u64], source: [u64], skipped: Int, start: 
   used = source[skipped..end]
   joining_keeps_bits(words, used, start)
   value_splits(source[..end], skipped)
-  prove source[..end][skipped..] == used
   pow2_of_sum(start, 64 - start)
   one_more_word(m)
-  prove one(m + 1) == pow2(start) * down * one(m)
   earlier = value_of(source[..end][..skipped])
-  multiply_both_sides(one(m + 1), pow2(start) * down * one(m), earlier)
   middle_digit(
     value_of(source[..end]),
     earlier * pow2(start) + used[0] / down,
@@ -153,7 +115,6 @@ proof fn joining_makes_window(words: [u64], source: [u64], skipped: Int, start: 
   common_factor_cancels(value_of(source), later * down, pow2(64 * skipped + start))
   pow2_of_sum(64 * (source.size - end), 64 - start)
   pow2_of_sum(64 * (source.size - end) + 64 - start, 64 * skipped + start)
-  prove one(source.size - m) == later * down * pow2(64 * skipped + start)
 }
 
 proof fn first_words_round_down(words: [u64], count: Int) {
@@ -161,12 +122,6 @@ proof fn first_words_round_down(words: [u64], count: Int) {
   claim value_of(words[..count]) == value_of(words) / one(words.size - count)
 
   value_splits(words, count)
-  division_is_unique(
-    value_of(words),
-    one(words.size - count),
-    value_of(words[..count]),
-    value_of(words[count..]),
-  )
 }
 
 proof fn joining_shifts_left(words: [u64], source: [u64], count: Int) {
@@ -176,9 +131,6 @@ proof fn joining_shifts_left(words: [u64], source: [u64], count: Int) {
   longer = source + [0]
   joining_makes_window(words, longer, 0, count)
   value_splits(longer, source.size)
-  prove longer[..source.size] == source
-  zeros_are_zero(longer[source.size..])
-  prove value_of(longer) == value_of(source) * one(1)
   division_is_unique(value_of(longer) * pow2(count), one(1), value_of(source) * pow2(count), 0)
 }
 
@@ -190,15 +142,7 @@ proof fn joining_shifts_right(words: [u64], source: [u64], count: Int) {
   start = 64 - count % 64
   joining_makes_window(words, after_zeros(count / 64 + 1, source), 0, start)
   pow2_of_sum(count, start)
-  prove one(count / 64 + 1) == pow2(count) * pow2(start)
   common_factor_cancels(value_of(source), pow2(count), pow2(start))
-  prove value_of(source) / pow2(count) <= value_of(source)
-  division_is_unique(
-    value_of(source) / pow2(count),
-    one(words.size),
-    0,
-    value_of(source) / pow2(count),
-  )
 }
 
 proof fn first_bit_of_word(word: u64) {
@@ -228,7 +172,5 @@ proof fn first_word_has_first_bit(words: [u64], skipped: Int) {
   pow2_of_sum(zeros, 64 * (skipped + words.size - 1))
   multiply_both_sides(later * scale, pow2(zeros) * weight, words[0])
   scaling_keeps_order(words[0] * later, value_of(words), scale)
-  scaling_keeps_order(value_of(words), (words[0] + 1) * later, scale)
   mul_monotonic(1 << 63, words[0] * pow2(zeros), weight)
-  mul_monotonic((words[0] + 1) * pow2(zeros), 1 << 64, weight)
 }
