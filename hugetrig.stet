@@ -9,18 +9,21 @@ must not panic
 
 import ./core/accuracy { is_within_one_place }
 import ./core/angle { Angle }
-import ./core/evaluation { evaluate, tiny }
+import ./core/evaluation { evaluate }
 import ./core/truth { exact_sum }
 
-// The accuracy of a tiny angle, below 2^-54, is only tested.
-spec fn needs_series(angle: F64) -> Bool {
+// Below this, accuracy is only tested. It's apart from the code's own limit on a tiny angle, so
+// that raising that can't quietly narrow the claims.
+const least_proved = F64(1).ldexp(-54)
+
+spec fn is_in_proved_range(angle: F64) -> Bool {
   claim if result { exact_sum(angle, 0.0).top != 0 }
 
-  angle.is_finite() and angle.abs() >= tiny
+  angle.is_finite() and angle.abs() >= least_proved
 }
 
 export fn sin(angle: F64) -> F64 {
-  claim if needs_series(angle) { is_within_one_place(result, :sine, exact_sum(angle, 0.0)) }
+  claim if is_in_proved_range(angle) { is_within_one_place(result, :sine, exact_sum(angle, 0.0)) }
   claim if not angle.is_finite() { result.is_nan() }
   claim never panics
   claim terminates
@@ -31,7 +34,7 @@ export fn sin(angle: F64) -> F64 {
 }
 
 export fn cos(angle: F64) -> F64 {
-  claim if needs_series(angle) { is_within_one_place(result, :cosine, exact_sum(angle, 0.0)) }
+  claim if is_in_proved_range(angle) { is_within_one_place(result, :cosine, exact_sum(angle, 0.0)) }
   claim if not angle.is_finite() { result.is_nan() }
   claim never panics
   claim terminates
@@ -42,7 +45,10 @@ export fn cos(angle: F64) -> F64 {
 }
 
 export fn tan(angle: F64) -> F64 {
-  claim if needs_series(angle) { is_within_one_place(result, :tangent, exact_sum(angle, 0.0)) }
+  claim if is_in_proved_range(angle) {
+    is_within_one_place(result, :tangent, exact_sum(angle, 0.0))
+  }
+
   claim if not angle.is_finite() { result.is_nan() }
   claim never panics
   claim terminates
@@ -57,15 +63,15 @@ export fn tan(angle: F64) -> F64 {
 pub data Phase { high: F64, low: F64 }
 
 // Parts that cancel exactly are tiny too, though the prover can't see that.
-spec fn Phase.needs_series(self) -> Bool {
+spec fn Phase.is_in_proved_range(self) -> Bool {
   @high.is_finite()
     and @low.is_finite()
-    and (@high + @low).abs() >= tiny
+    and (@high + @low).abs() >= least_proved
     and exact_sum(@high, @low).top != 0
 }
 
 export fn Phase.sin(self) -> F64 {
-  claim if @needs_series() { is_within_one_place(result, :sine, exact_sum(@high, @low)) }
+  claim if @is_in_proved_range() { is_within_one_place(result, :sine, exact_sum(@high, @low)) }
   claim if not (@high.is_finite() and @low.is_finite()) { result.is_nan() }
   claim never panics
   claim terminates
@@ -76,7 +82,7 @@ export fn Phase.sin(self) -> F64 {
 }
 
 export fn Phase.cos(self) -> F64 {
-  claim if @needs_series() { is_within_one_place(result, :cosine, exact_sum(@high, @low)) }
+  claim if @is_in_proved_range() { is_within_one_place(result, :cosine, exact_sum(@high, @low)) }
   claim if not (@high.is_finite() and @low.is_finite()) { result.is_nan() }
   claim never panics
   claim terminates
@@ -87,7 +93,7 @@ export fn Phase.cos(self) -> F64 {
 }
 
 export fn Phase.tan(self) -> F64 {
-  claim if @needs_series() {
+  claim if @is_in_proved_range() {
     is_within_one_place(result, :tangent, exact_sum(@high, @low))
   }
 

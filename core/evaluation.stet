@@ -13,7 +13,7 @@ import ./truth {
   Function, Terms, radians_past, shifted_sine, taylor_cosine, taylor_sine, true_value,
 }
 
-pub const tiny = F64(1).ldexp(-54)
+const tiny = F64(1).ldexp(-54)
 
 // An undefined angle has an undefined result.
 pub inline fn evaluate(function: Function, given: Angle?) -> F64 {
