@@ -27,7 +27,7 @@ Angles are in radians, and are taken as exact. Every finite result is within one
 demo/main.stet works out the phases of X-rays off a mirror. Build it with `stet build demo/main.stet -o tmp/demo`, and run `tmp/demo`.
 
 ## Speed
-On one core of a recent Xeon, a million sines or cosines take about 30 ms, and tangents 60 ms. Phases take 10 ms more. The times are the same for angles near 10, 1e10 and 1e300. test/speed.sh measures them.
+On one core of a recent Xeon, a million sines or cosines take about 30 ms, and tangents 60 ms. Phases take 10 ms more. The times are the same for angles near 10, 1e10 and 1e300. A phase that needs every attempt takes about 1.4 microseconds. test/speed.sh measures them.
 
 ## How it works
 core/reduction.stet multiplies the angle by a window of the stored bits of 2/pi (Payne-Hanek reduction), which gives the quadrant and a remainder. core/series.stet sums a Taylor series in 64-bit words, and core/estimate.stet tracks a bound on the error. If the bound reaches the midpoint between two doubles, or the remainder has lost too many bits, core/evaluation.stet starts again with more words.
@@ -41,15 +41,28 @@ core/reduction.stet multiplies the angle by a window of the stored bits of 2/pi 
 An angle below 2^-54 needs no series, since its sine and tangent round to the angle itself, apart from ties.
 
 ## What's proved, and what's tested
-Proved, for every input:
+### Proved
+- **The result is within one unit in the last place,** for every finite angle or phase that isn't tiny (below 2^-54). The true value is strictly between the result's two neighbors. The proof runs from the bits of the input, with both parts of a phase taken exactly, to the result's sign, 53-bit significand and exponent.
+- The true value is inside the tracked error bound at every step. Unless the result comes from the last attempt, it's the nearest such number.
+- The last attempt always has enough words, since no sum of two doubles but 0 is close enough to a multiple of a right angle to use them up.
+- The multiword sums, products, shifts and quotients are exact, apart from rounding down or wrapping where they say so.
 - An infinite or undefined angle, or a phase with such a part, gives NaN.
-- When a slice's call returns, it has one result for each item, in order, identical to the single call's.
-- A call for one angle or phase ends, and doesn't allocate.
+- No call panics. A call for one angle or phase also ends, and doesn't allocate.
+- A slice's call gives one result for each item, in order, identical to the single call's.
 
-**Accuracy is tested, and not proved.** The error bounds are argued in comments. The tests compare with a slow version in big integers (tests/reference.tests), which computes its own pi by Machin's formula:
-- Every stored bit of 2/pi is right, and reduction agrees with long division.
-- Results are the nearest doubles: at every exponent, for each exponent's closest double to a multiple of a right angle, and for phases that cancel, overflow or nearly tie.
-- The true value is inside the tracked bound, for each operation and each attempt.
-- No sum of two doubles is close enough to a multiple of a right angle to defeat the last attempt. A continued fraction finds the worst case.
+The claims are in hugetrig.stet. core/truth.stet and core/accuracy.stet say what they mean by the true value, and the lemmas are in core/proofs/.
 
-That a finite input gives a finite result, and never a panic, is also only tested. Indexes, overflow and the size of the error bound are checked at run time wherever the compiler hasn't proved them safe.
+### Where the accuracy proof stops
+Each of these is only tested:
+- **The stored bits of 2/pi.** Proofs have no real numbers, so the claims are about every pi that fits those bits, and every partial sum of Taylor's series from the 28th on. A test checks each bit against a pi from Machin's formula.
+- **Packing the result in a double,** by `ldexp`. Tests show that it's exact at every normal exponent, and show by continued fractions that no result is outside that range. So it's only tested that a finite input gives a finite result, and that a sine or cosine is from -1 to 1.
+- **Tiny angles,** the ties that they break, and the signs of zeros. That includes a phase whose parts cancel to below 2^-54, or exactly.
+
+### Also only tested
+The tests compare with a slow version in big integers (tests/reference.tests), which shares no code with the package or its claims:
+- Reduction agrees with long division.
+- Results are the nearest doubles, even from the last attempt: at every exponent, for each exponent's closest double to a multiple of a right angle, and for phases that cancel, overflow or nearly tie.
+
+Speed is tested too, as is the share of results that each attempt settles.
+
+Two checks remain at run time, on a digit of a quotient and on a remainder's range. Both are proved never to fail.
