@@ -126,6 +126,12 @@ pub inline fn Estimate.over(self, divisor: Estimate<n>) -> Estimate<n> {
   }
 
   proof quotient_is_no_smaller(dividend.fraction.units(), divisor.fraction.units(), one(n))
+
+  // Dividing by a fraction can't make the dividend smaller. Importers' proofs need this step.
+  prove quotient.fraction.units() >= dividend.fraction.units()
+
+  // And the dividend was halved at most once. They need this one too.
+  prove if @is_normalized() { 4 * dividend.fraction.units() >= one(n) }
   prove every x: Rational {
     every y: Rational {
       if @covers(x) and divisor.covers(y) { y.top > 0 and quotient.covers(x.over(y)) }

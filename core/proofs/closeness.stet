@@ -47,6 +47,12 @@ proof fn best_fraction_is_good() {
     and best_numerator() >= 0
     and best_numerator() * value_of(numerator_inverse) % q == 1
   claim pow2(2100) * miss + pow2(speck_bits - 2112) * q < specks_in_right_angle()
+
+  // This keeps the second term under 1/128 of a right angle. Importers' proofs need this step.
+  prove q < pow2(2103)
+
+  // And this keeps the first under 1/4 of one. They need this one too.
+  prove miss < pow2(speck_bits - 2104)
 }
 
 // If `rate / period` is close to p/q, then no small multiple of it is close to a whole number.
