@@ -65,4 +65,4 @@ The tests compare with a slow version in big integers (tests/reference.tests), w
 
 Speed is tested too, as is the share of results that each attempt settles.
 
-Two checks remain at run time, on a digit of a quotient and on a remainder's range. Both are proved never to fail.
+One check remains at run time, on a remainder's range. It's proved never to fail.

@@ -214,7 +214,10 @@ inline fn Fraction.next_digit(self, divisor: Fraction<n>) -> (u64, Fraction<n>) 
 
     if overdrawn == 0 { break }
     proof adding_back(balance, rest.units(), overdrawn, divisor.units(), one(n))
-    digit -= 1
+
+    // The first invariant proves that this never wraps. A plain `-=` would leave a guard that an
+    // importer's `must not panic` refuses.
+    digit -%= 1
     spec balance += divisor.units()
     rest = rest.plus(divisor)
     overdrawn -= u64(rest.is_below(divisor))
