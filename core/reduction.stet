@@ -84,10 +84,7 @@ inline fn turns_of_sum<m>(angle: Angle) -> Fraction<m> {
   claim is_turn_of(angle.exact().top, result.units(), m, thousandths: 2002)
 
   high = turns<m>(angle.high)
-  if angle.low == 0.0 {
-    proof adding_nothing(multiple_of_least(angle.high), high.units(), m)
-    return high
-  }
+  if angle.low == 0.0 { return high }
 
   low = turns<m>(angle.low)
   proof turns_add(

@@ -104,11 +104,6 @@ proof fn turns_add(j: Int, k: Int, a: Int, b: Int, words: Int) {
   whole_turns_drop_out(j + k, whole, (a + b) % one(words), words, 2002)
 }
 
-proof fn adding_nothing(k: Int, units: Int, words: Int) {
-  require is_turn_of(k, units, words, 1001)
-  claim is_turn_of(k, units, words, 2002)
-}
-
 proof fn doubles_are_bounded(x: F64) {
   claim -pow2(2099) < multiple_of_least(x) < pow2(2099)
 
@@ -228,11 +223,8 @@ proof fn taking_right_angles(turn: [u64], offset: [u64], quadrant: u64) {
 
   claim is_offset(value_of(offset), value_of(turn), quadrant, offset[0] >> 63 == 1, turn.size)
 
-  borrow = Int(turn[0] < quadrant << 62)
   prove one(turn.size) / 4 == (1 << 62) * weight
-  multiply_both_sides(offset[0], turn[0] - quadrant * (1 << 62) + borrow * (1 << 64), weight)
   scaling_keeps_order(offset[0], 1 << 61, weight)
-  scaling_keeps_order(offset[0], 7 << 61, weight)
 }
 
 // Whether `offset` is what's left of `turn` after the quadrant, modulo 1, and is within 1/8 of 0 on
@@ -296,7 +288,6 @@ proof fn offset_is_close(
 
   claim (offset - 3) * past.bottom <= past.top * 4 * right_angle <= (offset + 3) * past.bottom
 
-  multiply_both_sides(center, (4 * whole + quadrant) * right_angle + offset, exact.bottom)
   floor_is_unique(
     2 * (4 * exact.top - quadrant * exact.bottom) + 4 * exact.bottom,
     8 * exact.bottom,

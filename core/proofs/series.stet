@@ -92,12 +92,6 @@ proof fn rounding_adds_a_unit(
     <= 27 * exact.bottom
 
   sizes_multiply(10 * gap, 1000 * y.top, 27 * rest.bottom, 618 * y.bottom)
-  product_grows(
-    y.bottom - coefficient * divisor,
-    y.bottom * rest.bottom,
-    divisor,
-    y.bottom * rest.bottom,
-  )
 }
 
 // Whether 0 <= x <= top / bottom.
@@ -121,8 +115,6 @@ proof fn first_term_is_most(k: Int, y: Rational, terms: Int) {
     first_term_is_most(k + 2, y, terms - 1)
     factorial_grows(k)
     product_grows(y.top, 2 * factorial(k) * rest.top, y.bottom, rest.bottom)
-    prove sum.bottom == factorial(k) * (y.bottom * rest.bottom)
-      and sum.top == y.bottom * rest.bottom - y.top * rest.top * factorial(k)
   }
 }
 
@@ -208,7 +200,6 @@ proof fn difference_of_steps(
   gap = z.minus(y)
   new_fall = at_z.minus(y.times(fall))
   difference = z.times(at_z).minus(y.times(at_y))
-  multiply_both_sides(left.top * right.bottom, right.top * left.bottom, y.top)
   shared = z.bottom * at_z.bottom * y.bottom
   cross_products_match(difference, gap.times(new_fall), at_y.bottom, y.bottom * fall.bottom, shared)
   common_term_cancels(term, y.times(at_y), z.times(at_z))
@@ -222,11 +213,6 @@ proof fn cross_products_match(x: Rational, y: Rational, x_part: Int, y_part: Int
 // Whether x is no further from 0 than top / bottom.
 spec fn is_small(x: Rational, top: Int, bottom: Int) -> Bool {
   -top * x.bottom <= x.top * bottom <= top * x.bottom
-}
-
-proof fn equals_are_small(x: Rational, y: Rational, top: Int, bottom: Int) {
-  require is_small(x, top, bottom), x.is_equal_to(y)
-  claim is_small(y, top, bottom)
 }
 
 proof fn product_is_small(
@@ -334,12 +320,6 @@ proof fn sum_moves_less(k: Int, y: Rational, z: Rational, terms: Int, top: Int, 
   slope_is_gentle(k, y, z, terms)
   product_is_small(z.minus(y), fall, top, bottom, 1, 2)
   slope_gives_difference(k, y, z, terms)
-  equals_are_small(
-    z.minus(y).times(fall),
-    taylor(k, y, terms).minus(taylor(k, z, terms)),
-    top,
-    2 * bottom,
-  )
 }
 
 proof fn sum_is_covered<n>(
