@@ -11,6 +11,7 @@
 5. An infinite or undefined input gives an undefined result (NaN), and every other input gets an answer.
 6. A slice gives the same results as its angles would singly, in the same order.
 7. A million phases take no more than a few seconds, and huge angles cost about the same as moderate ones.
+8. A program that imports the package can be proved and released, even under `must not panic`.
 
 ## Other rules
 - The sine and tangent of a zero keep its sign. A phase that adds up to zero has the sign that adding its parts as doubles gives, so `Phase { high: -0.0, low: 0.0 }` is +0.

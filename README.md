@@ -24,6 +24,8 @@ fn main() {
 
 Angles are in radians, and are taken as exact. Every finite result is within one unit in the last place, and in every case tried it's the nearest double. An infinity or a NaN gives NaN. A phase's two parts may have any sizes and signs.
 
+Your program's first `stet prove` or `stet release` takes a minute or two, since it proves some of the package's claims again. The package can be called under `must not panic`.
+
 demo/main.stet works out the phases of X-rays off a mirror. Build it with `stet build demo/main.stet -o tmp/demo`, and run `tmp/demo`.
 
 ## Speed
@@ -42,20 +44,20 @@ An angle below 2^-54 needs no series, since its sine and tangent round to the an
 
 ## What's proved, and what's tested
 ### Proved
-- **The result is within one unit in the last place,** for every finite angle or phase that isn't tiny (below 2^-54). The true value is strictly between the result's two neighbors. The proof runs from the bits of the input, with both parts of a phase taken exactly, to the result's sign, 53-bit significand and exponent.
-- The true value is inside the tracked error bound at every step. Unless the result comes from the last attempt, it's the nearest such number.
+- **The result is within one unit in the last place,** for every finite angle or phase that isn't tiny (below 2^-54). The true value is strictly between the result's two neighbors. The proof runs from the bits of the input, with both parts of a phase taken exactly, to the result's sign, 53-bit significand and exponent, before they're packed in a double.
+- For those same inputs, the true value is inside the tracked error bound at every step, and a result from the first two attempts is the nearest possible.
 - The last attempt always has enough words, since no sum of two doubles but 0 is close enough to a multiple of a right angle to use them up.
 - The multiword sums, products, shifts and quotients are exact, apart from rounding down or wrapping where they say so.
 - An infinite or undefined angle, or a phase with such a part, gives NaN.
 - No call panics. A call for one angle or phase also ends, and doesn't allocate.
 - A slice's call gives one result for each item, in order, identical to the single call's.
 
-The claims are in hugetrig.stet. core/truth.stet and core/accuracy.stet say what they mean by the true value, and the lemmas are in core/proofs/.
+The claims about each call are in hugetrig.stet, and the rest are beside their code in core/. core/truth.stet and core/accuracy.stet say what they mean by the true value, and the lemmas are in core/proofs/.
 
 ### Where the accuracy proof stops
 Each of these is only tested:
 - **The stored bits of 2/pi.** Proofs have no real numbers, so the claims are about every pi that fits those bits, and every partial sum of Taylor's series from the 28th on. A test checks each bit against a pi from Machin's formula.
-- **Packing the result in a double,** by `ldexp`. Tests show that it's exact at every normal exponent, and show by continued fractions that no result is outside that range. So it's only tested that a finite input gives a finite result, and that a sine or cosine is from -1 to 1.
+- **Packing the result in a double,** which scales it by `ldexp` and sets its sign bit. Tests show that it's exact at every normal exponent, and show by continued fractions that no result is outside that range. So it's only tested that a finite input gives a finite result, and that a sine or cosine is from -1 to 1.
 - **Tiny angles,** the ties that they break, and the signs of zeros. That includes a phase whose parts cancel to below 2^-54, or exactly.
 
 ### Also only tested
@@ -64,5 +66,7 @@ The tests compare with a slow version in big integers (tests/reference.tests), w
 - Results are the nearest doubles, even from the last attempt: at every exponent, for each exponent's closest double to a multiple of a right angle, and for phases that cancel, overflow or nearly tie.
 
 Speed is tested too, as is the share of results that each attempt settles.
+
+slow/importers.sh tests that programs which import the package can be released. That can fail even when `stet prove` passes here. It takes about five minutes and `stet test` doesn't run it, so run it after any change to the code or the proofs.
 
 One check remains at run time, on a remainder's range. It's proved never to fail.
