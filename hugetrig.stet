@@ -1,4 +1,4 @@
-// Sine, cosine and tangent that stay accurate to the last place, however large the angle.
+// Sine, cosine, tangent and wrapped phase, accurate to the last place however large the angle.
 //
 // Angles are in radians, and are taken as exact. Every finite result is within one unit in the last
 // place. An infinite angle or a NaN gives NaN.
@@ -7,6 +7,7 @@ pub module
 
 must not panic
 
+import math { pi }
 import ./core/accuracy { is_within_one_place }
 import ./core/angle { Angle }
 import ./core/evaluation { evaluate }
@@ -58,6 +59,22 @@ export fn tan(angle: F64) -> F64 {
   evaluate(:tangent, Angle.of(angle))
 }
 
+// Returns the angle less the nearest whole number of turns, which is from -pi to pi.
+export fn wrap(angle: F64) -> F64 {
+  claim if angle.abs() <= pi { identical(result, angle) }
+  claim if angle.is_finite() and angle.abs() > pi {
+    is_within_one_place(result, :wrapped_phase, exact_sum(angle, 0.0))
+  }
+
+  claim if not angle.is_finite() { result.is_nan() }
+  claim never panics
+  claim terminates
+  claim never allocates
+  tested claim if angle.is_finite() { -pi <= result <= pi }
+
+  evaluate(:wrapped_phase, Angle.of(angle))
+}
+
 // An angle that's the exact sum of two doubles, for when one has too few digits. Usually `low` is a
 // small correction to `high`, but any two will do, even if their sum is too large for a double.
 pub data Phase { high: F64, low: F64 }
@@ -106,6 +123,26 @@ export fn Phase.tan(self) -> F64 {
   evaluate(:tangent, Angle.of_sum(@high, @low))
 }
 
+// Returns the phase less the nearest whole number of turns, which is from -pi to pi.
+export fn Phase.wrap(self) -> F64 {
+  // With no turn to take away, it's the sum of the parts, which addition rounds to the nearest.
+  spec is_sum = identical(result, @high + @low)
+
+  claim if (@high + @low).abs() < pi { is_sum }
+  claim if @is_in_proved_range() {
+    is_within_one_place(result, :wrapped_phase, exact_sum(@high, @low))
+      or (is_sum and ((@high + @low).abs() < pi or (@high.abs() == pi and @low == 0.0)))
+  }
+
+  claim if not (@high.is_finite() and @low.is_finite()) { result.is_nan() }
+  claim never panics
+  claim terminates
+  claim never allocates
+  tested claim if @high.is_finite() and @low.is_finite() { -pi <= result <= pi }
+
+  evaluate(:wrapped_phase, Angle.of_sum(@high, @low))
+}
+
 // Returns the sine of each angle, in order.
 export fn sin_each(angles: [F64]) -> List<F64> {
   claim result.size == angles.size
@@ -130,6 +167,14 @@ export fn tan_each(angles: [F64]) -> List<F64> {
   angles.map(angle => tan(angle))
 }
 
+// Wraps each angle, in order.
+export fn wrap_each(angles: [F64]) -> List<F64> {
+  claim result.size == angles.size
+  claim every i, angle in angles { identical(result[i], wrap(angle)) }
+
+  angles.map(angle => wrap(angle))
+}
+
 // Returns the sine of each phase, in order.
 export fn sin_each_phase(phases: [Phase]) -> List<F64> {
   claim result.size == phases.size
@@ -152,4 +197,12 @@ export fn tan_each_phase(phases: [Phase]) -> List<F64> {
   claim every i, phase in phases { identical(result[i], phase.tan()) }
 
   phases.map(phase => phase.tan())
+}
+
+// Wraps each phase, in order.
+export fn wrap_each_phase(phases: [Phase]) -> List<F64> {
+  claim result.size == phases.size
+  claim every i, phase in phases { identical(result[i], phase.wrap()) }
+
+  phases.map(phase => phase.wrap())
 }

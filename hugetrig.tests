@@ -5,8 +5,10 @@ import ./tests/reference { nearest_doubles, precision, reduction, scaled }
 
 fn all_three(angle: F64) -> List<F64> { [sin(angle), cos(angle), tan(angle)] }
 
+fn all_four(angle: F64) -> List<F64> { all_three(angle) + [wrap(angle)] }
+
 // This asks for the nearest double, which is stricter than one unit in the last place.
-fn check(angle: F64) { expect all_three(angle) == nearest_doubles(scaled(angle)) }
+fn check(angle: F64) { expect all_four(angle) == nearest_doubles(scaled(angle)) }
 
 test "results agree with mpmath's" {
   expect all_three(1e-08) == [1e-08, 1.0, 1e-08]
@@ -51,24 +53,46 @@ test "results are the nearest doubles around small powers of two, where the spac
 }
 
 test "an infinite or undefined angle gives NaN" {
-  expect all_three(each(F64.infinity(), -F64.infinity(), F64.nan())).all(value => value.is_nan())
+  expect all_four(each(F64.infinity(), -F64.infinity(), F64.nan())).all(value => value.is_nan())
 }
 
 test "a zero keeps its sign" {
   zero = each(0.0, -0.0)
   expect sin(zero).bits() == zero.bits() and tan(zero).bits() == zero.bits()
+  expect wrap(zero).bits() == zero.bits()
   expect cos(zero) == 1.0
 }
 
-fn all_three_of_phase(high: F64, low: F64) -> List<F64> {
+test "an angle is wrapped to the nearest whole turn" {
+  expect wrap(1e22) == -1.020177392559087
+  expect wrap(1e300) == -2.1838724841522326
+  expect wrap(6.283185307179586) == -2.4492935982947064e-16
+  expect wrap(3.1415926535897936) == -3.141592653589793
+  expect wrap(-3.1415926535897936) == 3.141592653589793
+}
+
+test "an angle within half a turn comes back unchanged" {
+  angle = each(3.141592653589793, pi.nextafter(0.0), 1.0, 1e-300, 5e-324) * each(1.0, -1.0)
+  expect wrap(angle) == angle
+}
+
+// Twice a double that's close to an odd number of right angles is close to a half turn, where the
+// wrapped phase jumps. Four times is close to a whole turn, where it cancels.
+test "results are the nearest doubles beside half turns and whole turns" {
+  for exponent in -52..=969 by 3 {
+    for factor in [2.0, -4.0] { check(factor * hardest_double(exponent)) }
+  }
+}
+
+fn all_four_of_phase(high: F64, low: F64) -> List<F64> {
   phase = Phase { high, low }
-  [phase.sin(), phase.cos(), phase.tan()]
+  [phase.sin(), phase.cos(), phase.tan(), phase.wrap()]
 }
 
 fn check_phase(high: F64, low: F64) {
   expected = nearest_doubles(scaled(high).add(scaled(low)))
-  expect all_three_of_phase(high, low) == expected
-  expect all_three_of_phase(low, high) == expected
+  expect all_four_of_phase(high, low) == expected
+  expect all_four_of_phase(low, high) == expected
 }
 
 test "a phase's results are the nearest doubles" (seed: u64) {
@@ -84,6 +108,18 @@ test "a phase's results are the nearest doubles when its low part cancels the re
     remainder = Ratio.scaled(reduction(scaled(high)).remainder, -precision)
     check_phase(high, -remainder.nearest_double())
   }
+}
+
+test "a phase is wrapped to the nearest whole turn" {
+  expect Phase { high: 1e22, low: 0.5 }.wrap() == -0.520177392559087
+  expect Phase { high: F64.max_value(), low: F64.max_value() }.wrap() == -0.009923950301574546
+  expect Phase { high: 3.141592653589793, low: 2e-16 }.wrap() == -3.141592653589793
+}
+
+test "a phase that's all but half a turn is wrapped to the side that it's on" {
+  rest_of_pi = 1.2246467991473532e-16
+  low = each(rest_of_pi.nextafter(0.0), rest_of_pi, rest_of_pi.nextafter(1.0), 0.0, -1e-300, 2e-16)
+  for factor in [1.0, -1.0, 2.0] { check_phase(factor * pi, factor * low) }
 }
 
 test "a phase's parts may cancel, or add up to more than a double holds" {
@@ -107,7 +143,7 @@ test "a small phase on or beside a midpoint between doubles is rounded the right
 test "a phase with an infinite or undefined part gives NaN" {
   bad = each(F64.infinity(), -F64.infinity(), F64.nan())
   other = each(0.0, 1.0, F64.infinity())
-  expect (all_three_of_phase(bad, other) + all_three_of_phase(other, bad)).all(x => x.is_nan())
+  expect (all_four_of_phase(bad, other) + all_four_of_phase(other, bad)).all(x => x.is_nan())
 }
 
 // Comparing bits tells the zeros apart, and lets a NaN equal itself.
@@ -117,12 +153,14 @@ test "a slice gives the results that its angles do singly" (angles: List<F64>) {
   expect bits_of(sin_each(angles)) == angles.map(angle => sin(angle).bits())
   expect bits_of(cos_each(angles)) == angles.map(angle => cos(angle).bits())
   expect bits_of(tan_each(angles)) == angles.map(angle => tan(angle).bits())
+  expect bits_of(wrap_each(angles)) == angles.map(angle => wrap(angle).bits())
 }
 
 test "a slice gives the results that its phases do singly" (phases: List<Phase>) {
   expect bits_of(sin_each_phase(phases)) == phases.map(phase => phase.sin().bits())
   expect bits_of(cos_each_phase(phases)) == phases.map(phase => phase.cos().bits())
   expect bits_of(tan_each_phase(phases)) == phases.map(phase => phase.tan().bits())
+  expect bits_of(wrap_each_phase(phases)) == phases.map(phase => phase.wrap().bits())
 }
 
 test "an undefined angle doesn't spoil the rest of a slice" {
@@ -131,7 +169,7 @@ test "an undefined angle doesn't spoil the rest of a slice" {
 }
 
 test "a phase that adds up to zero has the sign of its parts' sum" {
-  expect bits_of(all_three_of_phase(-0.0, -0.0)) == bits_of([-0.0, 1.0, -0.0])
-  expect bits_of(all_three_of_phase(-0.0, 0.0)) == bits_of([0.0, 1.0, 0.0])
-  expect bits_of(all_three_of_phase(-1e300, 1e300)) == bits_of([0.0, 1.0, 0.0])
+  expect bits_of(all_four_of_phase(-0.0, -0.0)) == bits_of([-0.0, 1.0, -0.0, -0.0])
+  expect bits_of(all_four_of_phase(-0.0, 0.0)) == bits_of([0.0, 1.0, 0.0, 0.0])
+  expect bits_of(all_four_of_phase(-1e300, 1e300)) == bits_of([0.0, 1.0, 0.0, 0.0])
 }

@@ -5,7 +5,7 @@ import ./rounded { Rounded }
 import ./truth { Function, Terms, radians_past, true_value }
 
 // A result before it's packed in a double, and the quadrant that the series is expanded around.
-// Whichever quadrant that is, the series has the same limit.
+// Whichever quadrant that is, the series has the same limit. A wrapped phase has no such choice.
 pub spec data Answer { is_negative: Bool, magnitude: Rounded, quadrant: Int }
   where 0 <= quadrant < 4
 
@@ -41,7 +41,7 @@ pub spec fn Answer.is_nearer_than(
   half_places: Int,
 ) -> Bool {
   opaque
-  every pi: Rational {
+  (function is not :wrapped_phase or @quadrant == 0) and every pi: Rational {
     every terms: Terms {
       if could_be_pi(pi) {
         value = true_value(function, radians_past(angle, @quadrant, pi), @quadrant, terms)

@@ -1,4 +1,5 @@
 // An angle that's the exact sum of two finite doubles.
+import math
 import ./rational { Rational }
 import ./truth { exact_sum }
 
@@ -16,6 +17,12 @@ pub inline fn Angle.of(value: F64) -> Angle? {
 // Returns none if either part is an infinity or a NaN.
 pub inline fn Angle.of_sum(high: F64, low: F64) -> Angle? {
   if high.is_finite() and low.is_finite() { Angle { high, low, nearest: high + low } } else { none }
+}
+
+// Whether it's plainly within half a turn of 0. The double `math.pi` is just below pi, but a sum
+// that rounds to it may be above.
+pub inline fn Angle.needs_no_wrapping(self) -> Bool {
+  @nearest.abs() < math.pi or (@nearest.abs() == math.pi and @low == 0.0)
 }
 
 // If the angle is exactly halfway from `nearest` to the next double, returns that double. The sum

@@ -6,7 +6,7 @@ import ./angle { Angle }
 import ./constants { could_be_pi, most_words }
 import ./estimate { Estimate }
 import ./rational { Rational }
-import ./reduction { Reduced, reduce, reduce_fully }
+import ./reduction { Modulus, Reduced, reduce, reduce_fully }
 import ./rounded { Rounded }
 import ./series { sine_or_cosine }
 import ./truth {
@@ -18,13 +18,18 @@ const tiny = F64(1).ldexp(-54)
 // An undefined angle has an undefined result.
 pub inline fn evaluate(function: Function, given: Angle?) -> F64 {
   claim if given is none { result.is_nan() }
-  claim if given is some(angle) and angle.nearest.abs() >= tiny and angle.exact().top != 0 {
-    is_within_one_place(result, function, angle.exact())
-      and (is_nearest(result, function, angle.exact())
-        or identical(result, with_most_words(function, angle)))
+  claim if given is some(angle) {
+    if function is :wrapped_phase and angle.needs_no_wrapping() {
+      identical(result, angle.nearest)
+    } else if angle.nearest.abs() >= tiny and angle.exact().top != 0 {
+      is_within_one_place(result, function, angle.exact())
+        and (is_nearest(result, function, angle.exact())
+          or identical(result, with_most_words(function, angle)))
+    }
   }
 
   angle = given else return F64.nan()
+  if function is :wrapped_phase and angle.needs_no_wrapping() { return angle.nearest }
   if angle.nearest.abs() < tiny { return of_tiny_angle(function, angle) }
 
   // One word settles all but a few results in a hundred.
@@ -57,7 +62,8 @@ fn with_most_words(function: Function, angle: Angle) -> F64 {
 
   // Only 0 has no remainder. It's tiny, so it never gets here, but the prover can't follow a sum of
   // doubles well enough to see that.
-  reduced = reduce_fully(angle) else return if function is :cosine { 1.0 } else { 0.0 }
+  reduced = reduce_fully(angle, modulus_for(function))
+    else return if function is :cosine { 1.0 } else { 0.0 }
   approximation = approximate(function, reduced)
   rounded = approximation.magnitude.rounded()
   proof rounding_is_accurate(
@@ -78,7 +84,7 @@ inline fn settled<n, m>(function: Function, angle: Angle) -> F64? {
       and is_within_one_place(value, function, angle.exact())
   }
 
-  reduced = try reduce<n, m>(angle)
+  reduced = try reduce<n, m>(angle, modulus_for(function))
   approximation = approximate(function, reduced)
   if approximation.magnitude.is_rounding_in_doubt() { return none }
   rounded = approximation.magnitude.rounded()
@@ -101,6 +107,13 @@ inline fn settled<n, m>(function: Function, angle: Angle) -> F64? {
   rounded.to_double(approximation.is_negative)
 }
 
+inline fn modulus_for(function: Function) -> Modulus {
+  match function {
+    :sine | :cosine | :tangent => :right_angle
+    :wrapped_phase => :whole_turn
+  }
+}
+
 type Approximation<n> { is_negative: Bool, magnitude: Estimate<n> }
 
 spec fn Approximation.covers(self, x: Rational) -> Bool {
@@ -108,6 +121,7 @@ spec fn Approximation.covers(self, x: Rational) -> Bool {
 }
 
 inline fn approximate<n>(function: Function, angle: Reduced<n>) -> Approximation<n> {
+  proved require angle.is_modulo(modulus_for(function))
   claim result.magnitude.is_normalized()
   claim -64 * most_words - 2 <= result.magnitude.exponent <= 64 * most_words + 2
   claim every r: Rational {
@@ -122,6 +136,10 @@ inline fn approximate<n>(function: Function, angle: Reduced<n>) -> Approximation
     :sine => sine(angle, right_angles_ahead: 0)
     :cosine => sine(angle, right_angles_ahead: 1)
     :tangent => sine(angle, right_angles_ahead: 0).over(sine(angle, right_angles_ahead: 1))
+    :wrapped_phase => Approximation {
+      is_negative: angle.is_negative,
+      magnitude: angle.remainder.normalized(),
+    }
   }
 }
 
@@ -142,7 +160,7 @@ inline fn Approximation.over(self, divisor: Approximation<n>) -> Approximation<n
 
 // In quadrants 0 to 3, the sine is sin r, cos r, -sin r and -cos r, for the signed remainder r.
 inline fn sine<n>(angle: Reduced<n>, right_angles_ahead: Int) -> Approximation<n> {
-  proved require 0 <= right_angles_ahead <= 1
+  proved require 0 <= right_angles_ahead <= 1, angle.is_modulo(:right_angle)
   claim result.magnitude.is_normalized()
   claim -64 * most_words - 1 <= result.magnitude.exponent <= 0 and result.magnitude.error <= 34
   claim every r: Rational {

@@ -15,9 +15,13 @@ fn check_every_attempt(high: F64, low: F64 = 0.0) {
   angle = finite(high, low)
   for i, expected in true_values(scaled(high).add(scaled(low))) {
     function = Function.all[i]
-    check_bound(function, reduce<1, 2>(angle), expected)
-    check_bound(function, reduce<2, 4>(angle), expected)
-    check_bound(function, reduce_fully(angle), expected)
+    modulus = modulus_for(function)
+    check_bound(function, reduce<1, 2>(angle, modulus), expected)
+    check_bound(function, reduce<2, 4>(angle, modulus), expected)
+    check_bound(function, reduce_fully(angle, modulus), expected)
+
+    // Such a sum is never reduced. It may be exactly on a midpoint, so neither double is nearer.
+    if function is :wrapped_phase and angle.needs_no_wrapping() { continue }
     expect with_most_words(function, angle) == expected.nearest_double()
   }
 }
@@ -39,7 +43,10 @@ test "one word settles most results, and two words the rest, for moderate and hu
     expect settled<2, 4>(function, angle) is not none
   }
 
-  expect 0 < in_doubt < if function is :tangent { 200 } else { 60 }
+  expect in_doubt < if function is :tangent { 200 } else { 60 }
+
+  // Wrapping a moderate angle only drops bits of 2 pi or 4 pi or 6 pi, and none is near a midpoint.
+  expect (in_doubt == 0) == (function is :wrapped_phase and exponent == 3)
 }
 
 // Found by a search in mpmath. Each result is within 2^-124 of a midpoint, one on either side.
@@ -61,6 +68,7 @@ test "a rounding that two words leave in doubt is settled by four" {
 }
 
 test "the last attempt is right even for an angle of 0" {
-  expect reduce_fully(finite(0.0)) is none
-  expect Function.all.map(function => with_most_words(function, finite(0.0))) == [0.0, 1.0, 0.0]
+  expect reduce_fully(finite(0.0), each(Modulus.all)) is none
+  expect Function.all.map(function => with_most_words(function, finite(0.0)))
+    == [0.0, 1.0, 0.0, 0.0]
 }

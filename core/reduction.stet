@@ -19,17 +19,28 @@ import ./truth { multiple_of_least, radians_past, turns_past, whole_turn }
 
 pub type Quadrant = Int where 0 <= it < 4
 
+// What a reduction takes away the nearest multiple of.
+pub type Modulus = right_angle | whole_turn
+
 // The angle is `quadrant` right angles, plus or minus `remainder` radians, modulo a whole turn.
 pub type Reduced<n> {
   pub readonly quadrant: Quadrant,
   pub readonly is_negative: Bool,
   pub readonly remainder: Estimate<n>,
-} where -64 * most_words <= remainder.exponent <= 0 and remainder.error <= 5
+} where -64 * most_words <= remainder.exponent <= 2 and remainder.error <= 5
   claim is_remainder(@remainder)
 
 // Whether the signed remainder r is inside the bound.
 pub spec fn Reduced.covers(self, r: Rational) -> Bool {
   @remainder.covers(r.negated_if(@is_negative))
+}
+
+// Taking away right angles leaves under a radian. Taking away whole turns leaves the quadrant at 0.
+pub spec fn Reduced.is_modulo(self, modulus: Modulus) -> Bool {
+  match modulus {
+    :right_angle => @remainder.exponent <= 0
+    :whole_turn => @quadrant == 0
+  }
 }
 
 // Whether the bound covers what's really left of the angle after `quadrant` right angles.
@@ -49,7 +60,8 @@ fn with_padding(bits: Fraction<stored_words>) -> Fraction<padding_words + stored
 
 // Reduces in m words, and returns a remainder of n. Near a multiple of a right angle the leading
 // bits cancel, and if they take up the spare words, the result is none.
-pub inline fn reduce<n, m>(angle: Angle) -> Reduced<n>? {
+pub inline fn reduce<n, m>(angle: Angle, modulus: Modulus) -> Reduced<n>? {
+  claim if result is some(reduced) { reduced.is_modulo(modulus) }
   claim if m - n >= 34 and angle.exact().top != 0 { result is not none }
   claim if result is some(reduced) {
     every pi: Rational {
@@ -62,7 +74,7 @@ pub inline fn reduce<n, m>(angle: Angle) -> Reduced<n>? {
     spare_words_are_enough(angle, turn.units(), n, m)
   }
 
-  reduced = try split<n, m>(turn)
+  reduced = try split<n, m>(turn, modulus)
   prove every pi: Rational {
     if could_be_pi(pi) { reduced.is_reduction_of(angle.exact(), pi) }
   } by {
@@ -73,10 +85,10 @@ pub inline fn reduce<n, m>(angle: Angle) -> Reduced<n>? {
 }
 
 // Reduces in so many words that only an angle of exactly 0 has no remainder.
-pub inline fn reduce_fully(angle: Angle) -> Reduced<max_words>? {
+pub inline fn reduce_fully(angle: Angle, modulus: Modulus) -> Reduced<max_words>? {
   claim if result is none { angle.exact().top == 0 }
 
-  reduce<max_words, most_words>(angle)
+  reduce<max_words, most_words>(angle, modulus)
 }
 
 // Returns angle / (2 pi) modulo 1, within 2.002 units.
@@ -120,8 +132,9 @@ inline fn turns<m>(angle: F64) -> Fraction<m> {
   product.first_words<m>().flipped_if(bits >> 63 == 1)
 }
 
-// Splits a fraction of a turn, which is within 3 units, at the nearest right angle.
-inline fn split<n, m>(turn: Fraction<m>) -> Reduced<n>? {
+// Splits a fraction of a turn, which is within 3 units, at the nearest multiple of the modulus.
+inline fn split<n, m>(turn: Fraction<m>, modulus: Modulus) -> Reduced<n>? {
+  claim if result is some(reduced) { reduced.is_modulo(modulus) }
   claim if result is none { is_too_close(turn.units(), n, m) }
   claim if result is some(reduced) {
     every exact: Rational {
@@ -137,14 +150,24 @@ inline fn split<n, m>(turn: Fraction<m>) -> Reduced<n>? {
     }
   }
 
-  quadrant = (turn.words[0] +% (1 << 61)) >> 62
+  quadrant: u64 = match modulus {
+    :right_angle => (turn.words[0] +% (1 << 61)) >> 62
+    :whole_turn => 0
+  }
+
   var offset = turn
   offset.words[0] -%= quadrant << 62
   proof taking_right_angles(turn.words, offset.words, quadrant)
   is_negative = offset.words[0] >> 63 == 1
 
-  // This is below 1/8 of a turn, and within 4 units.
+  // This is below half the modulus, and within 4 units.
   distance = offset.flipped_if(is_negative)
+
+  // That close to half a turn, either whole turn could be the nearer, so the sign is in doubt.
+  if modulus is :whole_turn and distance.plus(Fraction<m>.of_units(4)).words[0] >> 63 == 1 {
+    return none
+  }
+
   proof if distance.units() < 2 * one(n) {
     short_distance_is_too_close(turn.units(), offset.units(), Int(quadrant), is_negative, n, m)
   }
@@ -184,10 +207,11 @@ inline fn split<n, m>(turn: Fraction<m>) -> Reduced<n>? {
 // Keeps n words of a distance that's within 4 units, from its first 1 bit on. Returns none if it
 // has too few.
 inline fn leading_words<n, m>(distance: Fraction<m>) -> Estimate<n>? {
-  proved require 8 * distance.units() < one(m)
+  proved require 2 * distance.units() < one(m)
   claim if result is none { distance.units() < 2 * one(n) }
   claim if result is some(leading) { leading.is_normalized() }
-  claim if result is some(leading) { -64 * m <= leading.exponent <= -3 and leading.error <= 2 }
+  claim if result is some(leading) { -64 * m <= leading.exponent <= -1 and leading.error <= 2 }
+  claim if result is some(leading) and 8 * distance.units() < one(m) { leading.exponent <= -3 }
 
   claim if result is some(leading) {
     every x: Rational {

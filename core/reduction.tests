@@ -23,9 +23,9 @@ fn check<n>(actual: Reduced<n>?, spare_words: Int, expected: Reduction) {
 fn check_angle(high: F64, low: F64 = 0.0) {
   angle = finite(high, low)
   expected = reduction(scaled(high).add(scaled(low)))
-  check(reduce<1, 2>(angle), 1, expected)
-  check(reduce<2, 4>(angle), 2, expected)
-  check(reduce<max_words, most_words>(angle), most_words - max_words, expected)
+  check(reduce<1, 2>(angle, :right_angle), 1, expected)
+  check(reduce<2, 4>(angle, :right_angle), 2, expected)
+  check(reduce<max_words, most_words>(angle, :right_angle), most_words - max_words, expected)
 }
 
 test "reduction agrees with long division at every exponent" {
@@ -54,8 +54,19 @@ test "reduction agrees with long division at the ends of the range and between q
 }
 
 test "a remainder that uses up the spare words needs more of them" {
-  expect reduce<1, 2>(finite(closest_to_right_angle)) is none
-  expect reduce<2, 4>(finite(closest_to_right_angle)) is not none
+  expect reduce<1, 2>(finite(closest_to_right_angle), :right_angle) is none
+  expect reduce<2, 4>(finite(closest_to_right_angle), :right_angle) is not none
+}
+
+test "a turn that could be on either side of a half isn't wrapped" {
+  half = Fraction { words: [u64(1) << 63, 0] }
+  step = Fraction<2>.of_units(u64(each(0..=3)))
+  expect split<1, 2>(half.plus(step), :whole_turn) is none
+  expect split<1, 2>(half.minus(step), :whole_turn) is none
+
+  clear = Fraction<2>.of_units(5)
+  expect split<1, 2>(half.plus(clear), :whole_turn)?.is_negative == true
+  expect split<1, 2>(half.minus(clear), :whole_turn)?.is_negative == false
 }
 
 test "reduction agrees with long division when the low part cancels the hardest remainders" {
@@ -97,7 +108,7 @@ test "no sum of two doubles uses up the last attempt's spare words" {
   expect zeros + 3 <= 64 * (most_words - max_words) - 2  // As a turn, it has up to 3 more.
 
   turn = quotient(closest.shl(64 * most_words - 1), pi)
-  reduced = split<max_words, most_words>(last_words(turn))
+  reduced = split<max_words, most_words>(last_words(turn), :right_angle)
   expect reduced is not none
   check(reduced, most_words - max_words, reduction(closest))
 }

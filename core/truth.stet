@@ -1,7 +1,7 @@
 // The true values that claims compare results with. They use none of the package's arithmetic.
 import ./rational { Rational }
 
-pub type Function = sine | cosine | tangent
+pub type Function = sine | cosine | tangent | wrapped_phase
 
 // A finite double's exact value, as a multiple of 2^-1074. This is IEEE 754's definition.
 pub spec fn multiple_of_least(x: F64) -> Int {
@@ -66,12 +66,14 @@ pub spec fn shifted_sine(r: Rational, right_angles: Int, terms: Terms) -> Ration
   }
 }
 
-// The function's value at r plus `quadrant` right angles.
+// The function's value at r plus `quadrant` right angles. For a wrapped phase, the quadrant has to
+// be 0.
 pub spec fn true_value(function: Function, r: Rational, quadrant: Int, terms: Terms) -> Rational {
   opaque
   match function {
     :sine => shifted_sine(r, quadrant, terms)
     :cosine => shifted_sine(r, quadrant + 1, terms)
     :tangent => shifted_sine(r, quadrant, terms).over(shifted_sine(r, quadrant + 1, terms))
+    :wrapped_phase => r
   }
 }

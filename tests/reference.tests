@@ -58,7 +58,13 @@ pub fn taylor(x: Integer, first_power: Int) -> Integer {
   }
 }
 
-// Returns the sine, cosine and tangent, each with a positive bottom.
+// Long division by 2 pi, to the nearest multiple.
+fn wrapped(angle: Integer) -> Integer {
+  turn = pi.shl(1)
+  angle.sub(quotient(angle.add(pi), turn).mul(turn))
+}
+
+// Returns the sine, cosine, tangent and wrapped phase, each with a positive bottom.
 pub fn true_values(angle: Integer) -> List<Ratio> {
   reduced = reduction(angle)
   var sine = taylor(reduced.remainder, 1), cosine = taylor(reduced.remainder, 0)
@@ -67,6 +73,7 @@ pub fn true_values(angle: Integer) -> List<Ratio> {
     Ratio.scaled(sine, -precision),
     Ratio.scaled(cosine, -precision),
     Ratio { top: sine.mul_int(cosine.sign()), bottom: cosine.abs() },
+    Ratio.scaled(wrapped(angle), -precision),
   ]
 }
 

@@ -9,6 +9,7 @@ proof fn rounding_is_accurate<n>(
   rounded: Rounded,
   half_places: Int,
 ) {
+  require reduced.is_modulo(modulus_for(function))
   require every pi: Rational {
     if could_be_pi(pi) { reduced.is_reduction_of(angle, pi) }
   }
