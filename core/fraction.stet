@@ -40,6 +40,26 @@ pub inline fn Fraction.of_units(units: u64) -> Fraction<n> {
   Fraction { words }
 }
 
+// Returns `units` times 2^count units.
+pub inline fn Fraction.of_shifted(units: u64, count: Size) -> Fraction<n> {
+  require count < 64 * (n - 1)
+
+  var words = [u64(0); n]
+  at = n - 2 - count / 64
+  words[at] = join(0, units, count % 64)
+  words[at + 1] = join(units, 0, count % 64)
+  Fraction { words }
+}
+
+// Returns the fraction that has these words, and then zeros.
+pub inline fn Fraction.starting_with(first: [u64]) -> Fraction<n> {
+  require first.size <= n
+
+  var words = [u64(0); n]
+  words[..first.size].copy_from(first)
+  Fraction { words }
+}
+
 // Rounds down to m words.
 pub inline fn Fraction.first_words<n, m>(self) -> Fraction<m> {
   claim result.units() == @units() / one(n - m)
@@ -156,6 +176,20 @@ pub inline fn Fraction.times_whole(self, factor: u64) -> (u64, Fraction<n>) {
   (carry, Fraction { words })
 }
 
+// Divides `whole` plus this fraction by a whole number, and rounds down.
+pub inline fn Fraction.over_whole(self, whole: u64, divisor: u64) -> Fraction<n> {
+  proved require whole < divisor
+
+  var words = [u64(0); n], rest = whole
+  for i in 0..n {
+    invariant rest < divisor
+
+    (words[i], rest) = rest.div_wide(@words[i], divisor)
+  }
+
+  Fraction { words }
+}
+
 // Divides, and rounds down. This is long division with words for digits (Knuth's algorithm D).
 pub inline fn Fraction.over(self, divisor: Fraction<n>) -> Fraction<n> {
   proved require divisor.words[0] >= 1 << 63, @units() < divisor.units()
@@ -225,6 +259,12 @@ inline fn Fraction.next_digit(self, divisor: Fraction<n>) -> (u64, Fraction<n>) 
 
   prove overdrawn == 0
   (digit, rest)
+}
+
+pub inline fn Fraction.is_zero(self) -> Bool {
+  claim result == (@units() == 0)
+
+  @leading_zeros() == 64 * n
 }
 
 pub inline fn Fraction.is_below(self, other: Fraction<n>) -> Bool {

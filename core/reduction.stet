@@ -16,6 +16,7 @@ import ./fraction {
 import ./rational { Rational, equals_are_within, scaling_twice, sizes_multiply }
 import ./series { is_remainder }
 import ./truth { multiple_of_least, radians_past, turns_past, whole_turn }
+import ./unpacked { Unpacked }
 
 pub type Quadrant = Int where 0 <= it < 4
 
@@ -113,23 +114,19 @@ inline fn turns_of_sum<m>(angle: Angle) -> Fraction<m> {
 inline fn turns<m>(angle: F64) -> Fraction<m> {
   claim is_turn_of(multiple_of_least(angle), result.units(), m, thousandths: 1001)
 
-  bits = angle.bits()
-  biased_exponent = Int((bits >> 52) & 0x7ff)
-  significand = (bits & ((1 << 52) - 1)) | (u64(biased_exponent > 0) << 52)
-  exponent = max(biased_exponent, 1) - 1075
+  Unpacked { is_negative, significand, shift } = Unpacked.of(angle)
+  exponent = shift - 1074
 
   // A turn is four right angles, so the window starts 2 bits early. It has an extra word, because
   // the significand multiplies its error by up to 2^53.
   window = padded_bits.window<m + 1>(64 * padding_words + exponent - 2)
   (_carry, product) = window.times_whole(significand)
   proof {
-    size = significand * pow2(exponent + 1074)
-    prove multiple_of_least(angle) == if bits >> 63 == 1 { -size } else { size }
     padding_adds_nothing()
-    window_is_enough(significand, exponent + 1074, m, _carry, product.units())
+    window_is_enough(significand, shift, m, _carry, product.units())
   }
 
-  product.first_words<m>().flipped_if(bits >> 63 == 1)
+  product.first_words<m>().flipped_if(is_negative)
 }
 
 // Splits a fraction of a turn, which is within 3 units, at the nearest multiple of the modulus.

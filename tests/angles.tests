@@ -16,6 +16,10 @@ pub fn finite(high: F64, low: F64 = 0.0) -> Angle {
 // A generated F64 is seldom huge, or full of digits, so these are made from random bits.
 pub fn any_double(edit rng: random.Rng) -> F64 { double_between(edit rng, -1074, 1023) }
 
+pub fn any_legs(edit rng: random.Rng) -> List<F64> {
+  List.filled_by(rng.below(7), _ => any_double(edit rng))
+}
+
 // Returns a number of either sign, whose leading bit is from 2^low to 2^high.
 pub fn double_between(edit rng: random.Rng, low: Int, high: Int) -> F64 {
   significand = F64((1 << 52) + rng.below(1 << 52))

@@ -29,6 +29,12 @@ pub fn scaled(x: F64) -> Integer {
   significand.shl(precision + exponent - 53)
 }
 
+pub fn length_of(legs: [F64]) -> Integer {
+  var sum = whole(0)
+  for leg in legs { sum = sum.add(scaled(leg)) }
+  sum
+}
+
 pub data Reduction { quadrant: Int, remainder: Integer }
 
 // Long division by pi/2, to the nearest multiple. Even for the largest angle, the remainder is
