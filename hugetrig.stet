@@ -2,6 +2,10 @@
 //
 // Angles are in radians, and are taken as exact. Every finite result is within one unit in the last
 // place. An infinite angle or a NaN gives NaN.
+//
+// A path is any number of legs, and its length is their exact sum. Its phase is exactly 2 pi times
+// its length over the wavelength. A leg that isn't finite gives NaN, and so does a wavelength that
+// isn't finite and positive.
 
 pub module
 
@@ -10,7 +14,8 @@ must not panic
 import math { pi }
 import ./core/accuracy { is_within_one_place }
 import ./core/angle { Angle }
-import ./core/evaluation { evaluate }
+import ./core/evaluation { evaluate, evaluate_path }
+import ./core/path { Residue }
 import ./core/truth { exact_sum }
 
 // Below this, accuracy is only tested. It's apart from the code's own limit on a tiny angle, so
@@ -24,7 +29,10 @@ spec fn is_in_proved_range(angle: F64) -> Bool {
 }
 
 export fn sin(angle: F64) -> F64 {
-  claim if is_in_proved_range(angle) { is_within_one_place(result, :sine, exact_sum(angle, 0.0)) }
+  claim if is_in_proved_range(angle) {
+    is_within_one_place(result, :sine, :radians(exact_sum(angle, 0.0)))
+  }
+
   claim if not angle.is_finite() { result.is_nan() }
   claim never panics
   claim terminates
@@ -35,7 +43,10 @@ export fn sin(angle: F64) -> F64 {
 }
 
 export fn cos(angle: F64) -> F64 {
-  claim if is_in_proved_range(angle) { is_within_one_place(result, :cosine, exact_sum(angle, 0.0)) }
+  claim if is_in_proved_range(angle) {
+    is_within_one_place(result, :cosine, :radians(exact_sum(angle, 0.0)))
+  }
+
   claim if not angle.is_finite() { result.is_nan() }
   claim never panics
   claim terminates
@@ -47,7 +58,7 @@ export fn cos(angle: F64) -> F64 {
 
 export fn tan(angle: F64) -> F64 {
   claim if is_in_proved_range(angle) {
-    is_within_one_place(result, :tangent, exact_sum(angle, 0.0))
+    is_within_one_place(result, :tangent, :radians(exact_sum(angle, 0.0)))
   }
 
   claim if not angle.is_finite() { result.is_nan() }
@@ -63,7 +74,7 @@ export fn tan(angle: F64) -> F64 {
 export fn wrap(angle: F64) -> F64 {
   claim if angle.abs() <= pi { identical(result, angle) }
   claim if angle.is_finite() and angle.abs() > pi {
-    is_within_one_place(result, :wrapped_phase, exact_sum(angle, 0.0))
+    is_within_one_place(result, :wrapped_phase, :radians(exact_sum(angle, 0.0)))
   }
 
   claim if not angle.is_finite() { result.is_nan() }
@@ -88,7 +99,10 @@ spec fn Phase.is_in_proved_range(self) -> Bool {
 }
 
 export fn Phase.sin(self) -> F64 {
-  claim if @is_in_proved_range() { is_within_one_place(result, :sine, exact_sum(@high, @low)) }
+  claim if @is_in_proved_range() {
+    is_within_one_place(result, :sine, :radians(exact_sum(@high, @low)))
+  }
+
   claim if not (@high.is_finite() and @low.is_finite()) { result.is_nan() }
   claim never panics
   claim terminates
@@ -99,7 +113,10 @@ export fn Phase.sin(self) -> F64 {
 }
 
 export fn Phase.cos(self) -> F64 {
-  claim if @is_in_proved_range() { is_within_one_place(result, :cosine, exact_sum(@high, @low)) }
+  claim if @is_in_proved_range() {
+    is_within_one_place(result, :cosine, :radians(exact_sum(@high, @low)))
+  }
+
   claim if not (@high.is_finite() and @low.is_finite()) { result.is_nan() }
   claim never panics
   claim terminates
@@ -111,7 +128,7 @@ export fn Phase.cos(self) -> F64 {
 
 export fn Phase.tan(self) -> F64 {
   claim if @is_in_proved_range() {
-    is_within_one_place(result, :tangent, exact_sum(@high, @low))
+    is_within_one_place(result, :tangent, :radians(exact_sum(@high, @low)))
   }
 
   claim if not (@high.is_finite() and @low.is_finite()) { result.is_nan() }
@@ -130,7 +147,7 @@ export fn Phase.wrap(self) -> F64 {
 
   claim if (@high + @low).abs() < pi { is_sum }
   claim if @is_in_proved_range() {
-    is_within_one_place(result, :wrapped_phase, exact_sum(@high, @low))
+    is_within_one_place(result, :wrapped_phase, :radians(exact_sum(@high, @low)))
       or (is_sum and ((@high + @low).abs() < pi or (@high.abs() == pi and @low == 0.0)))
   }
 
@@ -141,6 +158,28 @@ export fn Phase.wrap(self) -> F64 {
   tested claim if @high.is_finite() and @low.is_finite() { -pi <= result <= pi }
 
   evaluate(:wrapped_phase, Angle.of_sum(@high, @low))
+}
+
+// Returns the sine of a path's phase.
+export fn sin_path(legs: [F64], wavelength: F64) -> F64 {
+  evaluate_path(:sine, Residue.of(legs, wavelength))
+}
+
+// Returns the cosine of a path's phase.
+export fn cos_path(legs: [F64], wavelength: F64) -> F64 {
+  evaluate_path(:cosine, Residue.of(legs, wavelength))
+}
+
+// Returns the tangent of a path's phase. That's +infinity a quarter past a whole number of
+// wavelengths, and -infinity three quarters past.
+export fn tan_path(legs: [F64], wavelength: F64) -> F64 {
+  evaluate_path(:tangent, Residue.of(legs, wavelength))
+}
+
+// Returns a path's phase less the nearest whole number of turns, in radians. An odd number of half
+// wavelengths gives +pi.
+export fn wrap_path(legs: [F64], wavelength: F64) -> F64 {
+  evaluate_path(:wrapped_phase, Residue.of(legs, wavelength))
 }
 
 // Returns the sine of each angle, in order.

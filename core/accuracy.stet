@@ -2,7 +2,7 @@
 import ./constants { could_be_pi }
 import ./rational { Rational }
 import ./rounded { Rounded }
-import ./truth { Function, Terms, radians_past, true_value }
+import ./truth { ExactAngle, Function, Terms, radians_past, true_value }
 
 // A result before it's packed in a double, and the quadrant that the series is expanded around.
 // Whichever quadrant that is, the series has the same limit. A wrapped phase has no such choice.
@@ -10,19 +10,19 @@ pub spec data Answer { is_negative: Bool, magnitude: Rounded, quadrant: Int }
   where 0 <= quadrant < 4
 
 // Whether the true value is strictly between the result's two neighbors.
-pub spec fn is_within_one_place(result: F64, function: Function, angle: Rational) -> Bool {
+pub spec fn is_within_one_place(result: F64, function: Function, angle: ExactAngle) -> Bool {
   is_nearer_than(result, function, angle, half_places: 2)
 }
 
 // Whether the true value is strictly between the midpoints on either side of the result.
-pub spec fn is_nearest(result: F64, function: Function, angle: Rational) -> Bool {
+pub spec fn is_nearest(result: F64, function: Function, angle: ExactAngle) -> Bool {
   is_nearer_than(result, function, angle, half_places: 1)
 }
 
 pub spec fn is_nearer_than(
   result: F64,
   function: Function,
-  angle: Rational,
+  angle: ExactAngle,
   half_places: Int,
 ) -> Bool {
   opaque
@@ -37,7 +37,7 @@ pub spec fn is_nearer_than(
 pub spec fn Answer.is_nearer_than(
   self,
   function: Function,
-  angle: Rational,
+  angle: ExactAngle,
   half_places: Int,
 ) -> Bool {
   opaque

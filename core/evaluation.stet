@@ -1,16 +1,18 @@
 // Puts reduction and the series together, and tries again with more words when in doubt.
 part proofs/evaluation
 
+import math
 import ./accuracy { Answer, is_nearer_than, is_nearest, is_within_one_place }
 import ./angle { Angle }
 import ./constants { could_be_pi, most_words }
 import ./estimate { Estimate }
+import ./path { Residue }
 import ./rational { Rational }
-import ./reduction { Modulus, Reduced, reduce, reduce_fully }
+import ./reduction { Modulus, Quadrant, Reduced, Reducible, reduce, reduce_fully }
 import ./rounded { Rounded }
 import ./series { sine_or_cosine }
 import ./truth {
-  Function, Terms, radians_past, shifted_sine, taylor_cosine, taylor_sine, true_value,
+  ExactAngle, Function, Terms, radians_past, shifted_sine, taylor_cosine, taylor_sine, true_value,
 }
 
 const tiny = F64(1).ldexp(-54)
@@ -22,8 +24,8 @@ pub inline fn evaluate(function: Function, given: Angle?) -> F64 {
     if function is :wrapped_phase and angle.needs_no_wrapping() {
       identical(result, angle.nearest)
     } else if angle.nearest.abs() >= tiny and angle.exact().top != 0 {
-      is_within_one_place(result, function, angle.exact())
-        and (is_nearest(result, function, angle.exact())
+      is_within_one_place(result, function, angle.exact_angle())
+        and (is_nearest(result, function, angle.exact_angle())
           or identical(result, with_most_words(function, angle)))
     }
   }
@@ -48,27 +50,49 @@ fn of_tiny_angle(function: Function, angle: Angle) -> F64 {
   if is_neighbor_further == (function is :tangent) { neighbor } else { angle.nearest }
 }
 
-fn with_more_words(function: Function, angle: Angle) -> F64 {
-  claim if angle.exact().top != 0 { is_within_one_place(result, function, angle.exact()) }
-  claim is_nearest(result, function, angle.exact())
+// An undefined path has an undefined result.
+pub inline fn evaluate_path(function: Function, given: Residue?) -> F64 {
+  residue = given else return F64.nan()
+  if residue.quarters() is some(count) { return of_right_angles(function, count) }
+  settled<1, 2>(function, residue) else { with_more_words(function, residue) }
+}
+
+// Unlike an angle in radians, a path can be exactly on one. Every zero here is positive.
+fn of_right_angles(function: Function, count: Quadrant) -> F64 {
+  match function {
+    :sine => [0.0, 1.0, 0.0, -1.0][count]
+    :cosine => [1.0, 0.0, -1.0, 0.0][count]
+    :tangent => [0.0, F64.infinity(), 0.0, -F64.infinity()][count]
+    :wrapped_phase => [0.0, math.pi / 2.0, math.pi, -math.pi / 2.0][count]
+  }
+}
+
+fn with_more_words(function: Function, angle: any Reducible) -> F64 {
+  claim if not angle.exact_angle().is_right_angles() {
+    is_within_one_place(result, function, angle.exact_angle())
+  }
+
+  claim is_nearest(result, function, angle.exact_angle())
     or identical(result, with_most_words(function, angle))
 
   settled<2, 4>(function, angle) else { with_most_words(function, angle) }
 }
 
 // If even this rounding is in doubt, the answer is still within one unit in the last place.
-fn with_most_words(function: Function, angle: Angle) -> F64 {
-  claim if angle.exact().top != 0 { is_within_one_place(result, function, angle.exact()) }
+fn with_most_words(function: Function, angle: any Reducible) -> F64 {
+  claim if not angle.exact_angle().is_right_angles() {
+    is_within_one_place(result, function, angle.exact_angle())
+  }
 
-  // Only 0 has no remainder. It's tiny, so it never gets here, but the prover can't follow a sum of
-  // doubles well enough to see that.
+  // A path that has no remainder never gets here. Nor does the one such angle, 0, which is tiny,
+  // but the prover can't follow a sum of doubles well enough to see that.
   reduced = reduce_fully(angle, modulus_for(function))
     else return if function is :cosine { 1.0 } else { 0.0 }
   approximation = approximate(function, reduced)
   rounded = approximation.magnitude.rounded()
   proof rounding_is_accurate(
     function,
-    angle.exact(),
+    angle.exact_angle(),
     reduced,
     approximation,
     rounded,
@@ -78,10 +102,10 @@ fn with_most_words(function: Function, angle: Angle) -> F64 {
 }
 
 // Reduces in m words and sums in n. Returns the nearest double, or none if that's in doubt.
-inline fn settled<n, m>(function: Function, angle: Angle) -> F64? {
+inline fn settled<n, m>(function: Function, angle: any Reducible) -> F64? {
   claim if result is some(value) {
-    is_nearest(value, function, angle.exact())
-      and is_within_one_place(value, function, angle.exact())
+    is_nearest(value, function, angle.exact_angle())
+      and is_within_one_place(value, function, angle.exact_angle())
   }
 
   reduced = try reduce<n, m>(angle, modulus_for(function))
@@ -90,7 +114,7 @@ inline fn settled<n, m>(function: Function, angle: Angle) -> F64? {
   rounded = approximation.magnitude.rounded()
   proof rounding_is_accurate(
     function,
-    angle.exact(),
+    angle.exact_angle(),
     reduced,
     approximation,
     rounded,
@@ -98,7 +122,7 @@ inline fn settled<n, m>(function: Function, angle: Angle) -> F64? {
   )
   proof rounding_is_accurate(
     function,
-    angle.exact(),
+    angle.exact_angle(),
     reduced,
     approximation,
     rounded,

@@ -4,12 +4,18 @@
 // divided by the wavelength's significand. So the work doesn't depend on how long the path is.
 import ./constants { most_words }
 import ./fraction { Fraction }
+import ./rational { Rational }
+import ./truth { turns_of_path }
 import ./unpacked { Unpacked }
 
 // What's left of a path after its whole wavelengths, which is (whole + fraction) / divisor of a
 // turn. Nothing is rounded, so it doesn't depend on how the path was split into legs.
-pub type Residue { whole: u64, fraction: Fraction<most_words>, divisor: u64 }
-  where whole < divisor < 1 << 53
+pub type Residue {
+  whole: u64,
+  fraction: Fraction<most_words>,
+  divisor: u64,
+  pub readonly exact: ProofOnly<Rational>,
+} where whole < divisor < 1 << 53
 
 // A leg has up to 2,099 bits, lining it up takes 63 more, and a slice has at most 2^56 legs. That
 // fits in 35 words, and there's one before them.
@@ -30,6 +36,7 @@ pub inline fn Residue.of(legs: [F64], wavelength: F64) -> Residue? {
     whole: remainder_of(sum.words[..point], unit.significand),
     fraction: Fraction<most_words>.starting_with(sum.words[point..]),
     divisor: unit.significand,
+    exact: proof_only(turns_of_path(legs, wavelength)),
   }
 }
 

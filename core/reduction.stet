@@ -13,9 +13,10 @@ import ./estimate { Estimate }
 import ./fraction {
   Fraction, common_factor_cancels, one, one_of_sum, value_of, value_splits, zeros_are_zero,
 }
+import ./path { Residue }
 import ./rational { Rational, equals_are_within, scaling_twice, sizes_multiply }
 import ./series { is_remainder }
-import ./truth { multiple_of_least, radians_past, turns_past, whole_turn }
+import ./truth { ExactAngle, multiple_of_least, radians_past, turns_past, whole_turn }
 import ./unpacked { Unpacked }
 
 pub type Quadrant = Int where 0 <= it < 4
@@ -45,8 +46,47 @@ pub spec fn Reduced.is_modulo(self, modulus: Modulus) -> Bool {
 }
 
 // Whether the bound covers what's really left of the angle after `quadrant` right angles.
-pub spec fn Reduced.is_reduction_of(self, angle: Rational, pi: Rational) -> Bool {
+pub spec fn Reduced.is_reduction_of(self, angle: ExactAngle, pi: Rational) -> Bool {
   @covers(radians_past(angle, @quadrant, pi))
+}
+
+// What can be reduced, which is an angle in radians or what's left of a path.
+pub trait Reducible {
+  spec exact_angle(self) -> ExactAngle
+
+  // Returns it as a fraction of a turn, within 3 units.
+  fraction_of_turn<m>(self) -> Fraction<m>
+    claim every pi: Rational {
+      if could_be_pi(pi) { is_near(@exact_angle().in_turns(pi), result.units(), m) }
+    }
+    claim if m == most_words and not @exact_angle().is_right_angles() {
+      not is_too_close(result.units(), max_words, m)
+    }
+}
+
+pub Angle is Reducible {
+  spec fn exact_angle(self) -> ExactAngle { :radians(@exact()) }
+
+  inline fn fraction_of_turn<m>(self) -> Fraction<m> {
+    turn = turns_of_sum<m>(self)
+    proof if m == most_words and @exact().top != 0 {
+      spare_words_are_enough(self, turn.units(), max_words, m)
+    }
+
+    prove every pi: Rational {
+      if could_be_pi(pi) { is_near(@exact_angle().in_turns(pi), turn.units(), m) }
+    } by {
+      stored_bits_are_enough(self, turn.units(), m, pi)
+    }
+
+    turn
+  }
+}
+
+pub Residue is Reducible {
+  spec fn exact_angle(self) -> ExactAngle { :turns(@exact) }
+
+  inline fn fraction_of_turn<m>(self) -> Fraction<m> { @rounded_down<m>() }
 }
 
 // The window of a small angle starts before the point, by up to 1,076 bits.
@@ -61,33 +101,24 @@ fn with_padding(bits: Fraction<stored_words>) -> Fraction<padding_words + stored
 
 // Reduces in m words, and returns a remainder of n. Near a multiple of a right angle the leading
 // bits cancel, and if they take up the spare words, the result is none.
-pub inline fn reduce<n, m>(angle: Angle, modulus: Modulus) -> Reduced<n>? {
+pub inline fn reduce<n, m>(angle: any Reducible, modulus: Modulus) -> Reduced<n>? {
   claim if result is some(reduced) { reduced.is_modulo(modulus) }
-  claim if m - n >= 34 and angle.exact().top != 0 { result is not none }
+  claim if n == max_words and m == most_words and not angle.exact_angle().is_right_angles() {
+    result is not none
+  }
+
   claim if result is some(reduced) {
     every pi: Rational {
-      if could_be_pi(pi) { reduced.is_reduction_of(angle.exact(), pi) }
+      if could_be_pi(pi) { reduced.is_reduction_of(angle.exact_angle(), pi) }
     }
   }
 
-  turn = turns_of_sum<m>(angle)
-  proof if m - n >= 34 and angle.exact().top != 0 {
-    spare_words_are_enough(angle, turn.units(), n, m)
-  }
-
-  reduced = try split<n, m>(turn, modulus)
-  prove every pi: Rational {
-    if could_be_pi(pi) { reduced.is_reduction_of(angle.exact(), pi) }
-  } by {
-    stored_bits_are_enough(angle, turn.units(), m, pi)
-  }
-
-  reduced
+  split<n, m>(angle.fraction_of_turn<m>(), modulus)
 }
 
-// Reduces in so many words that only an angle of exactly 0 has no remainder.
-pub inline fn reduce_fully(angle: Angle, modulus: Modulus) -> Reduced<max_words>? {
-  claim if result is none { angle.exact().top == 0 }
+// Reduces in so many words that only a whole number of right angles has no remainder.
+pub inline fn reduce_fully(angle: any Reducible, modulus: Modulus) -> Reduced<max_words>? {
+  claim if result is none { angle.exact_angle().is_right_angles() }
 
   reduce<max_words, most_words>(angle, modulus)
 }

@@ -21,7 +21,38 @@ pub spec fn exact_sum(a: F64, b: F64) -> Rational {
   Rational { top: multiple_of_least(a) + multiple_of_least(b), bottom: pow2(1074) }
 }
 
+pub spec fn is_valid_path(legs: [F64], wavelength: F64) -> Bool {
+  wavelength.is_finite() and wavelength > 0.0 and every leg in legs { leg.is_finite() }
+}
+
+// The exact sum of finite legs, as a multiple of 2^-1074.
+pub spec fn length_of(legs: [F64]) -> Int { legs.sum(leg => multiple_of_least(leg)) }
+
+// A valid path's length over its wavelength, leaving out whole turns.
+pub spec fn turns_of_path(legs: [F64], wavelength: F64) -> Rational {
+  period = max(multiple_of_least(wavelength), 1)
+  Rational { top: length_of(legs).floor_mod(period), bottom: period }
+}
+
 pub spec fn whole_turn(pi: Rational) -> Rational { Rational { top: 2 * pi.top, bottom: pi.bottom } }
+
+// An angle is in radians, and a path is in turns, one for each wavelength.
+pub spec type ExactAngle = radians(Rational) | turns(Rational)
+
+pub spec fn ExactAngle.in_turns(self, pi: Rational) -> Rational {
+  match self {
+    :radians(radians) => radians.over(whole_turn(pi))
+    :turns(turns) => turns
+  }
+}
+
+// Whether it's a whole number of right angles. No rational number of radians is, apart from 0.
+pub spec fn ExactAngle.is_right_angles(self) -> Bool {
+  match self {
+    :radians(radians) => radians.top == 0
+    :turns(turns) => (4 * turns.top).floor_mod(turns.bottom) == 0
+  }
+}
 
 // How far a number of turns is past so many right angles, leaving out whole turns.
 pub spec fn turns_past(turns: Rational, right_angles: Int) -> Rational {
@@ -29,8 +60,8 @@ pub spec fn turns_past(turns: Rational, right_angles: Int) -> Rational {
 }
 
 // The same in radians, which is the angle less some multiple of pi/2.
-pub spec fn radians_past(angle: Rational, right_angles: Int, pi: Rational) -> Rational {
-  turns_past(angle.over(whole_turn(pi)), right_angles).times(whole_turn(pi))
+pub spec fn radians_past(angle: ExactAngle, right_angles: Int, pi: Rational) -> Rational {
+  turns_past(angle.in_turns(pi), right_angles).times(whole_turn(pi))
 }
 
 pub spec fn factorial(k: Int) -> Int {

@@ -87,6 +87,13 @@ pub fn nearest_doubles(angle: Integer) -> List<F64> {
   true_values(angle).map(value => value.nearest_double())
 }
 
+// A path's phase, less its whole turns. It's right to over 4,000 bits after the point.
+pub fn phase_of(legs: [F64], wavelength: F64) -> Integer {
+  period = scaled(wavelength)
+  length = length_of(legs)
+  quotient(length.sub(quotient(length, period).mul(period)).mul(pi.shl(1)), period)
+}
+
 test "the reference pi has the published digits" {
   digits = pi.mul(whole(10).pow(1000)).shr(precision).decimal()
   expect digits.starts_with("314159265358979323846264338327950288419716939937510")

@@ -3,7 +3,7 @@ part of evaluation
 
 proof fn rounding_is_accurate<n>(
   function: Function,
-  angle: Rational,
+  angle: ExactAngle,
   reduced: Reduced<n>,
   approximation: Approximation<n>,
   rounded: Rounded,

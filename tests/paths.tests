@@ -1,0 +1,149 @@
+// Tests of the calls that take a path's legs and a wavelength.
+import hugetrig { cos_path, sin_path, tan_path, wrap_path }
+import math { pi }
+import random
+import ./angles { any_double, any_legs, double_between }
+import ./exact { Ratio, quotient }
+import ./reference { length_of, phase_of, precision, scaled, true_values }
+
+const infinity = F64.infinity()
+
+fn all_four(legs: [F64], wavelength: F64) -> List<F64> {
+  [
+    sin_path(legs, wavelength),
+    cos_path(legs, wavelength),
+    tan_path(legs, wavelength),
+    wrap_path(legs, wavelength),
+  ]
+}
+
+// Comparing bits tells the zeros apart.
+fn bits_of(values: [F64]) -> List<u64> { values.map(value => value.bits()) }
+
+fn check_exactly(legs: [F64], wavelength: F64, expected: [F64]) {
+  expect bits_of(all_four(legs, wavelength)) == bits_of(expected)
+}
+
+test "a small step on a long path loses no digit" {
+  expected = [0.87627359447182, 0.48181385163923673, 1.8186973900616275, 1.0680728291464654]
+  check_exactly([30.0, 17e-12], 1e-10, expected)
+  check_exactly([1e300, 17e-12, -1e300, 30.0], 1e-10, expected)
+  expect sin_path([30.000000000017], 1e-10) == 0.8762655705161543
+}
+
+test "a wavelength of 360 gives angles in degrees" {
+  check_exactly([90.0], 360.0, [1.0, 0.0, infinity, 1.5707963267948966])
+  check_exactly([each(270.0, -90.0)], 360.0, [-1.0, 0.0, -infinity, -1.5707963267948966])
+  check_exactly([each(180.0, -180.0)], 360.0, [0.0, -1.0, 0.0, 3.141592653589793])
+  check_exactly([], 360.0, [0.0, 1.0, 0.0, 0.0])
+  check_exactly([each(-0.0, -720.0)], 360.0, [0.0, 1.0, 0.0, 0.0])
+  expect sin_path([30.0], 360.0) == 0.5 and tan_path([45.0], 360.0) == 1.0
+}
+
+test "a path may be huge, or too long for a double" {
+  check_exactly([each(1e22, 280.0)], 360.0, [
+    -0.984807753012208, 0.17364817766693036, -5.671281819617709, -1.3962634015954636,
+  ])
+  check_exactly([1.7976931348623157e308, 1.7976931348623157e308], 11.0, [
+    -0.28173255684142967, -0.9594929736144974, 0.29362649293836673, -2.8559933214452666,
+  ])
+}
+
+test "a path may be very near a whole number of quarter wavelengths" {
+  check_exactly([1e300, 0.25, 1e-300], 1.0, [
+    1.0, -6.283185307179587e-300, -1.5915494309189533e299, 1.5707963267948966,
+  ])
+  expect wrap_path([0.5, 1e-300], 1.0) == -3.141592653589793
+  expect wrap_path([0.5, -1e-300], 1.0) == 3.141592653589793
+  expect sin_path(List.filled(10, 0.1), 1.0) == 3.487868498008632e-16
+}
+
+test "a result outside the range of normal doubles keeps its sign" {
+  check_exactly([0.25, 5e-324], 1.0, [1.0, -3e-323, -infinity, 1.5707963267948966])
+  check_exactly([0.25, -5e-324], 1.0, [1.0, 3e-323, infinity, 1.5707963267948966])
+  check_exactly([-5e-324], 1e300, [-0.0, 1.0, -0.0, -0.0])
+  check_exactly([5e-324], 1e300, [0.0, 1.0, 0.0, 0.0])
+}
+
+test "a bad leg or wavelength gives NaN" {
+  bad = each(infinity, -infinity, F64.nan())
+  expect all_four([1.0, bad, -bad], 1.0).all(value => value.is_nan())
+  for wavelength in [bad, 0.0, -0.0, -360.0] {
+    expect (all_four([], wavelength) + all_four([30.0], wavelength)).all(value => value.is_nan())
+  }
+}
+
+fn is_below(a: Ratio, b: Ratio) -> Bool { a.top.mul(b.bottom).compare(b.top.mul(a.bottom)) < 0 }
+
+fn exactly(value: F64) -> Ratio { Ratio.scaled(scaled(value), -precision) }
+
+// A normal result has to be the nearest double. A smaller one is rounded twice, so it only has to
+// be within one place.
+fn check_result(result: F64, expected: Ratio) {
+  expect (result.bits() >> 63 == 1) == expected.top.negative
+  nearest = expected.top.abs().divide_to_float(expected.bottom) else infinity
+  if nearest >= F64.smallest_normal() {
+    expect result.abs() == nearest
+  } else {
+    expect is_below(exactly(result.nextafter(-1.0)), expected)
+    expect is_below(expected, exactly(result.nextafter(1.0)))
+  }
+}
+
+fn check(legs: [F64], wavelength: F64) {
+  quadrupled = length_of(legs).shl(2)
+  quarters = quotient(quadrupled, scaled(wavelength))
+  if quarters.mul(scaled(wavelength)) == quadrupled {
+    check_exactly(legs, wavelength, match quarters.sub(quarters.shr(2).shl(2)).to_int() else -1 {
+      0 => [0.0, 1.0, 0.0, 0.0]
+      1 => [1.0, 0.0, infinity, pi / 2.0]
+      2 => [0.0, -1.0, 0.0, pi]
+      else => [-1.0, 0.0, -infinity, -pi / 2.0]
+    })
+  } else {
+    expected = true_values(phase_of(legs, wavelength))
+    for i, result in all_four(legs, wavelength) { check_result(result, expected[i]) }
+  }
+}
+
+test "results agree with the slow version on random paths" (seed: u64) {
+  var rng = random.new(seed)
+  check(any_legs(edit rng), any_double(edit rng).abs())
+  check([double_between(edit rng, 0, 6), double_between(edit rng, -40, -30)], 1e-10)
+  check([F64(rng.below(1440) - 720)], 360.0)
+}
+
+// These take every attempt, and their results go past both ends of the range of doubles.
+test "results agree with the slow version at every distance from a quarter wavelength" {
+  var rng = random.new(6)
+  for bits in 3..=2094 {
+    exponent = min(max(bits - 1074, 0) + rng.below(40), 1020)
+    wavelength = F64(1 + 2 * rng.below(1 << 40)).ldexp(exponent - 41)
+    quarters = F64(rng.below(9) - 4) * (wavelength / 4.0)
+    miss = max(exponent - bits, -1074)
+    check([quarters, double_between(edit rng, miss, miss)], wavelength)
+  }
+}
+
+test "results agree with the slow version at the ends of the range" {
+  ends = [5e-324, 1.5e-323, F64.smallest_normal(), 1.0, F64.max_value()]
+  wavelength = each(ends)
+  leg = each(ends) * each(1.0, -1.0)
+  for quarters in 0..4 { check([F64(quarters) * (wavelength / 4.0), leg], wavelength) }
+}
+
+test "whole wavelengths, the order of the legs and exact splits change no bit" (seed: u64) {
+  var rng = random.new(seed)
+  wavelength = double_between(edit rng, -1074, 900).abs()
+  leg = any_double(edit rng)
+  others = any_legs(edit rng)
+  expected = all_four(others + [leg], wavelength)
+
+  leading_bits = F64.from_bits(leg.bits() >> 26 << 26)
+  var legs = others + [leading_bits, leg - leading_bits]
+  check_exactly(legs, wavelength, expected)
+  legs.extend([wavelength, -wavelength.ldexp(rng.below(120))])
+  check_exactly(legs, wavelength, expected)
+  rng.shuffle(edit legs)
+  check_exactly(legs, wavelength, expected)
+}
