@@ -245,3 +245,35 @@ export fn wrap_each_phase(phases: [Phase]) -> List<F64> {
 
   phases.map(phase => phase.wrap())
 }
+
+// Returns the sine of each path's phase, in order.
+export fn sin_each_path(paths: [List<F64>], wavelength: F64) -> List<F64> {
+  claim result.size == paths.size
+  claim every i, legs in paths { identical(result[i], sin_path(legs, wavelength)) }
+
+  paths.map(legs => sin_path(legs, wavelength))
+}
+
+// Returns the cosine of each path's phase, in order.
+export fn cos_each_path(paths: [List<F64>], wavelength: F64) -> List<F64> {
+  claim result.size == paths.size
+  claim every i, legs in paths { identical(result[i], cos_path(legs, wavelength)) }
+
+  paths.map(legs => cos_path(legs, wavelength))
+}
+
+// Returns the tangent of each path's phase, in order.
+export fn tan_each_path(paths: [List<F64>], wavelength: F64) -> List<F64> {
+  claim result.size == paths.size
+  claim every i, legs in paths { identical(result[i], tan_path(legs, wavelength)) }
+
+  paths.map(legs => tan_path(legs, wavelength))
+}
+
+// Returns each path's wrapped phase, in order.
+export fn wrap_each_path(paths: [List<F64>], wavelength: F64) -> List<F64> {
+  claim result.size == paths.size
+  claim every i, legs in paths { identical(result[i], wrap_path(legs, wavelength)) }
+
+  paths.map(legs => wrap_path(legs, wavelength))
+}

@@ -1,5 +1,5 @@
-// Times each function over a million angles and a million phases, both moderate and huge. It prints
-// the nanoseconds for one result, and fails if that's slow, or depends much on the angle's size.
+// Times each function over a million angles, phases and paths, both moderate and huge. It prints
+// the nanoseconds for one result, and fails if that's slow, or depends much on the input's size.
 import hugetrig { Phase }
 import random
 
@@ -14,6 +14,12 @@ const most_ratio = 2.0
 // million of those should take only a few seconds.
 const hardest = Phase { high: 1.5348115637934423, low: -1.0104072819854016e-19 }
 const most_nanoseconds_for_hardest = 5000.0
+
+// So does this path's, at a wavelength of 1, since it's so near a quarter of one.
+const hardest_path: List<F64> = [1e300, 0.25, 1e-300, -1e200]
+
+const wavelength = 0.7
+const legs_in_path = 4
 
 fn nanoseconds_each(work: fn() -> List<F64>) -> F64 {
   start = Clock.monotonic()
@@ -37,15 +43,20 @@ fn measure<T>(name: Str, inputs: [List<T>], function: fn([T]) -> List<F64>) -> B
   times.all(time => time <= most_nanoseconds and time <= most_ratio * times[0])
 }
 
-fn measure_hardest() -> Bool {
-  phases = List.filled(count, hardest)
+fn measure_hardest(name: Str, work: fn() -> List<F64>) -> Bool {
   var time = F64.infinity()
-  for _ in 0..3 {
-    time = min(time, nanoseconds_each(() => hugetrig.tan_each_phase(phases)))
-  }
+  for _ in 0..3 { time = min(time, nanoseconds_each(work)) }
 
-  print_row("hardest tangent", [time.to_fixed(1)])
+  print_row(name, [time.to_fixed(1)])
   time <= most_nanoseconds_for_hardest
+}
+
+// One path that has the legs of all of these should take no longer than they may.
+fn measure_longest(paths: [List<F64>]) -> Bool {
+  legs = paths.flat_map(path => path)
+  time = nanoseconds_each(() => List.filled(count, hugetrig.sin_path(legs, wavelength)))
+  print_row("all in one path", [time.to_fixed(1)])
+  time <= most_nanoseconds
 }
 
 fn print_row(name: Str, cells: [Text]) {
@@ -60,15 +71,30 @@ fn main() -> u8 {
     highs.map(high => Phase { high, low: high * 1e-16 * (rng.float() - 0.5) })
   })
 
+  paths = sizes.map(size => {
+    List.filled_by(count, _ => List.filled_by(legs_in_path, _ => size * (rng.float() - 0.5)))
+  })
+
+  hardest_phases = List.filled(count, hardest)
+  hardest_paths = List.filled(count, hardest_path)
+
   print_row("ns each, up to", powers_of_ten.map(power => "1e{power}"))
   verdicts = [
     measure("sin_each", angles, input => hugetrig.sin_each(input)),
     measure("cos_each", angles, input => hugetrig.cos_each(input)),
     measure("tan_each", angles, input => hugetrig.tan_each(input)),
+    measure("wrap_each", angles, input => hugetrig.wrap_each(input)),
     measure("sin_each_phase", phases, input => hugetrig.sin_each_phase(input)),
     measure("cos_each_phase", phases, input => hugetrig.cos_each_phase(input)),
     measure("tan_each_phase", phases, input => hugetrig.tan_each_phase(input)),
-    measure_hardest(),
+    measure("wrap_each_phase", phases, input => hugetrig.wrap_each_phase(input)),
+    measure("sin_each_path", paths, input => hugetrig.sin_each_path(input, wavelength)),
+    measure("cos_each_path", paths, input => hugetrig.cos_each_path(input, wavelength)),
+    measure("tan_each_path", paths, input => hugetrig.tan_each_path(input, wavelength)),
+    measure("wrap_each_path", paths, input => hugetrig.wrap_each_path(input, wavelength)),
+    measure_hardest("hardest tangent", () => hugetrig.tan_each_phase(hardest_phases)),
+    measure_hardest("hardest path", () => hugetrig.tan_each_path(hardest_paths, 1.0)),
+    measure_longest(paths[2]),
   ]
 
   if verdicts.all(is_fast => is_fast) { return 0 }

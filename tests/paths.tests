@@ -1,5 +1,8 @@
 // Tests of the calls that take a path's legs and a wavelength.
-import hugetrig { cos_path, sin_path, tan_path, wrap_path }
+import hugetrig {
+  cos_each_path, cos_path, sin_each_path, sin_path, tan_each_path, tan_path, wrap_each_path,
+  wrap_path,
+}
 import math { pi }
 import random
 import ./angles { any_double, any_legs, double_between }
@@ -146,4 +149,27 @@ test "whole wavelengths, the order of the legs and exact splits change no bit" (
   check_exactly(legs, wavelength, expected)
   rng.shuffle(edit legs)
   check_exactly(legs, wavelength, expected)
+}
+
+test "a slice gives the results that its paths do singly" (paths: List<List<F64>>, given: F64) {
+  for wavelength in [given, 1e-10] {
+    slices = [
+      sin_each_path(paths, wavelength),
+      cos_each_path(paths, wavelength),
+      tan_each_path(paths, wavelength),
+      wrap_each_path(paths, wavelength),
+    ]
+
+    for i, results in slices {
+      expect bits_of(results) == paths.map(legs => all_four(legs, wavelength)[i].bits())
+    }
+  }
+}
+
+test "a bad leg spoils only its own path, and a bad wavelength spoils them all" {
+  paths: List<List<F64>> = [[30.0], [], [infinity, -infinity], [100.0, -40.0, 30.0]]
+  sines = sin_each_path(paths, 360.0)
+  expect bits_of([sines[0], sines[1], sines[3]]) == bits_of([0.5, 0.0, 1.0]) and sines[2].is_nan()
+  expect sin_each_path(paths, each(0.0, -360.0, infinity, F64.nan())).count(x => x.is_nan()) == 4
+  expect sin_each_path([], 360.0).is_empty()
 }
