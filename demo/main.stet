@@ -1,27 +1,25 @@
 // X-rays with a wavelength of 0.1 nm reach a detector by way of five points on a mirror. Each ray's
-// phase is some 2 million million radians, so rounding it to one double leaves only about 4 good
-// digits in its sine. Held as two doubles, it loses none.
-import hugetrig { Phase }
+// path is 30 m and a small step, so its phase is some 2 million million radians. Working that out
+// in doubles leaves only 3 or 4 good digits in its sine. Given as legs and a wavelength, it loses
+// none.
+import hugetrig
+import math { tau }
 
-const wavenumber = 62_831_853_071.79586  // Radians per meter.
-
-// A fused multiply-add recovers exactly what the product lost in rounding.
-fn phase_after(meters: F64) -> Phase {
-  high = wavenumber * meters
-  Phase { high, low: wavenumber.mul_add(meters, -high) }
-}
+const wavelength = 1e-10  // Meters.
+const distance = 30.0
 
 fn column(value: F64) -> Text { value.to_fixed(16).pad_start(21) }
 
 fn main() {
-  paths = List.filled_by(5, point => 30.0 + F64(point + 1) * 17e-12)
-  phases = paths.map(meters => phase_after(meters))
-  exact = hugetrig.sin_each_phase(phases)
-  rounded = hugetrig.sin_each(phases.map(phase => phase.high))
+  steps = List.filled_by(5, point => F64(point + 1) * 17e-12)
+  paths = steps.map(step => [distance, step].list())
+  wrapped = hugetrig.wrap_each_path(paths, wavelength)
+  exact = hugetrig.sin_each_path(paths, wavelength)
+  rounded = hugetrig.sin_each(steps.map(step => tau * (distance + step) / wavelength))
 
-  Console.print("       path (m)    sine of the phase      with one double")
-  for i, meters in paths {
-    Console.print(meters.to_fixed(12) + column(exact[i]) + column(rounded[i]))
+  Console.print("      step (m)        wrapped phase    sine of the phase      with one double")
+  for i, step in steps {
+    Console.print(step.to_fixed(12) + column(wrapped[i]) + column(exact[i]) + column(rounded[i]))
   }
 
   Console.print("sin(1e300) = {hugetrig.sin(1e300)}")
