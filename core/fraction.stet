@@ -261,6 +261,12 @@ inline fn Fraction.next_digit(self, divisor: Fraction<n>) -> (u64, Fraction<n>) 
   (digit, rest)
 }
 
+pub inline fn Fraction.is_half_or_more(self) -> Bool {
+  claim result == (2 * @units() >= one(n))
+
+  @words[0] >= 1 << 63
+}
+
 pub inline fn Fraction.is_zero(self) -> Bool {
   claim result == (@units() == 0)
 

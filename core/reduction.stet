@@ -190,12 +190,15 @@ inline fn split<n, m>(turn: Fraction<m>, modulus: Modulus) -> Reduced<n>? {
 
   // This is below half the modulus, and within 4 units.
   distance = offset.flipped_if(is_negative)
+  prove if modulus is :right_angle { 8 * distance.units() < one(m) }
 
   // That close to half a turn, either whole turn could be the nearer, so the sign is in doubt.
-  if modulus is :whole_turn and distance.plus(Fraction<m>.of_units(4)).words[0] >> 63 == 1 {
+  if modulus is :whole_turn and distance.plus(Fraction<m>.of_units(4)).is_half_or_more() {
+    proof half_turn_is_too_close(turn.units(), offset.units(), is_negative, n, m)
     return none
   }
 
+  prove 2 * (distance.units() + 4) < one(m)
   proof if distance.units() < 2 * one(n) {
     short_distance_is_too_close(turn.units(), offset.units(), Int(quadrant), is_negative, n, m)
   }

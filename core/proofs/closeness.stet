@@ -125,6 +125,19 @@ proof fn short_distance_is_too_close(
   claim is_too_close(turn, n, m)
 }
 
+proof fn half_turn_is_too_close(turn: Int, offset: Int, is_negative: Bool, n: Int, m: Int) {
+  spec distance = if is_negative { one(m) - 1 - offset } else { offset }
+
+  require m >= 1, n >= 1, is_offset(offset, turn, 0, is_negative, m), 0 <= turn < one(m)
+  require 2 * (distance + 4) >= one(m)
+
+  claim is_too_close(turn, n, m)
+
+  one_of_sum(m - 1, 1)
+  one_of_sum(n - 1, 1)
+  prove (turn - 2 * (one(m) / 4)).abs() <= 2 * one(n)
+}
+
 proof fn many_zeros_leave_little(distance: Int, zeros: Int, n: Int, m: Int) {
   require 0 <= n < m, zeros >= 64 * (m - n) - 1, distance >= 0, distance * pow2(zeros) < one(m)
   claim distance < 2 * one(n)

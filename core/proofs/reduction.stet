@@ -219,23 +219,26 @@ proof fn taking_right_angles(turn: [u64], offset: [u64], quadrant: u64) {
 
   require turn.size == offset.size > 0, quadrant < 4
   require offset[0] == turn[0] -% (quadrant << 62), offset[1..] == turn[1..]
-  require offset[0] < 1 << 61 or offset[0] >= 7 << 61
 
   claim is_offset(value_of(offset), value_of(turn), quadrant, offset[0] >> 63 == 1, turn.size)
+  claim if offset[0] < 1 << 61 { 8 * value_of(offset) < one(turn.size) }
+  claim if offset[0] >= 7 << 61 { 8 * value_of(offset) >= 7 * one(turn.size) }
 
   prove one(turn.size) / 4 == (1 << 62) * weight
   scaling_keeps_order(offset[0], 1 << 61, weight)
+  scaling_keeps_order(offset[0], 1 << 63, weight)
+  scaling_keeps_order(offset[0], 7 << 61, weight)
 }
 
-// Whether `offset` is what's left of `turn` after the quadrant, modulo 1, and is within 1/8 of 0 on
+// Whether `offset` is what's left of `turn` after the quadrant, modulo 1, and is within 1/2 of 0 on
 // the side that `is_negative` says.
 spec fn is_offset(offset: Int, turn: Int, quadrant: Int, is_negative: Bool, words: Int) -> Bool {
   ahead = turn - quadrant * (one(words) / 4)
   (offset == ahead or offset == ahead + one(words))
     and if is_negative {
-      7 * one(words) <= 8 * offset < 8 * one(words)
+      one(words) <= 2 * offset < 2 * one(words)
     } else {
-      0 <= 8 * offset < one(words)
+      0 <= 2 * offset < one(words)
     }
 }
 
@@ -258,6 +261,7 @@ proof fn distance_is_close(
   require words >= 1,
     is_near(exact, turn, words),
     is_offset(offset, turn, quadrant, is_negative, words)
+  require 2 * (distance + 4) < one(words)
 
   claim is_distance(turns_past(exact, quadrant).negated_if(is_negative), distance, words)
 
@@ -283,7 +287,7 @@ proof fn offset_is_close(
   spec past = turns_past(exact, quadrant)
 
   require center == (4 * whole + quadrant) * right_angle + offset,
-    4 - right_angle < offset < right_angle - 4
+    3 - 2 * right_angle < offset < 2 * right_angle - 3
   require (center - 3) * exact.bottom <= exact.top * 4 * right_angle <= (center + 3) * exact.bottom
 
   claim (offset - 3) * past.bottom <= past.top * 4 * right_angle <= (offset + 3) * past.bottom
