@@ -43,20 +43,26 @@ pub inline fn Fraction.of_units(units: u64) -> Fraction<n> {
 // Returns `units` times 2^count units.
 pub inline fn Fraction.of_shifted(units: u64, count: Size) -> Fraction<n> {
   require count < 64 * (n - 1)
+  claim result.units() == units * pow2(count)
 
   var words = [u64(0); n]
   at = n - 2 - count / 64
   words[at] = join(0, units, count % 64)
   words[at + 1] = join(units, 0, count % 64)
+  proof two_words_hold_shift(words, at, units, count)
   Fraction { words }
 }
 
 // Returns the fraction that has these words, and then zeros.
 pub inline fn Fraction.starting_with(first: [u64]) -> Fraction<n> {
   require first.size <= n
+  claim result.units() == value_of(first) * one(n - first.size)
 
   var words = [u64(0); n]
   words[..first.size].copy_from(first)
+  prove words[..first.size] == first
+  proof value_splits(words, first.size)
+  proof zeros_are_zero(words[first.size..])
   Fraction { words }
 }
 
@@ -179,12 +185,19 @@ pub inline fn Fraction.times_whole(self, factor: u64) -> (u64, Fraction<n>) {
 // Divides `whole` plus this fraction by a whole number, and rounds down.
 pub inline fn Fraction.over_whole(self, whole: u64, divisor: u64) -> Fraction<n> {
   proved require whole < divisor
+  claim result.units() == (whole * one(n) + @units()) / divisor
 
   var words = [u64(0); n], rest = whole
   for i in 0..n {
     invariant rest < divisor
+    invariant value_of(words[..i]) * divisor + rest == whole * one(i) + value_of(@words[..i])
 
+    spec before = words[..i]
     (words[i], rest) = rest.div_wide(@words[i], divisor)
+    prove words[..i + 1][..i] == before
+    proof last_word_is_last_digit(words[..i + 1])
+    proof last_word_is_last_digit(@words[..i + 1])
+    proof one_more_word(i)
   }
 
   Fraction { words }

@@ -2,10 +2,15 @@
 //
 // The legs are added up in a fixed-point number that's wide enough for any of them, and that's
 // divided by the wavelength's significand. So the work doesn't depend on how long the path is.
+part proofs/path
+
 import ./constants { most_words }
-import ./fraction { Fraction }
-import ./rational { Rational }
-import ./truth { turns_of_path }
+import ./fraction {
+  Fraction, common_factor_cancels, dividing_twice, last_word_is_last_digit, one, one_of_sum,
+  value_of, value_splits,
+}
+import ./rational { Rational, sizes_multiply }
+import ./truth { doubles_are_bounded, is_valid_path, length_of, multiple_of_least, turns_of_path }
 import ./unpacked { Unpacked }
 
 // What's left of a path after its whole wavelengths, which is (whole + fraction) / divisor of a
@@ -16,6 +21,12 @@ pub type Residue {
   divisor: u64,
   pub readonly exact: ProofOnly<Rational>,
 } where whole < divisor < 1 << 53
+  claim @exact.is_equal_to(in_turns(@whole, @fraction.units(), @divisor))
+  claim 0 <= @exact.top and @exact.bottom < pow2(2099)
+
+spec fn in_turns(whole: Int, fraction: Int, divisor: Int) -> Rational {
+  Rational { top: whole * one(most_words) + fraction, bottom: max(divisor, 1) * one(most_words) }
+}
 
 // A leg has up to 2,099 bits, lining it up takes 63 more, and a slice has at most 2^56 legs. That
 // fits in 35 words, and there's one before them.
@@ -23,6 +34,9 @@ const sum_words = 36
 
 // Returns none if a leg isn't finite, or the wavelength isn't finite and positive.
 pub inline fn Residue.of(legs: [F64], wavelength: F64) -> Residue? {
+  claim (result is not none) == is_valid_path(legs, wavelength)
+  claim if result is some(residue) { residue.exact == turns_of_path(legs, wavelength) }
+
   if not (wavelength.is_finite() and legs.all(leg => leg.is_finite())) { return none }
   unit = Unpacked.of(wavelength)
   if unit.is_negative or unit.significand == 0 { return none }
@@ -32,9 +46,13 @@ pub inline fn Residue.of(legs: [F64], wavelength: F64) -> Residue? {
   fraction_words = unit.shift.ceil_div(64)
   sum = add_up(legs, 64 * fraction_words - unit.shift, unit.significand)
   point = sum_words - fraction_words
+  whole = remainder_of(sum.words[..point], unit.significand)
+  fraction = Fraction<most_words>.starting_with(sum.words[point..])
+  proof doubles_are_bounded(wavelength)
+  proof residue_is_exact(length_of(legs), unit.significand, unit.shift, fraction_words, sum.words)
   Residue {
-    whole: remainder_of(sum.words[..point], unit.significand),
-    fraction: Fraction<most_words>.starting_with(sum.words[point..]),
+    whole,
+    fraction,
     divisor: unit.significand,
     exact: proof_only(turns_of_path(legs, wavelength)),
   }
@@ -44,11 +62,21 @@ pub inline fn Residue.of(legs: [F64], wavelength: F64) -> Residue? {
 // its first word, which is a whole number of wavelengths so large that it never goes below 0.
 inline fn add_up(legs: [F64], shift: Int, significand: u64) -> Fraction<sum_words> {
   proved require 0 <= shift < 64, 0 < significand < 1 << 53
+  claim result.units() == significand * one(sum_words - 1) + length_of(legs) * pow2(shift)
 
   var sum = Fraction<sum_words>.starting_with([significand])
-  for leg in legs {
+  spec start = significand * one(sum_words - 1)
+  for i, leg in legs {
+    invariant sum.units() == start + length_of(legs[..i]) * pow2(shift)
+
     parts = Unpacked.of(leg)
     size = Fraction<sum_words>.of_shifted(parts.significand, parts.shift + shift)
+    proof pow2_of_sum(parts.shift, shift)
+    proof one_more_leg(legs, i)
+    proof length_fits(legs[..i + 1], shift)
+    spec next = start + length_of(legs[..i + 1]) * pow2(shift)
+    prove next == sum.units() + if parts.is_negative { -size.units() } else { size.units() }
+    prove 0 <= next < one(sum_words)
     sum = if parts.is_negative { sum.minus(size) } else { sum.plus(size) }
   }
 
@@ -58,12 +86,14 @@ inline fn add_up(legs: [F64], shift: Int, significand: u64) -> Fraction<sum_word
 // Divides the integer that has these words for its digits, and returns what's left.
 inline fn remainder_of(words: [u64], divisor: u64) -> u64 {
   proved require divisor > 0
-  claim result < divisor
+  claim result < divisor and result == value_of(words) % divisor
 
   var rest: u64 = 0
-  for word in words {
-    invariant rest < divisor
+  for i, word in words {
+    invariant rest < divisor and rest == value_of(words[..i]) % divisor
 
+    proof last_word_is_last_digit(words[..i + 1])
+    proof remainder_carries(value_of(words[..i]), word, divisor)
     rest = rest.div_wide(word, divisor).1
   }
 
@@ -72,13 +102,20 @@ inline fn remainder_of(words: [u64], divisor: u64) -> u64 {
 
 // Returns it as a fraction of a turn, rounded down.
 pub inline fn Residue.rounded_down<m>(self) -> Fraction<m> {
+  claim result.units() == @exact.top * one(m) / @exact.bottom
+
+  proof later_words_round_down(@exact, @whole, @fraction.units(), @divisor, m)
   @fraction.first_words<m>().over_whole(@whole, @divisor)
 }
 
 // If it's exactly a whole number of quarter wavelengths, returns that number, from 0 to 3.
 pub inline fn Residue.quarters(self) -> Int? {
+  claim (result is not none) == (4 * @exact.top % @exact.bottom == 0)
+  claim if result is some(count) { 0 <= count < 4 and count * @exact.bottom == 4 * @exact.top }
+
   (carry, rest) = @fraction.times_whole(4)
   quadrupled = 4 * @whole + carry
+  proof quarters_are_exact(@exact, quadrupled, rest.units(), @divisor, one(most_words))
   if quadrupled % @divisor != 0 or not rest.is_zero() { return none }
   Int(quadrupled / @divisor)
 }

@@ -1,7 +1,7 @@
 import random
 import ../tests/angles { any_double, any_legs }
 import ../tests/exact { quotient, units, whole }
-import ../tests/reference { length_of, scaled }
+import ../tests/reference { scaled_length, scaled }
 
 fn residue_of(legs: [F64], wavelength: F64) -> Residue {
   Residue.of(legs, wavelength) else panic("it's a valid path")
@@ -10,7 +10,7 @@ fn residue_of(legs: [F64], wavelength: F64) -> Residue {
 fn check(legs: [F64], wavelength: F64) {
   residue = residue_of(legs, wavelength)
   period = scaled(wavelength)
-  left = length_of(legs).sub(quotient(length_of(legs), period).mul(period))
+  left = scaled_length(legs).sub(quotient(scaled_length(legs), period).mul(period))
   top = whole(residue.whole).shl(64 * most_words).add(units(residue.fraction))
   expect top.mul(period) == left.mul(whole(residue.divisor)).shl(64 * most_words)
   expect units(residue.rounded_down<2>()) == quotient(left.shl(128), period)

@@ -16,7 +16,9 @@ import ./fraction {
 import ./path { Residue }
 import ./rational { Rational, equals_are_within, scaling_twice, sizes_multiply }
 import ./series { is_remainder }
-import ./truth { ExactAngle, multiple_of_least, radians_past, turns_past, whole_turn }
+import ./truth {
+  ExactAngle, doubles_are_bounded, multiple_of_least, radians_past, turns_past, whole_turn,
+}
 import ./unpacked { Unpacked }
 
 pub type Quadrant = Int where 0 <= it < 4

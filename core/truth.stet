@@ -108,3 +108,11 @@ pub spec fn true_value(function: Function, r: Rational, quadrant: Int, terms: Te
     :wrapped_phase => r
   }
 }
+
+pub proof fn doubles_are_bounded(x: F64) {
+  claim -pow2(2099) < multiple_of_least(x) < pow2(2099)
+
+  shift = Int(x.bits() / (1 << 52) % (1 << 11)) - 1
+  pow2_grows(shift, 2046)
+  pow2_of_sum(2046, 53)
+}

@@ -7,7 +7,7 @@ import math { pi }
 import random
 import ./angles { any_double, any_legs, double_between }
 import ./exact { Ratio, quotient }
-import ./reference { length_of, phase_of, precision, scaled, true_values }
+import ./reference { scaled_length, phase_of, precision, scaled, true_values }
 
 const infinity = F64.infinity()
 
@@ -94,7 +94,7 @@ fn check_result(result: F64, expected: Ratio) {
 }
 
 fn check(legs: [F64], wavelength: F64) {
-  quadrupled = length_of(legs).shl(2)
+  quadrupled = scaled_length(legs).shl(2)
   quarters = quotient(quadrupled, scaled(wavelength))
   if quarters.mul(scaled(wavelength)) == quadrupled {
     check_exactly(legs, wavelength, match quarters.sub(quarters.shr(2).shl(2)).to_int() else -1 {

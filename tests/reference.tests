@@ -29,7 +29,7 @@ pub fn scaled(x: F64) -> Integer {
   significand.shl(precision + exponent - 53)
 }
 
-pub fn length_of(legs: [F64]) -> Integer {
+pub fn scaled_length(legs: [F64]) -> Integer {
   var sum = whole(0)
   for leg in legs { sum = sum.add(scaled(leg)) }
   sum
@@ -90,7 +90,7 @@ pub fn nearest_doubles(angle: Integer) -> List<F64> {
 // A path's phase, less its whole turns. It's right to over 4,000 bits after the point.
 pub fn phase_of(legs: [F64], wavelength: F64) -> Integer {
   period = scaled(wavelength)
-  length = length_of(legs)
+  length = scaled_length(legs)
   quotient(length.sub(quotient(length, period).mul(period)).mul(pi.shl(1)), period)
 }
 

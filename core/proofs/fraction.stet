@@ -49,7 +49,7 @@ proof fn word_and_carry(total: Int, word: Int, carry: Int, later_words: Int) {
   one_more_word(later_words)
 }
 
-proof fn last_word_is_last_digit(words: [u64]) {
+pub proof fn last_word_is_last_digit(words: [u64]) {
   require words.size > 0
   claim value_of(words) == value_of(words[..words.size - 1]) * (1 << 64) + words[words.size - 1]
 }

@@ -104,14 +104,6 @@ proof fn turns_add(j: Int, k: Int, a: Int, b: Int, words: Int) {
   whole_turns_drop_out(j + k, whole, (a + b) % one(words), words, 2002)
 }
 
-proof fn doubles_are_bounded(x: F64) {
-  claim -pow2(2099) < multiple_of_least(x) < pow2(2099)
-
-  shift = Int(x.bits() / (1 << 52) % (1 << 11)) - 1
-  pow2_grows(shift, 2046)
-  pow2_of_sum(2046, 53)
-}
-
 proof fn sums_are_bounded(angle: Angle) {
   claim -pow2(2100) < angle.exact().top < pow2(2100)
 

@@ -145,6 +145,27 @@ proof fn joining_shifts_right(words: [u64], source: [u64], count: Int) {
   common_factor_cancels(value_of(source), pow2(count), pow2(start))
 }
 
+proof fn two_words_hold_shift(words: [u64], at: Int, word: u64, count: Int) {
+  spec start = count % 64
+
+  require count >= 0, at >= 0, at == words.size - 2 - count / 64
+  require words[at] == joined(0, word, start), words[at + 1] == joined(word, 0, start)
+  require every i, other in words { i == at or i == at + 1 or other == 0 }
+
+  claim value_of(words) == word * pow2(count)
+
+  value_splits(words, at)
+  zeros_are_zero(words[..at])
+  zeros_are_zero(words[at + 2..])
+  one_more_word(count / 64)
+  prove value_of(words[at..]) == (words[at] * (1 << 64) + words[at + 1]) * one(count / 64)
+  pow2_of_sum(start, 64 - start)
+  unfold joined(0, word, start)
+  unfold joined(word, 0, start)
+  prove words[at] * (1 << 64) + words[at + 1] == word * pow2(start)
+  pow2_of_sum(start, 64 * (count / 64))
+}
+
 proof fn first_bit_of_word(word: u64) {
   require word != 0
   claim word.leading_zeros() < 64

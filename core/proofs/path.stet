@@ -1,0 +1,129 @@
+// Why a residue is exactly what's left of a path.
+part of path
+
+proof fn one_more_leg(legs: [F64], at: Int) {
+  require 0 <= at < legs.size
+  claim length_of(legs[..at + 1]) == length_of(legs[..at]) + multiple_of_least(legs[at])
+}
+
+// However many legs there are, their sum is too small to use up the first word.
+proof fn length_fits(legs: [F64], shift: Int) {
+  require legs.size <= 1 << 56, 0 <= shift < 64
+  claim -one(sum_words - 1) < length_of(legs) * pow2(shift) < one(sum_words - 1)
+
+  prove every leg in legs { -pow2(2099) <= multiple_of_least(leg) <= pow2(2099) } by {
+    doubles_are_bounded(leg)
+  }
+
+  sum_bounds(legs, leg => multiple_of_least(leg), -pow2(2099), pow2(2099))
+  pow2_grows(shift, 63)
+  sizes_multiply(length_of(legs), pow2(shift), pow2(2099 + 56), pow2(63))
+}
+
+// Only the remainder of the earlier digits matters to that of the whole number.
+proof fn remainder_carries(earlier: Int, digit: Int, divisor: Int) {
+  spec carried = earlier % divisor * (1 << 64) + digit
+
+  require earlier >= 0, digit >= 0, divisor > 0
+
+  claim (earlier * (1 << 64) + digit) % divisor == carried % divisor
+
+  division_is_unique(
+    earlier * (1 << 64) + digit,
+    divisor,
+    earlier / divisor * (1 << 64) + carried / divisor,
+    carried % divisor,
+  )
+}
+
+// The wavelength is divisor 2^shift, and the sum's last `later` words are its fraction.
+proof fn residue_is_exact(length: Int, divisor: Int, shift: Int, later: Int, sum: [u64]) {
+  spec scale = pow2(64 * later - shift)
+  spec period = divisor * pow2(shift)
+  spec earlier = value_of(sum[..sum_words - later])
+  spec fraction = value_of(sum[sum_words - later..])
+
+  require divisor > 0, 0 <= shift <= 64 * later, later < sum_words, sum.size == sum_words
+  require value_of(sum) == divisor * one(sum_words - 1) + length * scale
+
+  claim length.floor_mod(period) * (divisor * one(most_words))
+    == (earlier % divisor * one(most_words) + fraction * one(most_words - later)) * period
+
+  value_splits(sum, sum_words - later)
+  pow2_of_sum(shift, 64 * later - shift)
+  one_of_sum(sum_words - 1 - later, later)
+  one_of_sum(most_words - later, later)
+  left = earlier % divisor * one(later) + fraction
+  wavelengths = earlier / divisor - one(sum_words - 1 - later)
+  digits_stay_below(earlier % divisor, fraction, divisor, one(later))
+  prove divisor * one(later) == period * scale
+  prove length * scale == wavelengths * (divisor * one(later)) + left
+  scaled_remainder(length, period, scale, wavelengths, left)
+  multiply_both_sides(length.floor_mod(period) * scale, left, period * one(most_words - later))
+}
+
+proof fn digits_stay_below(high: Int, low: Int, high_base: Int, low_base: Int) {
+  require 0 <= high < high_base, 0 <= low < low_base
+  claim 0 <= high * low_base + low < high_base * low_base
+}
+
+proof fn scaled_remainder(total: Int, divisor: Int, scale: Int, quotient: Int, left: Int) {
+  require divisor > 0, scale > 0, 0 <= left < divisor * scale
+  require total * scale == quotient * (divisor * scale) + left
+  claim total.floor_mod(divisor) * scale == left
+
+  rest = total - quotient * divisor
+  scaling_keeps_order(rest, 0, scale)
+  scaling_keeps_order(rest, divisor, scale)
+  scaling_keeps_order(total.floor_div(divisor), quotient, divisor)
+}
+
+// Leaving out the fraction's later words doesn't change the quotient's first ones.
+proof fn later_words_round_down(exact: Rational, whole: Int, fraction: Int, divisor: Int, m: Int) {
+  spec dropped = one(most_words - m)
+
+  require whole >= 0, fraction >= 0, divisor > 0, 0 <= m <= most_words, exact.top >= 0
+  require exact.is_equal_to(in_turns(whole, fraction, divisor))
+
+  claim (whole * one(m) + fraction / dropped) / divisor == exact.top * one(m) / exact.bottom
+
+  top = whole * one(most_words) + fraction
+  one_of_sum(most_words - m, m)
+  division_is_unique(top, dropped, whole * one(m) + fraction / dropped, fraction % dropped)
+  dividing_twice(top, dropped, divisor)
+  equal_ratios_round_alike(exact.top * one(m), exact.bottom, top, dropped * divisor)
+}
+
+proof fn equal_ratios_round_alike(a_top: Int, a_bottom: Int, b_top: Int, b_bottom: Int) {
+  require a_top >= 0, b_top >= 0, a_bottom > 0, b_bottom > 0, a_top * b_bottom == b_top * a_bottom
+  claim a_top / a_bottom == b_top / b_bottom
+  claim (a_top % a_bottom == 0) == (b_top % b_bottom == 0)
+
+  common_factor_cancels(a_top, a_bottom, b_bottom)
+  common_factor_cancels(b_top, b_bottom, a_bottom)
+  prove a_top % a_bottom * b_bottom == b_top % b_bottom * a_bottom
+}
+
+// Four times the residue is (whole + fraction / unit_count) / divisor.
+proof fn quarters_are_exact(
+  exact: Rational,
+  whole: Int,
+  fraction: Int,
+  divisor: Int,
+  unit_count: Int,
+) {
+  require exact.top >= 0, whole >= 0, 0 <= fraction < unit_count, divisor > 0
+  require 4 * exact.top * (divisor * unit_count) == (whole * unit_count + fraction) * exact.bottom
+  claim 4 * exact.top / exact.bottom == whole / divisor
+  claim (4 * exact.top % exact.bottom == 0) == (whole % divisor == 0 and fraction == 0)
+
+  top = whole * unit_count + fraction
+  digits_stay_below(whole % divisor, fraction, divisor, unit_count)
+  division_is_unique(
+    top,
+    divisor * unit_count,
+    whole / divisor,
+    whole % divisor * unit_count + fraction,
+  )
+  equal_ratios_round_alike(4 * exact.top, exact.bottom, top, divisor * unit_count)
+}
