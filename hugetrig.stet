@@ -12,11 +12,11 @@ pub module
 must not panic
 
 import math { pi }
-import ./core/accuracy { is_within_one_place }
+import ./core/accuracy { is_right_for_path, is_within_one_place }
 import ./core/angle { Angle }
 import ./core/evaluation { evaluate, evaluate_path }
 import ./core/path { Residue }
-import ./core/truth { exact_sum }
+import ./core/truth { exact_sum, is_valid_path, turns_of_path }
 
 // Below this, accuracy is only tested. It's apart from the code's own limit on a tiny angle, so
 // that raising that can't quietly narrow the claims.
@@ -162,23 +162,63 @@ export fn Phase.wrap(self) -> F64 {
 
 // Returns the sine of a path's phase.
 export fn sin_path(legs: [F64], wavelength: F64) -> F64 {
+  claim if is_valid_path(legs, wavelength) {
+    is_right_for_path(result, :sine, turns_of_path(legs, wavelength))
+  }
+
+  claim if not is_valid_path(legs, wavelength) { result.is_nan() }
+  claim never panics
+  claim terminates
+  claim never allocates
+  tested claim if is_valid_path(legs, wavelength) { -1.0 <= result <= 1.0 }
+
   evaluate_path(:sine, Residue.of(legs, wavelength))
 }
 
 // Returns the cosine of a path's phase.
 export fn cos_path(legs: [F64], wavelength: F64) -> F64 {
+  claim if is_valid_path(legs, wavelength) {
+    is_right_for_path(result, :cosine, turns_of_path(legs, wavelength))
+  }
+
+  claim if not is_valid_path(legs, wavelength) { result.is_nan() }
+  claim never panics
+  claim terminates
+  claim never allocates
+  tested claim if is_valid_path(legs, wavelength) { -1.0 <= result <= 1.0 }
+
   evaluate_path(:cosine, Residue.of(legs, wavelength))
 }
 
 // Returns the tangent of a path's phase. That's +infinity a quarter past a whole number of
 // wavelengths, and -infinity three quarters past.
 export fn tan_path(legs: [F64], wavelength: F64) -> F64 {
+  claim if is_valid_path(legs, wavelength) {
+    is_right_for_path(result, :tangent, turns_of_path(legs, wavelength))
+  }
+
+  claim if not is_valid_path(legs, wavelength) { result.is_nan() }
+  claim never panics
+  claim terminates
+  claim never allocates
+  tested claim if is_valid_path(legs, wavelength) { not result.is_nan() }
+
   evaluate_path(:tangent, Residue.of(legs, wavelength))
 }
 
 // Returns a path's phase less the nearest whole number of turns, in radians. An odd number of half
 // wavelengths gives +pi.
 export fn wrap_path(legs: [F64], wavelength: F64) -> F64 {
+  claim if is_valid_path(legs, wavelength) {
+    is_right_for_path(result, :wrapped_phase, turns_of_path(legs, wavelength))
+  }
+
+  claim if not is_valid_path(legs, wavelength) { result.is_nan() }
+  claim never panics
+  claim terminates
+  claim never allocates
+  tested claim if is_valid_path(legs, wavelength) { -pi <= result <= pi }
+
   evaluate_path(:wrapped_phase, Residue.of(legs, wavelength))
 }
 

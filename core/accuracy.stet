@@ -19,6 +19,29 @@ pub spec fn is_nearest(result: F64, function: Function, angle: ExactAngle) -> Bo
   is_nearer_than(result, function, angle, half_places: 1)
 }
 
+// At a whole number of quarter turns, a path has a set result. Anywhere else it's within one place.
+pub spec fn is_right_for_path(result: F64, function: Function, turns: Rational) -> Bool {
+  if ExactAngle.turns(turns).is_right_angles() {
+    quarters = (4 * turns.top).floor_div(turns.bottom).floor_mod(4)
+    identical(result, at_quarter_turns(function, quarters))
+  } else {
+    is_within_one_place(result, function, :turns(turns))
+  }
+}
+
+spec fn at_quarter_turns(function: Function, quarters: Int) -> F64 {
+  match (function, quarters) {
+    (:sine, 1) | (:cosine, 0) => 1.0
+    (:sine, 3) | (:cosine, 2) => -1.0
+    (:tangent, 1) => F64.infinity()
+    (:tangent, 3) => -F64.infinity()
+    (:wrapped_phase, 1) => 1.5707963267948966
+    (:wrapped_phase, 2) => 3.141592653589793
+    (:wrapped_phase, 3) => -1.5707963267948966
+    else => 0.0
+  }
+}
+
 pub spec fn is_nearer_than(
   result: F64,
   function: Function,

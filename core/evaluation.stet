@@ -2,7 +2,7 @@
 part proofs/evaluation
 
 import math
-import ./accuracy { Answer, is_nearer_than, is_nearest, is_within_one_place }
+import ./accuracy { Answer, is_nearer_than, is_nearest, is_right_for_path, is_within_one_place }
 import ./angle { Angle }
 import ./constants { could_be_pi, most_words }
 import ./estimate { Estimate }
@@ -52,6 +52,12 @@ fn of_tiny_angle(function: Function, angle: Angle) -> F64 {
 
 // An undefined path has an undefined result.
 pub inline fn evaluate_path(function: Function, given: Residue?) -> F64 {
+  claim if given is some(residue) {
+    is_right_for_path(result, function, residue.exact)
+  } else {
+    result.is_nan()
+  }
+
   residue = given else return F64.nan()
   if residue.quarters() is some(count) { return of_right_angles(function, count) }
   settled<1, 2>(function, residue) else { with_more_words(function, residue) }

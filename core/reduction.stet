@@ -88,7 +88,15 @@ pub Angle is Reducible {
 pub Residue is Reducible {
   spec fn exact_angle(self) -> ExactAngle { :turns(@exact) }
 
-  inline fn fraction_of_turn<m>(self) -> Fraction<m> { @rounded_down<m>() }
+  inline fn fraction_of_turn<m>(self) -> Fraction<m> {
+    turn = @rounded_down<m>()
+    proof rounding_down_is_near(@exact, turn.units(), m)
+    proof if m == most_words and not @exact_angle().is_right_angles() {
+      no_path_is_that_close(@exact, turn.units())
+    }
+
+    turn
+  }
 }
 
 // The window of a small angle starts before the point, by up to 1,076 bits.

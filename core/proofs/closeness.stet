@@ -1,4 +1,4 @@
-// Why no sum of two doubles but 0 uses up the last attempt's spare words.
+// Why no sum of two doubles but 0 uses up the last attempt's spare words, and nor does a path.
 //
 // Say that an angle k 2^-1074 were very close to j right angles. Then j/k would be so close to
 // `best_numerator() / best_denominator` that they'd be equal. But that's in lowest terms, and k is
@@ -199,4 +199,31 @@ proof fn far_in_specks_is_far_in_units(
 
   pow2_grows(1, 64 * n)
   multiply_both_sides(one(m), 4 * (one(m) / 4), whole * unit)
+}
+
+// A path that misses a quarter wavelength does so by at least 2^-1076, and no wavelength is large
+// enough to make that too small a part of a turn.
+proof fn no_path_is_that_close(exact: Rational, turn: Int) {
+  require exact.top >= 0, exact.bottom < pow2(2099), 4 * exact.top % exact.bottom != 0
+  require turn == exact.top * one(most_words) / exact.bottom
+  claim not is_too_close(turn, max_words, most_words)
+
+  prove every j in 0..=4 {
+    (turn - j * (one(most_words) / 4)).abs() > 2 * one(max_words)
+  } by {
+    missing_is_far(exact, turn, j, one(most_words) / 4, 2 * one(max_words))
+  }
+}
+
+// `right_angle` and `gap` are in units.
+proof fn missing_is_far(exact: Rational, turn: Int, j: Int, right_angle: Int, gap: Int) {
+  require exact.top >= 0, 4 * exact.top % exact.bottom != 0, j >= 0
+  require gap >= 0, (gap + 1) * exact.bottom < right_angle
+  require turn == exact.top * 4 * right_angle / exact.bottom
+  claim (turn - j * right_angle).abs() > gap
+
+  quotient_bound(4 * exact.top, exact.bottom, j)
+  scaling_keeps_order(4 * exact.top, j * exact.bottom, right_angle)
+  quotient_bound(exact.top * 4 * right_angle, exact.bottom, j * right_angle + gap + 1)
+  quotient_bound(exact.top * 4 * right_angle, exact.bottom, j * right_angle - gap)
 }

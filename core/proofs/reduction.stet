@@ -123,6 +123,15 @@ spec fn is_near(exact: Rational, units: Int, words: Int) -> Bool {
   (center - 3) * exact.bottom <= exact.top * one(words) <= (center + 3) * exact.bottom
 }
 
+proof fn rounding_down_is_near(exact: Rational, units: Int, words: Int) {
+  require exact.top >= 0, words >= 1, units == exact.top * one(words) / exact.bottom
+  claim is_near(exact, units, words)
+
+  one_of_sum(words - 1, 1)
+  mul_monotonic(7, one(words), exact.bottom)
+  floor_is_unique(exact.top * one(words) - (units - 3) * exact.bottom, exact.bottom * one(words), 0)
+}
+
 // Even for the largest angle, the bits of 2/pi that aren't stored add under half a unit.
 proof fn stored_bits_are_enough(angle: Angle, units: Int, words: Int, pi: Rational) {
   spec k = angle.exact().top
