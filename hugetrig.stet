@@ -15,8 +15,8 @@ import math { pi }
 import ./core/accuracy { is_right_for_path, is_within_one_place }
 import ./core/angle { Angle }
 import ./core/evaluation { evaluate, evaluate_path }
-import ./core/path { Residue }
-import ./core/truth { exact_sum, is_valid_path, turns_of_path }
+import ./core/path { Residue, residues_match }
+import ./core/truth { exact_sum, is_valid_path, length_of, multiple_of_least, turns_of_path }
 
 // Below this, accuracy is only tested. It's apart from the code's own limit on a tiny angle, so
 // that raising that can't quietly narrow the claims.
@@ -220,6 +220,19 @@ export fn wrap_path(legs: [F64], wavelength: F64) -> F64 {
   tested claim if is_valid_path(legs, wavelength) { -pi <= result <= pi }
 
   evaluate_path(:wrapped_phase, Residue.of(legs, wavelength))
+}
+
+// Adding whole wavelengths to a path, reordering its legs or splitting one exactly changes no bit
+// of any result. The last two leave its length as it was, so they add 0 wavelengths.
+pub proof fn whole_wavelengths_change_nothing(a: [F64], b: [F64], wavelength: F64, count: Int) {
+  require is_valid_path(a, wavelength), is_valid_path(b, wavelength)
+  require length_of(b) == length_of(a) + count * multiple_of_least(wavelength)
+  claim identical(sin_path(a, wavelength), sin_path(b, wavelength))
+  claim identical(cos_path(a, wavelength), cos_path(b, wavelength))
+  claim identical(tan_path(a, wavelength), tan_path(b, wavelength))
+  claim identical(wrap_path(a, wavelength), wrap_path(b, wavelength))
+
+  residues_match(a, b, wavelength, count)
 }
 
 // Returns the sine of each angle, in order.

@@ -7,7 +7,7 @@ part proofs/path
 import ./constants { most_words }
 import ./fraction {
   Fraction, common_factor_cancels, dividing_twice, last_word_is_last_digit, one, one_of_sum,
-  value_of, value_splits,
+  value_of, value_splits, words_are_unique,
 }
 import ./rational { Rational, sizes_multiply }
 import ./truth { doubles_are_bounded, is_valid_path, length_of, multiple_of_least, turns_of_path }
@@ -36,6 +36,7 @@ const sum_words = 36
 pub inline fn Residue.of(legs: [F64], wavelength: F64) -> Residue? {
   claim (result is not none) == is_valid_path(legs, wavelength)
   claim if result is some(residue) { residue.exact == turns_of_path(legs, wavelength) }
+  claim if result is some(residue) { residue.divisor == Unpacked.of(wavelength).significand }
 
   if not (wavelength.is_finite() and legs.all(leg => leg.is_finite())) { return none }
   unit = Unpacked.of(wavelength)

@@ -30,6 +30,16 @@ pub proof fn zeros_are_zero(words: [u64]) {
   claim value_of(words) == 0
 }
 
+pub proof fn words_are_unique(a: [u64], b: [u64]) {
+  require a.size == b.size, value_of(a) == value_of(b)
+  claim a == b
+
+  if a.size > 0 {
+    scaling_keeps_order(a[0], b[0], one(a.size - 1))
+    words_are_unique(a[1..], b[1..])
+  }
+}
+
 proof fn flipping_negates(words: [u64], flipped: [u64]) {
   require words.size == flipped.size
   require every i, word in words { flipped[i] == u64.max_value() - word }

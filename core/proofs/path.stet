@@ -127,3 +127,35 @@ proof fn quarters_are_exact(
   )
   equal_ratios_round_alike(4 * exact.top, exact.bottom, top, divisor * unit_count)
 }
+
+// Two paths that differ by whole wavelengths have the same residue, word for word.
+pub proof fn residues_match(a: [F64], b: [F64], wavelength: F64, count: Int) {
+  require is_valid_path(a, wavelength), is_valid_path(b, wavelength)
+  require length_of(b) == length_of(a) + count * multiple_of_least(wavelength)
+  claim identical(Residue.of(a, wavelength), Residue.of(b, wavelength))
+
+  prove multiple_of_least(wavelength) > 0
+
+  multiples_drop_out(length_of(a), multiple_of_least(wavelength), count)
+  if Residue.of(a, wavelength) is some(first) and Residue.of(b, wavelength) is some(second) {
+    residue_is_unique(first, second)
+  }
+}
+
+proof fn multiples_drop_out(total: Int, divisor: Int, count: Int) {
+  require divisor > 0
+  claim (total + count * divisor).floor_mod(divisor) == total.floor_mod(divisor)
+
+  quotient = total.floor_div(divisor) + count
+  scaled_remainder(total + count * divisor, divisor, 1, quotient, total.floor_mod(divisor))
+}
+
+proof fn residue_is_unique(a: Residue, b: Residue) {
+  require a.exact == b.exact, a.divisor == b.divisor
+  claim identical(a, b)
+
+  a_top = a.whole * one(most_words) + a.fraction.units()
+  b_top = b.whole * one(most_words) + b.fraction.units()
+  scaling_keeps_order(a_top, b_top, a.exact.bottom)
+  words_are_unique(a.fraction.words, b.fraction.words)
+}
