@@ -60,7 +60,6 @@ pub inline fn Fraction.starting_with(first: [u64]) -> Fraction<n> {
 
   var words = [u64(0); n]
   words[..first.size].copy_from(first)
-  prove words[..first.size] == first
   proof value_splits(words, first.size)
   proof zeros_are_zero(words[first.size..])
   Fraction { words }
@@ -196,7 +195,6 @@ pub inline fn Fraction.over_whole(self, whole: u64, divisor: u64) -> Fraction<n>
     (words[i], rest) = rest.div_wide(@words[i], divisor)
     prove words[..i + 1][..i] == before
     proof last_word_is_last_digit(words[..i + 1])
-    proof last_word_is_last_digit(@words[..i + 1])
     proof one_more_word(i)
   }
 

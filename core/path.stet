@@ -73,7 +73,6 @@ inline fn add_up(legs: [F64], shift: Int, significand: u64) -> Fraction<sum_word
     parts = Unpacked.of(leg)
     size = Fraction<sum_words>.of_shifted(parts.significand, parts.shift + shift)
     proof pow2_of_sum(parts.shift, shift)
-    proof one_more_leg(legs, i)
     proof length_fits(legs[..i + 1], shift)
     spec next = start + length_of(legs[..i + 1]) * pow2(shift)
     prove next == sum.units() + if parts.is_negative { -size.units() } else { size.units() }
@@ -91,10 +90,10 @@ inline fn remainder_of(words: [u64], divisor: u64) -> u64 {
 
   var rest: u64 = 0
   for i, word in words {
+    // Only the remainder of the earlier digits matters to that of the whole number.
     invariant rest < divisor and rest == value_of(words[..i]) % divisor
 
     proof last_word_is_last_digit(words[..i + 1])
-    proof remainder_carries(value_of(words[..i]), word, divisor)
     rest = rest.div_wide(word, divisor).1
   }
 

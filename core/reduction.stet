@@ -269,10 +269,7 @@ inline fn leading_words<n, m>(distance: Fraction<m>) -> Estimate<n>? {
     return none
   }
 
-  proof if zeros < 3 {
-    pow2_grows(zeros, 2)
-    mul_monotonic(pow2(zeros), 4, distance.units())
-  }
+  proof if zeros < 3 { mul_monotonic(pow2(zeros), 4, distance.units()) }
 
   leading = Estimate { fraction: distance.window<n>(zeros), exponent: -zeros, error: 2 }
   prove every x: Rational {

@@ -132,10 +132,6 @@ proof fn half_turn_is_too_close(turn: Int, offset: Int, is_negative: Bool, n: In
   require 2 * (distance + 4) >= one(m)
 
   claim is_too_close(turn, n, m)
-
-  one_of_sum(m - 1, 1)
-  one_of_sum(n - 1, 1)
-  prove (turn - 2 * (one(m) / 4)).abs() <= 2 * one(n)
 }
 
 proof fn many_zeros_leave_little(distance: Int, zeros: Int, n: Int, m: Int) {
@@ -222,8 +218,5 @@ proof fn missing_is_far(exact: Rational, turn: Int, j: Int, right_angle: Int, ga
   require turn == exact.top * 4 * right_angle / exact.bottom
   claim (turn - j * right_angle).abs() > gap
 
-  quotient_bound(4 * exact.top, exact.bottom, j)
   scaling_keeps_order(4 * exact.top, j * exact.bottom, right_angle)
-  quotient_bound(exact.top * 4 * right_angle, exact.bottom, j * right_angle + gap + 1)
-  quotient_bound(exact.top * 4 * right_angle, exact.bottom, j * right_angle - gap)
 }

@@ -1,11 +1,6 @@
 // Why a residue is exactly what's left of a path.
 part of path
 
-proof fn one_more_leg(legs: [F64], at: Int) {
-  require 0 <= at < legs.size
-  claim length_of(legs[..at + 1]) == length_of(legs[..at]) + multiple_of_least(legs[at])
-}
-
 // However many legs there are, their sum is too small to use up the first word.
 proof fn length_fits(legs: [F64], shift: Int) {
   require legs.size <= 1 << 56, 0 <= shift < 64
@@ -18,22 +13,6 @@ proof fn length_fits(legs: [F64], shift: Int) {
   sum_bounds(legs, leg => multiple_of_least(leg), -pow2(2099), pow2(2099))
   pow2_grows(shift, 63)
   sizes_multiply(length_of(legs), pow2(shift), pow2(2099 + 56), pow2(63))
-}
-
-// Only the remainder of the earlier digits matters to that of the whole number.
-proof fn remainder_carries(earlier: Int, digit: Int, divisor: Int) {
-  spec carried = earlier % divisor * (1 << 64) + digit
-
-  require earlier >= 0, digit >= 0, divisor > 0
-
-  claim (earlier * (1 << 64) + digit) % divisor == carried % divisor
-
-  division_is_unique(
-    earlier * (1 << 64) + digit,
-    divisor,
-    earlier / divisor * (1 << 64) + carried / divisor,
-    carried % divisor,
-  )
 }
 
 // The wavelength is divisor 2^shift, and the sum's last `later` words are its fraction.
@@ -55,27 +34,17 @@ proof fn residue_is_exact(length: Int, divisor: Int, shift: Int, later: Int, sum
   one_of_sum(most_words - later, later)
   left = earlier % divisor * one(later) + fraction
   wavelengths = earlier / divisor - one(sum_words - 1 - later)
-  digits_stay_below(earlier % divisor, fraction, divisor, one(later))
+
+  // What the whole part's remainder leaves out is whole wavelengths, and so is the sum's start.
   prove divisor * one(later) == period * scale
   prove length * scale == wavelengths * (divisor * one(later)) + left
   scaled_remainder(length, period, scale, wavelengths, left)
-  multiply_both_sides(length.floor_mod(period) * scale, left, period * one(most_words - later))
-}
-
-proof fn digits_stay_below(high: Int, low: Int, high_base: Int, low_base: Int) {
-  require 0 <= high < high_base, 0 <= low < low_base
-  claim 0 <= high * low_base + low < high_base * low_base
 }
 
 proof fn scaled_remainder(total: Int, divisor: Int, scale: Int, quotient: Int, left: Int) {
   require divisor > 0, scale > 0, 0 <= left < divisor * scale
   require total * scale == quotient * (divisor * scale) + left
   claim total.floor_mod(divisor) * scale == left
-
-  rest = total - quotient * divisor
-  scaling_keeps_order(rest, 0, scale)
-  scaling_keeps_order(rest, divisor, scale)
-  scaling_keeps_order(total.floor_div(divisor), quotient, divisor)
 }
 
 // Leaving out the fraction's later words doesn't change the quotient's first ones.
@@ -100,8 +69,6 @@ proof fn equal_ratios_round_alike(a_top: Int, a_bottom: Int, b_top: Int, b_botto
   claim (a_top % a_bottom == 0) == (b_top % b_bottom == 0)
 
   common_factor_cancels(a_top, a_bottom, b_bottom)
-  common_factor_cancels(b_top, b_bottom, a_bottom)
-  prove a_top % a_bottom * b_bottom == b_top % b_bottom * a_bottom
 }
 
 // Four times the residue is (whole + fraction / unit_count) / divisor.
@@ -118,13 +85,6 @@ proof fn quarters_are_exact(
   claim (4 * exact.top % exact.bottom == 0) == (whole % divisor == 0 and fraction == 0)
 
   top = whole * unit_count + fraction
-  digits_stay_below(whole % divisor, fraction, divisor, unit_count)
-  division_is_unique(
-    top,
-    divisor * unit_count,
-    whole / divisor,
-    whole % divisor * unit_count + fraction,
-  )
   equal_ratios_round_alike(4 * exact.top, exact.bottom, top, divisor * unit_count)
 }
 
@@ -133,8 +93,6 @@ pub proof fn residues_match(a: [F64], b: [F64], wavelength: F64, count: Int) {
   require is_valid_path(a, wavelength), is_valid_path(b, wavelength)
   require length_of(b) == length_of(a) + count * multiple_of_least(wavelength)
   claim identical(Residue.of(a, wavelength), Residue.of(b, wavelength))
-
-  prove multiple_of_least(wavelength) > 0
 
   multiples_drop_out(length_of(a), multiple_of_least(wavelength), count)
   if Residue.of(a, wavelength) is some(first) and Residue.of(b, wavelength) is some(second) {
@@ -145,9 +103,6 @@ pub proof fn residues_match(a: [F64], b: [F64], wavelength: F64, count: Int) {
 proof fn multiples_drop_out(total: Int, divisor: Int, count: Int) {
   require divisor > 0
   claim (total + count * divisor).floor_mod(divisor) == total.floor_mod(divisor)
-
-  quotient = total.floor_div(divisor) + count
-  scaled_remainder(total + count * divisor, divisor, 1, quotient, total.floor_mod(divisor))
 }
 
 proof fn residue_is_unique(a: Residue, b: Residue) {

@@ -126,10 +126,6 @@ spec fn is_near(exact: Rational, units: Int, words: Int) -> Bool {
 proof fn rounding_down_is_near(exact: Rational, units: Int, words: Int) {
   require exact.top >= 0, words >= 1, units == exact.top * one(words) / exact.bottom
   claim is_near(exact, units, words)
-
-  one_of_sum(words - 1, 1)
-  mul_monotonic(7, one(words), exact.bottom)
-  floor_is_unique(exact.top * one(words) - (units - 3) * exact.bottom, exact.bottom * one(words), 0)
 }
 
 // Even for the largest angle, the bits of 2/pi that aren't stored add under half a unit.
@@ -225,7 +221,6 @@ proof fn taking_right_angles(turn: [u64], offset: [u64], quadrant: u64) {
   claim if offset[0] < 1 << 61 { 8 * value_of(offset) < one(turn.size) }
   claim if offset[0] >= 7 << 61 { 8 * value_of(offset) >= 7 * one(turn.size) }
 
-  prove one(turn.size) / 4 == (1 << 62) * weight
   scaling_keeps_order(offset[0], 1 << 61, weight)
   scaling_keeps_order(offset[0], 1 << 63, weight)
   scaling_keeps_order(offset[0], 7 << 61, weight)

@@ -154,14 +154,11 @@ proof fn two_words_hold_shift(words: [u64], at: Int, word: u64, count: Int) {
 
   claim value_of(words) == word * pow2(count)
 
-  value_splits(words, at)
   zeros_are_zero(words[..at])
   zeros_are_zero(words[at + 2..])
   one_more_word(count / 64)
   prove value_of(words[at..]) == (words[at] * (1 << 64) + words[at + 1]) * one(count / 64)
   pow2_of_sum(start, 64 - start)
-  unfold joined(0, word, start)
-  unfold joined(word, 0, start)
   prove words[at] * (1 << 64) + words[at + 1] == word * pow2(start)
   pow2_of_sum(start, 64 * (count / 64))
 }
