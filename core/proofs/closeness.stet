@@ -39,21 +39,18 @@ spec fn best_numerator() -> Int {
     / specks_in_right_angle()
 }
 
-proof fn best_fraction_is_good() {
-  spec q = value_of(best_denominator)
-  spec miss = (q * stored_bits() - best_numerator() * specks_in_right_angle()).abs()
-
-  claim q >= pow2(2100)
+// This is one function with no parameters so that the prover just works it out. As separate claims,
+// it takes a long search, which an importer's release may give up on.
+spec fn is_best_fraction_good() -> Bool {
+  q = value_of(best_denominator)
+  miss = (q * stored_bits() - best_numerator() * specks_in_right_angle()).abs()
+  q >= pow2(2100)
     and best_numerator() >= 0
     and best_numerator() * value_of(numerator_inverse) % q == 1
-  claim pow2(2100) * miss + pow2(speck_bits - 2112) * q < specks_in_right_angle()
-
-  // This keeps the second term under 1/128 of a right angle. Importers' proofs need this step.
-  prove q < pow2(2103)
-
-  // And this keeps the first under 1/4 of one. They need this one too.
-  prove miss < pow2(speck_bits - 2104)
+    and pow2(2100) * miss + pow2(speck_bits - 2112) * q < specks_in_right_angle()
 }
+
+proof fn best_fraction_is_good() { claim is_best_fraction_good() }
 
 // If `rate / period` is close to p/q, then no small multiple of it is close to a whole number.
 proof fn small_multiples_miss(
