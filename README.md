@@ -1,5 +1,5 @@
 # hugetrig
-Sine, cosine and tangent that stay accurate to the last place, however large the angle. Add it to a Stet program with `stet add PATH/TO/THIS/FOLDER local/hugetrig`.
+Sine, cosine, tangent and wrapped phase that stay accurate to the last place, however large the angle or long the path. Add it to a Stet program with `stet add PATH/TO/THIS/FOLDER local/hugetrig`.
 
 ```stet
 import local/hugetrig { Phase }
@@ -12,24 +12,50 @@ fn main() {
   Console.print("{phase.sin()}")  // -0.4970340746900952
 
   Console.print("{hugetrig.cos_each([0.0, 1e300])}")  // [1, -0.5753861119575491]
+
+  // A path is the exact sum of its legs. This one is 30 m and a small step, at 0.1 nm.
+  legs = [30.0, 17e-12]
+  Console.print("{hugetrig.sin_path(legs, wavelength: 1e-10)}")  // 0.87627359447182
+  Console.print("{hugetrig.wrap_path(legs, wavelength: 1e-10)}")  // 1.0680728291464654
 }
 ```
 
 | For | Call |
 |-|-|
-| One angle | `sin(angle)`, `cos(angle)`, `tan(angle)` |
-| One phase | `phase.sin()`, `phase.cos()`, `phase.tan()` |
-| A slice of angles, giving a List | `sin_each`, `cos_each`, `tan_each` |
-| A slice of phases, giving a List | `sin_each_phase`, `cos_each_phase`, `tan_each_phase` |
+| One angle | `sin(angle)`, `cos(angle)`, `tan(angle)`, `wrap(angle)` |
+| One phase | `phase.sin()`, `phase.cos()`, `phase.tan()`, `phase.wrap()` |
+| One path | `sin_path(legs, wavelength)`, `cos_path`, `tan_path`, `wrap_path` |
+| A slice of angles, giving a List | `sin_each`, `cos_each`, `tan_each`, `wrap_each` |
+| A slice of phases, giving a List | `sin_each_phase`, `cos_each_phase`, `tan_each_phase`, `wrap_each_phase` |
+| A slice of paths, each a List of legs, giving a List | `sin_each_path(paths, wavelength)`, `cos_each_path`, `tan_each_path`, `wrap_each_path` |
 
-Angles are in radians, and are taken as exact. Every finite result is within one unit in the last place, and in every case tried it's the nearest double. An infinity or a NaN gives NaN. A phase's two parts may have any sizes and signs.
+Angles are in radians, and are taken as exact. Every finite result is within one unit in the last place, and in every case tried it's the nearest double, apart from a path's subnormal results. An infinity or a NaN gives NaN. A phase's two parts may have any sizes and signs.
 
+A wrapped phase is the phase less the nearest whole number of turns, in radians. Its size is never above 3.141592653589793, and an angle that's no larger comes back unchanged.
+
+### Paths
+A path is any number of legs, of any sizes and signs, and its length is their exact sum. Its phase is exactly 2 pi times its length, over the wavelength, which is in the same unit. So a wavelength of 1 gives angles in turns, and 360 gives degrees. To take one path from another, negate its legs.
+
+**A wavelength such as `1e-10` means the nearest double,** which is then taken as exact, and so does each leg. That double is 3.6e-27 more than a tenth of a nanometer, which over 30 m moves the phase by 6.9e-5 radians. If that matters, choose a unit in which the wavelength is a whole number.
+
+| Past a whole number of wavelengths by exactly | Sine | Cosine | Tangent | Wrapped phase |
+|-|-|-|-|-|
+| Nothing | +0 | 1 | +0 | +0 |
+| A quarter | 1 | +0 | +infinity | 1.5707963267948966 |
+| A half | +0 | -1 | +0 | 3.141592653589793 |
+| Three quarters | -1 | +0 | -infinity | -1.5707963267948966 |
+
+Very near those, a result that's too small for a normal double becomes a subnormal or a zero, and a tangent that's too large becomes an infinity. Each has the true value's sign. Every result is NaN if a leg isn't finite, or if the wavelength isn't finite and positive. In a slice, a bad leg spoils only its own path.
+
+### Using it
 Your program's first `stet prove` or `stet release` takes a minute or two, since it proves some of the package's claims again. The package can be called under `must not panic`.
 
-demo/main.stet works out the phases of X-rays off a mirror. Build it with `stet build demo/main.stet -o tmp/demo`, and run `tmp/demo`.
+demo/main.stet works out the phases of X-rays off a mirror, from their legs and wavelength. Build it with `stet build demo/main.stet -o tmp/demo`, and run `tmp/demo`.
 
 ## Speed
-On one core of a recent Xeon, a million sines or cosines take about 30 ms, and tangents 60 ms. Phases take 10 ms more. The times are the same for angles near 10, 1e10 and 1e300. A phase that needs every attempt takes about 1.4 microseconds. test/speed.sh measures them.
+On one core of a recent Xeon, a million sines or cosines take about 30 ms, and tangents 60 ms. Phases take 10 ms more. The times are the same for angles near 10, 1e10 and 1e300. A phase that needs every attempt takes about 1.4 microseconds.
+
+Wrapping a million angles takes about 20 ms. A million paths of four legs take about 0.4 s, whether they're ten wavelengths long or 1e300, and each further leg adds about 60 ns to a path. A path that needs every attempt takes about 1.6 microseconds. test/speed.sh measures all of these.
 
 ## How it works
 core/reduction.stet multiplies the angle by a window of the stored bits of 2/pi (Payne-Hanek reduction), which gives the quadrant and a remainder. core/series.stet sums a Taylor series in 64-bit words, and core/estimate.stet tracks a bound on the error. If the bound reaches the midpoint between two doubles, or the remainder has lost too many bits, core/evaluation.stet starts again with more words.
@@ -37,19 +63,24 @@ core/reduction.stet multiplies the angle by a window of the stored bits of 2/pi 
 | Attempt | Words to reduce in | Words to sum in | What's left for the next |
 |-|-|-|-|
 | First | 2 | 1 | About 1.5% of sines and cosines, and 5% of tangents |
-| Second | 4 | 2 | Only inputs that were searched for |
+| Second | 4 | 2 | Inputs that were searched for, and paths within about 2^-126 wavelengths of a quarter |
 | Last | 38 | 4 | Nothing. Even if in doubt, it's within one unit in the last place |
 
-An angle below 2^-54 needs no series, since its sine and tangent round to the angle itself, apart from ties.
+An angle below 2^-54 needs no series, since its sine and tangent round to the angle itself, apart from ties. Nor does a wrapped phase, which is the remainder after whole turns in place of right angles.
+
+A path needs no bits of 2/pi. core/path.stet adds up its legs in 36 words and divides by the wavelength, which leaves an exact fraction of a turn. Unless that's a whole number of quarters, it goes through the same attempts.
 
 ## What's proved, and what's tested
 ### Proved
 - **The result is within one unit in the last place,** for every finite angle or phase that isn't tiny (below 2^-54). The true value is strictly between the result's two neighbors. The proof runs from the bits of the input, with both parts of a phase taken exactly, to the result's sign, 53-bit significand and exponent, before they're packed in a double.
-- For those same inputs, the true value is inside the tracked error bound at every step, and a result from the first two attempts is the nearest possible.
-- The last attempt always has enough words, since no sum of two doubles but 0 is close enough to a multiple of a right angle to use them up.
+- **So is each result for a path,** for any finite legs and any finite, positive wavelength, unless the path is exactly a whole number of quarter wavelengths. Then the result is the one in the table above, bit for bit. The proof runs from the bits of the legs and the wavelength, and stops at the same place, before packing.
+- **So is the wrapped phase** of an angle or a phase. An angle whose size is at most 3.141592653589793 comes back unchanged, and a phase whose parts add up to less than that gives `high + low`.
+- **Two paths whose lengths differ by whole wavelengths give the same bits.** That includes reordering the legs or splitting one exactly, which leave the length as it was.
+- For every input that's reduced, the true value is inside the tracked error bound at every step, and a result from the first two attempts is the nearest possible.
+- The last attempt always has enough words, since no sum of two doubles but 0 is close enough to a multiple of a right angle to use them up, and nor is any path that isn't exactly on one.
 - The multiword sums, products, shifts and quotients are exact, apart from rounding down or wrapping where they say so.
-- An infinite or undefined angle, or a phase with such a part, gives NaN.
-- No call panics. A call for one angle or phase also ends, and doesn't allocate.
+- An infinite or undefined angle, or a phase with such a part, gives NaN. So does a path with such a leg, or a wavelength that isn't finite and positive.
+- No call panics. A call for one angle, phase or path also ends, and doesn't allocate.
 - A slice's call gives one result for each item, in order, identical to the single call's.
 
 The claims about each call are in hugetrig.stet, and the rest are beside their code in core/. core/truth.stet and core/accuracy.stet say what they mean by the true value, and the lemmas are in core/proofs/.
@@ -57,16 +88,18 @@ The claims about each call are in hugetrig.stet, and the rest are beside their c
 ### Where the accuracy proof stops
 Each of these is only tested:
 - **The stored bits of 2/pi.** Proofs have no real numbers, so the claims are about every pi that fits those bits, and every partial sum of Taylor's series from the 28th on. A test checks each bit against a pi from Machin's formula.
-- **Packing the result in a double,** which scales it by `ldexp` and sets its sign bit. Tests show that it's exact at every normal exponent, and show by continued fractions that no result is outside that range. So it's only tested that a finite input gives a finite result, and that a sine or cosine is from -1 to 1.
-- **Tiny angles,** the ties that they break, and the signs of zeros. That includes a phase whose parts cancel to below 2^-54, or exactly.
+- **Packing the result in a double,** which scales it by `ldexp` and sets its sign bit. Tests show that it's exact at every normal exponent, and show by continued fractions that no result for an angle or a phase is outside that range. So it's only tested that a finite angle or phase gives a finite result, that a valid path never gives NaN, that a sine or cosine is from -1 to 1, and that a wrapped phase's size is at most 3.141592653589793.
+- **A path's results outside that range.** Packing rounds a subnormal a second time, so it may not be the nearest double. Tests show that it's still within one place, that too large a tangent is an infinity, and that these and the zeros have the true value's sign.
+- **Tiny angles,** the ties that they break, and the signs of their zeros. That includes a phase whose parts cancel to below 2^-54, or exactly.
 
 ### Also only tested
 The tests compare with a slow version in big integers (tests/reference.tests), which shares no code with the package or its claims:
 - Reduction agrees with long division.
 - Results are the nearest doubles, even from the last attempt: at every exponent, for each exponent's closest double to a multiple of a right angle, and for phases that cancel, overflow or nearly tie.
+- So are a path's normal results, at every distance from a quarter wavelength.
 
 Speed is tested too, as is the share of results that each attempt settles.
 
-slow/importers.sh tests that programs which import the package can be released. That can fail even when `stet prove` passes here. It takes about five minutes and `stet test` doesn't run it, so run it after any change to the code or the proofs.
+slow/importers.sh tests that programs which import the package, and make every call, can be released. That can fail even when `stet prove` passes here. It takes about five minutes and `stet test` doesn't run it, so run it after any change to the code or the proofs.
 
 One check remains at run time, on a remainder's range. It's proved never to fail.
