@@ -102,4 +102,4 @@ Speed is tested too, as is the share of results that each attempt settles.
 
 slow/importers.sh tests that programs which import the package, and make every call, can be released. That can fail even when `stet prove` passes here. It takes about five minutes and `stet test` doesn't run it, so run it after any change to the code or the proofs.
 
-One check remains at run time, on a remainder's range. It's proved never to fail.
+No check remains at run time, since the compiler proves every index, sum and range.
