@@ -21,6 +21,9 @@ const hardest_path: List<F64> = [1e300, 0.25, 1e-300, -1e200]
 const wavelength = 0.7
 const legs_in_path = 4
 
+// Paths take longer, so they're timed fewer times.
+const path_rounds = 3
+
 fn nanoseconds_each(work: fn() -> List<F64>) -> F64 {
   start = Clock.monotonic()
   results = work()
@@ -31,9 +34,14 @@ fn nanoseconds_each(work: fn() -> List<F64>) -> F64 {
 
 // Prints a row of times, and returns whether they're within the limits. The sizes take turns and
 // each keeps its best time, so that a busy moment doesn't count against one of them.
-fn measure<T>(name: Str, inputs: [List<T>], function: fn([T]) -> List<F64>) -> Bool {
+fn measure<T>(
+  name: Str,
+  inputs: [List<T>],
+  function: fn([T]) -> List<F64>,
+  rounds: Int = 7,
+) -> Bool {
   var times = inputs.map(_ => F64.infinity())
-  for _ in 0..7 {
+  for _ in 0..rounds {
     for i, input in inputs {
       times[i] = min(times[i], nanoseconds_each(() => function(input)))
     }
@@ -51,7 +59,7 @@ fn measure_hardest(name: Str, work: fn() -> List<F64>) -> Bool {
   time <= most_nanoseconds_for_hardest
 }
 
-// One path that has the legs of all of these should take no longer than they may.
+// Times one path that has the legs of all of these, so the row is the time for each four legs.
 fn measure_longest(paths: [List<F64>]) -> Bool {
   legs = paths.flat_map(path => path)
   time = nanoseconds_each(() => List.filled(count, hugetrig.sin_path(legs, wavelength)))
@@ -88,10 +96,30 @@ fn main() -> u8 {
     measure("cos_each_phase", phases, input => hugetrig.cos_each_phase(input)),
     measure("tan_each_phase", phases, input => hugetrig.tan_each_phase(input)),
     measure("wrap_each_phase", phases, input => hugetrig.wrap_each_phase(input)),
-    measure("sin_each_path", paths, input => hugetrig.sin_each_path(input, wavelength)),
-    measure("cos_each_path", paths, input => hugetrig.cos_each_path(input, wavelength)),
-    measure("tan_each_path", paths, input => hugetrig.tan_each_path(input, wavelength)),
-    measure("wrap_each_path", paths, input => hugetrig.wrap_each_path(input, wavelength)),
+    measure(
+      "sin_each_path",
+      paths,
+      input => hugetrig.sin_each_path(input, wavelength),
+      path_rounds,
+    ),
+    measure(
+      "cos_each_path",
+      paths,
+      input => hugetrig.cos_each_path(input, wavelength),
+      path_rounds,
+    ),
+    measure(
+      "tan_each_path",
+      paths,
+      input => hugetrig.tan_each_path(input, wavelength),
+      path_rounds,
+    ),
+    measure(
+      "wrap_each_path",
+      paths,
+      input => hugetrig.wrap_each_path(input, wavelength),
+      path_rounds,
+    ),
     measure_hardest("hardest tangent", () => hugetrig.tan_each_phase(hardest_phases)),
     measure_hardest("hardest path", () => hugetrig.tan_each_path(hardest_paths, 1.0)),
     measure_longest(paths[2]),
