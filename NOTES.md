@@ -4,7 +4,7 @@
 None.
 
 ## Rules that must always hold
-1. Taking my input as exact, every finite result is within one unit in the last place, however large the angle or the path is and however close to a multiple of a right angle.
+1. Taking my input as exact, every finite result is within one unit in the last place, however large the angle or the path is and however close to a multiple of a right angle. That includes a brightness, however close to dark.
 2. A phase held as two doubles loses no digit of either, and a path loses no digit of any leg.
 3. Reduction agrees with slow long division by an independently computed pi, and so does every stored bit of two over pi.
 4. The true value is always inside the tracked error bound, and a rounding that the bound leaves in doubt is done again with more words.
@@ -14,6 +14,8 @@ None.
 8. A program that imports the package can be proved and released, even under `must not panic`, and no call panics.
 9. Adding whole wavelengths to a path, reordering its legs or splitting one exactly changes no bit of any result.
 10. A wrapped phase's size is never above 3.141592653589793.
+11. A brightness that isn't NaN is from 0 to 1, and is never -0.
+12. Swapping the two beams, which negates every leg, changes no bit of the brightness.
 
 ## Other rules
 - A phase's parts may be any two doubles, in either order. Their exact sum is the angle, even if it's too large for a double.
@@ -23,3 +25,4 @@ None.
 - A path's result whose true value is exactly zero is +0, whatever the signs of its legs.
 - A result too small for a normal double becomes a subnormal or a zero, and a tangent too large becomes an infinity. Each has the true value's sign.
 - A wrapped phase is the phase less the nearest whole number of turns, in radians. A path of exactly an odd number of half wavelengths gives +3.141592653589793, and an angle whose size is at most that comes back unchanged.
+- A path's brightness is 1 plus the true cosine of its phase, all divided by 2. It's exactly 1 at a whole number of wavelengths, 0.5 at an odd number of quarters and +0 at an odd number of halves, and NaN wherever the path's cosine is.
