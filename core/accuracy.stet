@@ -31,7 +31,7 @@ pub spec fn is_right_for_path(result: F64, function: Function, turns: Rational) 
 
 spec fn at_quarter_turns(function: Function, quarters: Int) -> F64 {
   match (function, quarters) {
-    (:sine, 1) | (:cosine, 0) => 1.0
+    (:sine, 1) | (:cosine, 0) | (:squared_cosine, 0 | 2) => 1.0
     (:sine, 3) | (:cosine, 2) => -1.0
     (:tangent, 1) => F64.infinity()
     (:tangent, 3) => -F64.infinity()

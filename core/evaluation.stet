@@ -42,7 +42,7 @@ pub inline fn evaluate(function: Function, given: Angle?) -> F64 {
 // a midpoint between doubles is further than that from one, since its parts have only 53 bits each.
 // So the difference only ever breaks a tie, which could take the series over 2,000 bits.
 fn of_tiny_angle(function: Function, angle: Angle) -> F64 {
-  if function is :cosine { return 1.0 }
+  if function is :cosine | :squared_cosine { return 1.0 }
   neighbor = angle.tied_neighbor() else return angle.nearest
 
   // The tangent is further from 0 than the angle, and the sine is nearer.
@@ -70,6 +70,7 @@ fn of_right_angles(function: Function, count: Quadrant) -> F64 {
     :cosine => [1.0, 0.0, -1.0, 0.0][count]
     :tangent => [0.0, F64.infinity(), 0.0, -F64.infinity()][count]
     :wrapped_phase => [0.0, math.pi / 2.0, math.pi, -math.pi / 2.0][count]
+    :squared_cosine => [1.0, 0.0, 1.0, 0.0][count]
   }
 }
 
@@ -93,7 +94,7 @@ fn with_most_words(function: Function, angle: any Reducible) -> F64 {
   // A path that has no remainder never gets here. Nor does the one such angle, 0, which is tiny,
   // but the prover can't follow a sum of doubles well enough to see that.
   reduced = reduce_fully(angle, modulus_for(function))
-    else return if function is :cosine { 1.0 } else { 0.0 }
+    else return if function is :cosine | :squared_cosine { 1.0 } else { 0.0 }
   approximation = approximate(function, reduced)
   rounded = approximation.magnitude.rounded()
   proof rounding_is_accurate(
@@ -139,7 +140,7 @@ inline fn settled<n, m>(function: Function, angle: any Reducible) -> F64? {
 
 inline fn modulus_for(function: Function) -> Modulus {
   match function {
-    :sine | :cosine | :tangent => :right_angle
+    :sine | :cosine | :tangent | :squared_cosine => :right_angle
     :wrapped_phase => :whole_turn
   }
 }
@@ -153,7 +154,7 @@ spec fn Approximation.covers(self, x: Rational) -> Bool {
 inline fn approximate<n>(function: Function, angle: Reduced<n>) -> Approximation<n> {
   proved require angle.is_modulo(modulus_for(function))
   claim result.magnitude.is_normalized()
-  claim -64 * most_words - 2 <= result.magnitude.exponent <= 64 * most_words + 2
+  claim -128 * most_words - 3 <= result.magnitude.exponent <= 64 * most_words + 2
   claim every r: Rational {
     every terms: Terms {
       if angle.covers(r) {
@@ -170,7 +171,20 @@ inline fn approximate<n>(function: Function, angle: Reduced<n>) -> Approximation
       is_negative: angle.is_negative,
       magnitude: angle.remainder.normalized(),
     }
+    :squared_cosine => sine(angle, right_angles_ahead: 1).squared()
   }
+}
+
+inline fn Approximation.squared(self) -> Approximation<n> {
+  proved require @magnitude.is_normalized(), @magnitude.error <= 34
+  proved require -64 * most_words - 1 <= @magnitude.exponent <= 0
+  claim result.magnitude.is_normalized()
+  claim -1 <= result.magnitude.exponent - 2 * @magnitude.exponent <= 0
+  claim every x: Rational {
+    if @covers(x) { result.covers(x.times(x)) }
+  }
+
+  Approximation { is_negative: false, magnitude: @magnitude.times(@magnitude).normalized() }
 }
 
 inline fn Approximation.over(self, divisor: Approximation<n>) -> Approximation<n> {

@@ -1,7 +1,7 @@
 import random
 import ../tests/angles { any_double, double_between, finite }
 import ../tests/exact { Ratio, covers }
-import ../tests/reference { scaled, true_values }
+import ../tests/reference { scaled, true_brightness, true_values }
 import ./constants { max_words }
 
 fn check_bound<n>(function: Function, angle: Reduced<n>?, expected: Ratio) {
@@ -13,7 +13,10 @@ fn check_bound<n>(function: Function, angle: Reduced<n>?, expected: Ratio) {
 // The last attempt is hardly ever needed, so it's tried directly.
 fn check_every_attempt(high: F64, low: F64 = 0.0) {
   angle = finite(high, low)
-  for i, expected in true_values(scaled(high).add(scaled(low))) {
+  sum = scaled(high).add(scaled(low))
+
+  // An angle's squared cosine is the brightness of twice that angle.
+  for i, expected in true_values(sum) + [true_brightness(sum.shl(1))] {
     function = Function.all[i]
     modulus = modulus_for(function)
     check_bound(function, reduce<1, 2>(angle, modulus), expected)
@@ -43,7 +46,7 @@ test "one word settles most results, and two words the rest, for moderate and hu
     expect settled<2, 4>(function, angle) is not none
   }
 
-  expect in_doubt < if function is :tangent { 200 } else { 60 }
+  expect in_doubt < if function is :tangent | :squared_cosine { 200 } else { 60 }
 
   // Wrapping a moderate angle only drops bits of 2 pi or 4 pi or 6 pi, and none is near a midpoint.
   expect (in_doubt == 0) == (function is :wrapped_phase and exponent == 3)
@@ -70,5 +73,11 @@ test "a rounding that two words leave in doubt is settled by four" {
 test "the last attempt is right even for an angle of 0" {
   expect reduce_fully(finite(0.0), each(Modulus.all)) is none
   expect Function.all.map(function => with_most_words(function, finite(0.0)))
-    == [0.0, 1.0, 0.0, 0.0]
+    == [0.0, 1.0, 0.0, 0.0, 1.0]
+}
+
+test "the squared cosine is 1 at a tiny angle, and 1 or 0 at a whole number of right angles" {
+  expect evaluate(:squared_cosine, finite(1e-300)) == 1.0
+  count = each(0..4)
+  expect evaluate_path(:squared_cosine, Residue.of([F64(count)], 4.0)) == F64(1 - count % 2)
 }

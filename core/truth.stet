@@ -1,7 +1,7 @@
 // The true values that claims compare results with. They use none of the package's arithmetic.
 import ./rational { Rational }
 
-pub type Function = sine | cosine | tangent | wrapped_phase
+pub type Function = sine | cosine | tangent | wrapped_phase | squared_cosine
 
 // A finite double's exact value, as a multiple of 2^-1074. This is IEEE 754's definition.
 pub spec fn multiple_of_least(x: F64) -> Int {
@@ -106,6 +106,8 @@ pub spec fn true_value(function: Function, r: Rational, quadrant: Int, terms: Te
     :cosine => shifted_sine(r, quadrant + 1, terms)
     :tangent => shifted_sine(r, quadrant, terms).over(shifted_sine(r, quadrant + 1, terms))
     :wrapped_phase => r
+    :squared_cosine =>
+      shifted_sine(r, quadrant + 1, terms).times(shifted_sine(r, quadrant + 1, terms))
   }
 }
 

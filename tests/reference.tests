@@ -83,6 +83,13 @@ pub fn true_values(angle: Integer) -> List<Ratio> {
   ]
 }
 
+// 1 plus the cosine, all divided by 2. Where that cancels, it's still right to some 400 bits, since
+// the series stops at a term that's much smaller than its second.
+pub fn true_brightness(angle: Integer) -> Ratio {
+  cosine = true_values(angle)[1]
+  Ratio { top: cosine.bottom.add(cosine.top), bottom: cosine.bottom.shl(1) }
+}
+
 pub fn nearest_doubles(angle: Integer) -> List<F64> {
   true_values(angle).map(value => value.nearest_double())
 }
