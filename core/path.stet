@@ -10,7 +10,10 @@ import ./fraction {
   value_of, value_splits, words_are_unique,
 }
 import ./rational { Rational, sizes_multiply }
-import ./truth { doubles_are_bounded, is_valid_path, length_of, multiple_of_least, turns_of_path }
+import ./truth {
+  distance_from_whole, doubles_are_bounded, is_valid_path, length_of, multiple_of_least,
+  turns_of_path,
+}
 import ./unpacked { Unpacked }
 
 // What's left of a path after its whole wavelengths, which is (whole + fraction) / divisor of a
@@ -20,9 +23,14 @@ pub type Residue {
   fraction: Fraction<most_words>,
   divisor: u64,
   pub readonly exact: ProofOnly<Rational>,
-} where whole < divisor < 1 << 53
+} where whole < divisor < 1 << 54
   claim @exact.is_equal_to(in_turns(@whole, @fraction.units(), @divisor))
-  claim 0 <= @exact.top and @exact.bottom < pow2(2099)
+  claim 0 <= @exact.top and @exact.bottom < pow2(2100)
+
+// A path's own residue has a bit to spare.
+pub spec fn Residue.can_be_halved(self) -> Bool {
+  @divisor < 1 << 53 and @exact.bottom < pow2(2099)
+}
 
 spec fn in_turns(whole: Int, fraction: Int, divisor: Int) -> Rational {
   Rational { top: whole * one(most_words) + fraction, bottom: max(divisor, 1) * one(most_words) }
@@ -36,6 +44,7 @@ const sum_words = 36
 pub inline fn Residue.of(legs: [F64], wavelength: F64) -> Residue? {
   claim (result is not none) == is_valid_path(legs, wavelength)
   claim if result is some(residue) { residue.exact == turns_of_path(legs, wavelength) }
+  claim if result is some(residue) { residue.can_be_halved() }
   claim if result is some(residue) { residue.divisor == Unpacked.of(wavelength).significand }
 
   if not (wavelength.is_finite() and legs.all(leg => leg.is_finite())) { return none }
@@ -98,6 +107,28 @@ inline fn remainder_of(words: [u64], divisor: u64) -> u64 {
   }
 
   rest
+}
+
+// Returns how far it is from the nearest whole turn, which is the same for a path and its negation.
+pub inline fn Residue.folded(self) -> Residue {
+  claim result.exact == distance_from_whole(@exact) and result.divisor == @divisor
+
+  if 2 * @whole + u64(@fraction.is_half_or_more()) < @divisor { return self }
+
+  // Past half a turn, that's what's left to the next one.
+  Residue {
+    whole: @divisor - @whole - u64(not @fraction.is_zero()),
+    fraction: Fraction<most_words>.of_units(0).minus(@fraction),
+    divisor: @divisor,
+    exact: proof_only(distance_from_whole(@exact)),
+  }
+}
+
+pub inline fn Residue.halved(self) -> Residue {
+  proved require @can_be_halved()
+  claim result.exact == @exact.halved()
+
+  Residue { ..self, divisor: 2 * @divisor, exact: proof_only(@exact.halved()) }
 }
 
 // Returns it as a fraction of a turn, rounded down.

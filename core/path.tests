@@ -1,3 +1,4 @@
+import big { Integer }
 import random
 import ../tests/angles { any_double, any_legs }
 import ../tests/exact { quotient, units, whole }
@@ -11,6 +12,16 @@ fn check(legs: [F64], wavelength: F64) {
   residue = residue_of(legs, wavelength)
   period = scaled(wavelength)
   left = scaled_length(legs).sub(quotient(scaled_length(legs), period).mul(period))
+  check_residue(residue, left, period)
+
+  rest = period.sub(left)
+  distance = if left.compare(rest) <= 0 { left } else { rest }
+  check_residue(residue.folded(), distance, period)
+  check_residue(residue.folded().halved(), distance, period.shl(1))
+}
+
+// The residue should be left / period of a turn.
+fn check_residue(residue: Residue, left: Integer, period: Integer) {
   top = whole(residue.whole).shl(64 * most_words).add(units(residue.fraction))
   expect top.mul(period) == left.mul(whole(residue.divisor)).shl(64 * most_words)
   expect units(residue.rounded_down<2>()) == quotient(left.shl(128), period)
@@ -42,6 +53,11 @@ test "a residue agrees with long division at the ends of the range" {
   for legs in [List<F64>(), [leg], [leg, -5e-324], List.filled(1000, leg)] {
     check(legs, wavelength)
   }
+}
+
+test "a residue is folded at exactly half a turn, whether its divisor is odd or even" {
+  wavelength = each(1.0, 1.0.nextafter(2.0), 1e-323, F64.max_value())
+  check([wavelength / 2.0, each(-5e-324, 0.0, 5e-324)], wavelength)
 }
 
 test "only an exact number of quarter wavelengths counts as one" {

@@ -17,6 +17,8 @@ pub spec fn Rational.times(self, other: Rational) -> Rational {
   Rational { top: @top * other.top, bottom: @bottom * other.bottom }
 }
 
+pub spec fn Rational.halved(self) -> Rational { Rational { top: @top, bottom: 2 * @bottom } }
+
 // Dividing by 0 gives 0.
 pub spec fn Rational.over(self, other: Rational) -> Rational {
   if other.top > 0 {

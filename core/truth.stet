@@ -34,6 +34,11 @@ pub spec fn turns_of_path(legs: [F64], wavelength: F64) -> Rational {
   Rational { top: length_of(legs).floor_mod(period), bottom: period }
 }
 
+// How far a number of turns, from 0 to 1, is from the nearer of those two.
+pub spec fn distance_from_whole(turns: Rational) -> Rational {
+  Rational { top: min(turns.top, turns.bottom - turns.top), bottom: turns.bottom }
+}
+
 pub spec fn whole_turn(pi: Rational) -> Rational { Rational { top: 2 * pi.top, bottom: pi.bottom } }
 
 // An angle is in radians, and a path is in turns, one for each wavelength.

@@ -197,7 +197,7 @@ proof fn far_in_specks_is_far_in_units(
 // A path that misses a quarter wavelength does so by at least 2^-1076, and no wavelength is large
 // enough to make that too small a part of a turn.
 proof fn no_path_is_that_close(exact: Rational, turn: Int) {
-  require exact.top >= 0, exact.bottom < pow2(2099), 4 * exact.top % exact.bottom != 0
+  require exact.top >= 0, exact.bottom < pow2(2100), 4 * exact.top % exact.bottom != 0
   require turn == exact.top * one(most_words) / exact.bottom
   claim not is_too_close(turn, max_words, most_words)
 
