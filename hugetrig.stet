@@ -1,4 +1,5 @@
-// Sine, cosine, tangent and wrapped phase, accurate to the last place however large the angle.
+// Sine, cosine, tangent, wrapped phase and brightness, accurate to the last place however large the
+// angle.
 //
 // Angles are in radians, and are taken as exact. Every finite result is within one unit in the last
 // place. An infinite angle or a NaN gives NaN.
@@ -14,7 +15,7 @@ must not panic
 import math { pi }
 import ./core/accuracy { is_right_for_path, is_within_one_place }
 import ./core/angle { Angle }
-import ./core/evaluation { evaluate, evaluate_path }
+import ./core/evaluation { evaluate, evaluate_brightness, evaluate_path }
 import ./core/path { Residue, residues_match }
 import ./core/truth { exact_sum, is_valid_path, length_of, multiple_of_least, turns_of_path }
 
@@ -222,6 +223,19 @@ export fn wrap_path(legs: [F64], wavelength: F64) -> F64 {
   evaluate_path(:wrapped_phase, Residue.of(legs, wavelength))
 }
 
+// Returns 1 plus the cosine of a path's phase, all divided by 2. That's what two equal beams give
+// when their paths differ by this one, as a share of the most that they can give.
+export fn brightness_path(legs: [F64], wavelength: F64) -> F64 {
+  claim if not is_valid_path(legs, wavelength) { result.is_nan() }
+  claim never panics
+  claim terminates
+  claim never allocates
+  tested claim if is_valid_path(legs, wavelength) { 0.0 <= result <= 1.0 }
+  tested claim not identical(result, -0.0)
+
+  evaluate_brightness(Residue.of(legs, wavelength))
+}
+
 // Adding whole wavelengths to a path, reordering its legs or splitting one exactly changes no bit
 // of any result. The last two leave its length as it was, so they add 0 wavelengths.
 pub proof fn whole_wavelengths_change_nothing(a: [F64], b: [F64], wavelength: F64, count: Int) {
@@ -329,4 +343,12 @@ export fn wrap_each_path(paths: [List<F64>], wavelength: F64) -> List<F64> {
   claim every i, legs in paths { identical(result[i], wrap_path(legs, wavelength)) }
 
   paths.map(legs => wrap_path(legs, wavelength))
+}
+
+// Returns each path's brightness, in order.
+export fn brightness_each_path(paths: [List<F64>], wavelength: F64) -> List<F64> {
+  claim result.size == paths.size
+  claim every i, legs in paths { identical(result[i], brightness_path(legs, wavelength)) }
+
+  paths.map(legs => brightness_path(legs, wavelength))
 }

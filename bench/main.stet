@@ -18,6 +18,9 @@ const most_nanoseconds_for_hardest = 5000.0
 // So does this path's, at a wavelength of 1, since it's so near a quarter of one.
 const hardest_path: List<F64> = [1e300, 0.25, 1e-300, -1e200]
 
+// And so does this one's brightness, which is all but 0.
+const dark_path: List<F64> = [1e300, 0.5, 1e-150, -1e200]
+
 const wavelength = 0.7
 const legs_in_path = 4
 
@@ -85,6 +88,7 @@ fn main() -> u8 {
 
   hardest_phases = List.filled(count, hardest)
   hardest_paths = List.filled(count, hardest_path)
+  dark_paths = List.filled(count, dark_path)
 
   print_row("ns each, up to", powers_of_ten.map(power => "1e{power}"))
   verdicts = [
@@ -120,8 +124,15 @@ fn main() -> u8 {
       input => hugetrig.wrap_each_path(input, wavelength),
       path_rounds,
     ),
+    measure(
+      "brightness",
+      paths,
+      input => hugetrig.brightness_each_path(input, wavelength),
+      path_rounds,
+    ),
     measure_hardest("hardest tangent", () => hugetrig.tan_each_phase(hardest_phases)),
     measure_hardest("hardest path", () => hugetrig.tan_each_path(hardest_paths, 1.0)),
+    measure_hardest("dark fringe", () => hugetrig.brightness_each_path(dark_paths, 1.0)),
     measure_longest(paths[2]),
   ]
 

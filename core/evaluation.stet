@@ -63,6 +63,14 @@ pub inline fn evaluate_path(function: Function, given: Residue?) -> F64 {
   settled<1, 2>(function, residue) else { with_more_words(function, residue) }
 }
 
+// Near a dark fringe, adding 1 to the cosine would cancel its digits. So this squares the cosine of
+// half the phase, which is the same number. Folding first leaves no trace of the path's sign.
+pub inline fn evaluate_brightness(given: Residue?) -> F64 {
+  residue = given else return F64.nan()
+  if residue.quarters() is some(count) { return [1.0, 0.5, 0.0, 0.5][count] }
+  evaluate_path(:squared_cosine, residue.folded().halved())
+}
+
 // Unlike an angle in radians, a path can be exactly on one. Every zero here is positive.
 fn of_right_angles(function: Function, count: Quadrant) -> F64 {
   match function {

@@ -1,13 +1,13 @@
 // Tests of the calls that take a path's legs and a wavelength.
 import hugetrig {
-  cos_each_path, cos_path, sin_each_path, sin_path, tan_each_path, tan_path, wrap_each_path,
-  wrap_path,
+  brightness_each_path, brightness_path, cos_each_path, cos_path, sin_each_path, sin_path,
+  tan_each_path, tan_path, wrap_each_path, wrap_path,
 }
 import math { pi }
 import random
 import ./angles { any_double, any_legs, double_between }
 import ./exact { Ratio, quotient }
-import ./reference { scaled_length, phase_of, precision, scaled, true_values }
+import ./reference { scaled_length, phase_of, precision, scaled, true_brightness, true_values }
 
 const infinity = F64.infinity()
 
@@ -93,7 +93,20 @@ fn check_result(result: F64, expected: Ratio) {
   }
 }
 
+fn negated(legs: [F64]) -> List<F64> { legs.map(leg => -leg) }
+
+// Swapping the beams has to give the same bits.
+fn check_brightness(legs: [F64], wavelength: F64, expected: F64) {
+  expect brightness_path(legs, wavelength).bits() == expected.bits()
+  expect brightness_path(negated(legs), wavelength).bits() == expected.bits()
+}
+
 fn check(legs: [F64], wavelength: F64) {
+  brightness = brightness_path(legs, wavelength)
+  expect 0.0 <= brightness <= 1.0
+  check_result(brightness, true_brightness(phase_of(legs, wavelength)))
+  check_brightness(negated(legs), wavelength, brightness)
+
   quadrupled = scaled_length(legs).shl(2)
   quarters = quotient(quadrupled, scaled(wavelength))
   if quarters.mul(scaled(wavelength)) == quadrupled {
@@ -149,6 +162,7 @@ test "whole wavelengths, the order of the legs and exact splits change no bit" (
   check_exactly(legs, wavelength, expected)
   rng.shuffle(edit legs)
   check_exactly(legs, wavelength, expected)
+  check_brightness(legs, wavelength, brightness_path(others + [leg], wavelength))
 }
 
 test "a slice gives the results that its paths do singly" (paths: List<List<F64>>, given: F64) {
@@ -172,4 +186,75 @@ test "a bad leg spoils only its own path, and a bad wavelength spoils them all" 
   expect bits_of([sines[0], sines[1], sines[3]]) == bits_of([0.5, 0.0, 1.0]) and sines[2].is_nan()
   expect sin_each_path(paths, each(0.0, -360.0, infinity, F64.nan())).count(x => x.is_nan()) == 4
   expect sin_each_path([], 360.0).is_empty()
+}
+
+test "the brightness is exact at a whole number of quarter wavelengths" {
+  check_brightness([], 360.0, 1.0)
+  check_brightness([each(-0.0, 720.0)], 360.0, 1.0)
+  check_brightness([each(90.0, -90.0, 270.0)], 360.0, 0.5)
+  check_brightness([each(180.0, -540.0)], 360.0, 0.0)
+}
+
+test "the brightness is 1 plus the cosine, all divided by 2" {
+  check_brightness([each(60.0, -60.0)], 360.0, 0.75)
+  check_brightness([120.0], 360.0, 0.25)
+  check_brightness([45.0], 360.0, 0.8535533905932737)
+  check_brightness([30.0], 360.0, 0.9330127018922193)
+}
+
+test "the brightness of two long beams loses no digit" {
+  check_brightness([30.0, 17e-12, -29.5], 1e-10, 0.7408773385396461)
+  check_brightness([29.5, -30.0, -17e-12], 1e-10, 0.7408773385396461)
+}
+
+test "a path with a brightness may be huge or tiny" {
+  check_brightness([each(1e22, 280.0)], 360.0, 0.5868240888334652)
+  check_brightness([1e300, 0.125], 1.0, 0.8535533905932737)
+  check_brightness([5e-324], 1e300, 1.0)
+}
+
+// These are mpmath's values. Each path's cosine rounds to -1, so adding 1 to it would give 0.
+test "the brightness keeps its digits beside a dark fringe" {
+  side = each(1.0, -1.0)
+  check_brightness([0.5, side * 1e-10], 1.0, 9.869604401089359e-20)
+  check_brightness([1e300, 0.5, side * 1e-150], 1.0, 9.869604401089359e-300)
+  check_brightness([0.5, side * 1e-160], 1.0, 9.8695e-320)
+  check_brightness([0.5, side * 5e-324], 1.0, 0.0)
+}
+
+// These take every attempt, and their results go down through the subnormals to 0.
+test "results agree with the slow version at every distance from a dark fringe" {
+  var rng = random.new(7)
+  for miss in -545..=-2 {
+    wavelength = 1.0 + rng.float()
+    check([wavelength / 2.0, double_between(edit rng, miss, miss)], wavelength)
+  }
+}
+
+test "the brightness is NaN where the cosine is, and otherwise from +0 to 1" (
+  legs: List<F64>,
+  given: F64,
+) {
+  for wavelength in [given, 1e-10] {
+    brightness = brightness_path(legs, wavelength)
+    expect brightness.is_nan() == cos_path(legs, wavelength).is_nan()
+    expect brightness.is_nan() or brightness.bits() <= 1.0.bits()
+    check_brightness(legs, wavelength, brightness)
+  }
+}
+
+test "a slice gives the brightness that its paths do singly" (paths: List<List<F64>>, given: F64) {
+  for wavelength in [given, 1e-10] {
+    expect bits_of(brightness_each_path(paths, wavelength))
+      == paths.map(legs => brightness_path(legs, wavelength).bits())
+  }
+}
+
+test "a bad leg spoils only its own path's brightness, and a bad wavelength spoils them all" {
+  paths: List<List<F64>> = [[60.0], [], [infinity, -infinity], [100.0, -40.0, 30.0]]
+  results = brightness_each_path(paths, 360.0)
+  expect [results[0], results[1], results[3]] == [0.75, 1.0, 0.5] and results[2].is_nan()
+  expect brightness_each_path(paths, each(0.0, -360.0, infinity, F64.nan())).count(x => x.is_nan())
+    == 4
+  expect brightness_each_path([], 360.0).is_empty()
 }
