@@ -13,7 +13,7 @@ pub module
 must not panic
 
 import math { pi }
-import ./core/accuracy { is_right_for_path, is_within_one_place }
+import ./core/accuracy { is_right_brightness, is_right_for_path, is_within_one_place }
 import ./core/angle { Angle }
 import ./core/evaluation { evaluate, evaluate_brightness, evaluate_path }
 import ./core/path { Residue, residues_match }
@@ -226,6 +226,10 @@ export fn wrap_path(legs: [F64], wavelength: F64) -> F64 {
 // Returns 1 plus the cosine of a path's phase, all divided by 2. That's what two equal beams give
 // when their paths differ by this one, as a share of the most that they can give.
 export fn brightness_path(legs: [F64], wavelength: F64) -> F64 {
+  claim if is_valid_path(legs, wavelength) {
+    is_right_brightness(result, turns_of_path(legs, wavelength))
+  }
+
   claim if not is_valid_path(legs, wavelength) { result.is_nan() }
   claim never panics
   claim terminates
@@ -245,6 +249,7 @@ pub proof fn whole_wavelengths_change_nothing(a: [F64], b: [F64], wavelength: F6
   claim identical(cos_path(a, wavelength), cos_path(b, wavelength))
   claim identical(tan_path(a, wavelength), tan_path(b, wavelength))
   claim identical(wrap_path(a, wavelength), wrap_path(b, wavelength))
+  claim identical(brightness_path(a, wavelength), brightness_path(b, wavelength))
 
   residues_match(a, b, wavelength, count)
 }

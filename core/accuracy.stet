@@ -29,6 +29,17 @@ pub spec fn is_right_for_path(result: F64, function: Function, turns: Rational) 
   }
 }
 
+// A brightness is (1 + cos x) / 2, which is the squared cosine of x / 2. At a whole number of
+// quarter turns it has a set result, and anywhere else it's within one place.
+pub spec fn is_right_brightness(result: F64, turns: Rational) -> Bool {
+  if ExactAngle.turns(turns).is_right_angles() {
+    quarters = (4 * turns.top).floor_div(turns.bottom).floor_mod(4)
+    identical(result, [1.0, 0.5, 0.0, 0.5][quarters])
+  } else {
+    is_within_one_place(result, :squared_cosine, :turns(turns.halved()))
+  }
+}
+
 spec fn at_quarter_turns(function: Function, quarters: Int) -> F64 {
   match (function, quarters) {
     (:sine, 1) | (:cosine, 0) | (:squared_cosine, 0 | 2) => 1.0

@@ -2,17 +2,21 @@
 part proofs/evaluation
 
 import math
-import ./accuracy { Answer, is_nearer_than, is_nearest, is_right_for_path, is_within_one_place }
+import ./accuracy {
+  Answer, is_nearer_than, is_nearest, is_right_brightness, is_right_for_path, is_within_one_place,
+}
 import ./angle { Angle }
 import ./constants { could_be_pi, most_words }
 import ./estimate { Estimate }
+import ./fraction { one, one_of_sum }
 import ./path { Residue }
 import ./rational { Rational }
-import ./reduction { Modulus, Quadrant, Reduced, Reducible, reduce, reduce_fully }
+import ./reduction { Modulus, Quadrant, Reduced, Reducible, floor_is_unique, reduce, reduce_fully }
 import ./rounded { Rounded }
 import ./series { sine_or_cosine }
 import ./truth {
-  ExactAngle, Function, Terms, radians_past, shifted_sine, taylor_cosine, taylor_sine, true_value,
+  ExactAngle, Function, Terms, distance_from_whole, turns_past, radians_past, shifted_sine,
+  taylor_cosine, taylor_sine, true_value,
 }
 
 const tiny = F64(1).ldexp(-54)
@@ -66,9 +70,27 @@ pub inline fn evaluate_path(function: Function, given: Residue?) -> F64 {
 // Near a dark fringe, adding 1 to the cosine would cancel its digits. So this squares the cosine of
 // half the phase, which is the same number. Folding first leaves no trace of the path's sign.
 pub inline fn evaluate_brightness(given: Residue?) -> F64 {
+  proved require if given is some(residue) { residue.can_be_halved() }
+  claim if given is some(residue) {
+    is_right_brightness(result, residue.exact)
+  } else {
+    result.is_nan()
+  }
+
   residue = given else return F64.nan()
-  if residue.quarters() is some(count) { return [1.0, 0.5, 0.0, 0.5][count] }
-  evaluate_path(:squared_cosine, residue.folded().halved())
+  if residue.quarters() is some(count) {
+    return match count {
+      0 => 1.0
+      2 => 0.0
+      else => 0.5
+    }
+  }
+
+  proof half_is_off_right_angles(residue.exact)
+  half = residue.folded().halved()
+  brightness = settled<1, 2>(:squared_cosine, half) else { with_more_words(:squared_cosine, half) }
+  proof folding_keeps_accuracy(brightness, residue.exact)
+  brightness
 }
 
 // Unlike an angle in radians, a path can be exactly on one. Every zero here is positive.
@@ -192,6 +214,7 @@ inline fn Approximation.squared(self) -> Approximation<n> {
     if @covers(x) { result.covers(x.times(x)) }
   }
 
+  proof square_is_large(@magnitude.fraction.units(), n)
   Approximation { is_negative: false, magnitude: @magnitude.times(@magnitude).normalized() }
 }
 

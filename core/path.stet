@@ -110,18 +110,24 @@ inline fn remainder_of(words: [u64], divisor: u64) -> u64 {
 }
 
 // Returns how far it is from the nearest whole turn, which is the same for a path and its negation.
-pub inline fn Residue.folded(self) -> Residue {
+// If this were inline, the guard in `split` would no longer be proved for its caller.
+pub fn Residue.folded(self) -> Residue {
   claim result.exact == distance_from_whole(@exact) and result.divisor == @divisor
 
+  proof folding_is_exact(@exact, @whole, @fraction.units(), @divisor, one(most_words))
   if 2 * @whole + u64(@fraction.is_half_or_more()) < @divisor { return self }
 
   // Past half a turn, that's what's left to the next one.
-  Residue {
-    whole: @divisor - @whole - u64(not @fraction.is_zero()),
-    fraction: Fraction<most_words>.of_units(0).minus(@fraction),
-    divisor: @divisor,
-    exact: proof_only(distance_from_whole(@exact)),
-  }
+  whole = @divisor - @whole - u64(not @fraction.is_zero())
+  fraction = Fraction<most_words>.of_units(0).minus(@fraction)
+  prove whole * one(most_words) + fraction.units()
+    == (@divisor - @whole) * one(most_words) - @fraction.units()
+  proof rest_of_turn_is_exact(
+    @exact,
+    in_turns(@whole, @fraction.units(), @divisor),
+    in_turns(whole, fraction.units(), @divisor),
+  )
+  Residue { whole, fraction, divisor: @divisor, exact: proof_only(distance_from_whole(@exact)) }
 }
 
 pub inline fn Residue.halved(self) -> Residue {

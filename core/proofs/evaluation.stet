@@ -36,3 +36,118 @@ proof fn rounding_is_accurate<n>(
 
   prove answer.is_nearer_than(function, angle, half_places)
 }
+
+// The square of a half or more is at least a quarter, even when it's rounded down.
+proof fn square_is_large(units: Int, words: Int) {
+  require words >= 1, 2 * units >= one(words)
+  claim 4 * (units * units / one(words)) >= one(words)
+
+  one_of_sum(words - 1, 1)
+  quarter = one(words) / 4
+  prove one(words) == 4 * quarter
+  product_grows(2 * quarter, 2 * quarter, units, units)
+  prove units * units >= quarter * one(words)
+  scaling_keeps_order(units * units / one(words) + 1, quarter, one(words))
+}
+
+proof fn half_is_off_right_angles(turns: Rational) {
+  require not ExactAngle.turns(turns).is_right_angles()
+  claim not ExactAngle.turns(distance_from_whole(turns).halved()).is_right_angles()
+}
+
+// What's right for a folded path is right for the path itself.
+proof fn folding_keeps_accuracy(value: F64, turns: Rational) {
+  spec folded = distance_from_whole(turns).halved()
+
+  require not ExactAngle.turns(turns).is_right_angles()
+  require is_within_one_place(value, :squared_cosine, :turns(folded))
+
+  claim is_within_one_place(value, :squared_cosine, :turns(turns.halved()))
+
+  if 2 * turns.top > turns.bottom {
+    half_is_off_right_angles(turns)
+    prove are_mirrored(folded, turns.halved())
+    prove every answer: Answer {
+      if answer.is_nearer_than(:squared_cosine, :turns(folded), 2) {
+        mirrored(answer).is_nearer_than(:squared_cosine, :turns(turns.halved()), 2)
+      }
+    } by {
+      mirrored_answer_is_accurate(answer, folded, turns.halved())
+    }
+  }
+}
+
+// The same answer, for half a turn less the angle.
+spec fn mirrored(answer: Answer) -> Answer {
+  Answer { ..answer, quadrant: (6 - answer.quadrant) % 4 }
+}
+
+// Whether they add up to half a turn, and neither is a whole number of right angles.
+spec fn are_mirrored(a: Rational, b: Rational) -> Bool {
+  a.bottom == b.bottom
+    and 2 * (a.top + b.top) == a.bottom
+    and not ExactAngle.turns(a).is_right_angles()
+}
+
+proof fn mirrored_answer_is_accurate(answer: Answer, a: Rational, b: Rational) {
+  spec quadrant = mirrored(answer).quadrant
+
+  require are_mirrored(a, b), answer.is_nearer_than(:squared_cosine, :turns(a), 2)
+
+  claim mirrored(answer).is_nearer_than(:squared_cosine, :turns(b), 2)
+
+  mirroring_negates_remainder(a, b, answer.quadrant, quadrant)
+  prove every pi: Rational {
+    every terms: Terms {
+      true_value(:squared_cosine, radians_past(:turns(b), quadrant, pi), quadrant, terms)
+        == true_value(
+          :squared_cosine,
+          radians_past(:turns(a), answer.quadrant, pi),
+          answer.quadrant,
+          terms,
+        )
+    }
+  } by {
+    prove radians_past(:turns(b), quadrant, pi)
+      == radians_past(:turns(a), answer.quadrant, pi).negated_if(true)
+    squared_cosine_is_even(
+      radians_past(:turns(a), answer.quadrant, pi),
+      answer.quadrant,
+      quadrant,
+      terms,
+    )
+  }
+}
+
+proof fn mirroring_negates_remainder(a: Rational, b: Rational, j: Int, k: Int) {
+  require are_mirrored(a, b), j + k == 2 or j + k == 6
+  claim turns_past(b, k) == turns_past(a, j).negated_if(true)
+
+  x = a.minus(Rational { top: j, bottom: 4 })
+  y = b.minus(Rational { top: k, bottom: 4 })
+  nearest = (2 * x.top + x.bottom).floor_div(2 * x.bottom)
+  left = 2 * x.top + x.bottom - nearest * 2 * x.bottom
+
+  // Only a right angle is as near to one whole turn as to the next.
+  if left == 0 {
+    multiple_has_no_remainder(4 * a.top, a.bottom, 4 * nearest + j - 2)
+  }
+
+  prove 0 < left < 2 * x.bottom
+  floor_is_unique(
+    2 * y.top + y.bottom,
+    2 * y.bottom,
+    if j + k == 2 { -nearest } else { -nearest - 1 },
+  )
+}
+
+proof fn multiple_has_no_remainder(total: Int, divisor: Int, count: Int) {
+  require divisor > 0, total == count * divisor
+  claim total.floor_mod(divisor) == 0
+}
+
+proof fn squared_cosine_is_even(r: Rational, j: Quadrant, k: Quadrant, terms: Terms) {
+  require j % 2 == k % 2
+  claim true_value(:squared_cosine, r.negated_if(true), k, terms)
+    == true_value(:squared_cosine, r, j, terms)
+}

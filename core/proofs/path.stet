@@ -88,6 +88,33 @@ proof fn quarters_are_exact(
   equal_ratios_round_alike(4 * exact.top, exact.bottom, top, divisor * unit_count)
 }
 
+// The residue is (whole + fraction / unit_count) / divisor.
+proof fn folding_is_exact(
+  exact: Rational,
+  whole: Int,
+  fraction: Int,
+  divisor: Int,
+  unit_count: Int,
+) {
+  spec top = whole * unit_count + fraction
+  spec bottom = divisor * unit_count
+
+  require 0 <= whole < divisor, 0 <= fraction < unit_count, exact.top * bottom == top * exact.bottom
+
+  claim (2 * exact.top < exact.bottom) == (2 * whole + Int(2 * fraction >= unit_count) < divisor)
+  claim exact.top < exact.bottom
+
+  scaling_keeps_order(2 * whole + Int(2 * fraction >= unit_count), divisor, unit_count)
+  scaling_keeps_order(2 * top, bottom, exact.bottom)
+  scaling_keeps_order(2 * exact.top, exact.bottom, bottom)
+}
+
+proof fn rest_of_turn_is_exact(exact: Rational, turns: Rational, rest: Rational) {
+  require exact.is_equal_to(turns), 2 * exact.top >= exact.bottom
+  require rest.bottom == turns.bottom, rest.top == turns.bottom - turns.top
+  claim distance_from_whole(exact).is_equal_to(rest)
+}
+
 // Two paths that differ by whole wavelengths have the same residue, word for word.
 pub proof fn residues_match(a: [F64], b: [F64], wavelength: F64, count: Int) {
   require is_valid_path(a, wavelength), is_valid_path(b, wavelength)

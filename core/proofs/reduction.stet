@@ -28,7 +28,7 @@ spec fn is_turn_of(k: Int, units: Int, words: Int, thousandths: Int) -> Bool {
   is_about(k, whole_turns(k, units, words) * one(words) + units, words, thousandths)
 }
 
-proof fn floor_is_unique(total: Int, divisor: Int, quotient: Int) {
+pub proof fn floor_is_unique(total: Int, divisor: Int, quotient: Int) {
   require quotient * divisor <= total < (quotient + 1) * divisor
   claim divisor > 0 and total.floor_div(divisor) == quotient
 }
