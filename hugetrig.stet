@@ -16,7 +16,7 @@ import math { pi }
 import ./core/accuracy { is_right_brightness, is_right_for_path, is_within_one_place }
 import ./core/angle { Angle }
 import ./core/evaluation { evaluate, evaluate_brightness, evaluate_path }
-import ./core/path { Residue, residues_match }
+import ./core/path { Residue, folded_residues_match, negating_legs_negates_length, residues_match }
 import ./core/truth { exact_sum, is_valid_path, length_of, multiple_of_least, turns_of_path }
 
 // Below this, accuracy is only tested. It's apart from the code's own limit on a tiny angle, so
@@ -252,6 +252,15 @@ pub proof fn whole_wavelengths_change_nothing(a: [F64], b: [F64], wavelength: F6
   claim identical(brightness_path(a, wavelength), brightness_path(b, wavelength))
 
   residues_match(a, b, wavelength, count)
+}
+
+// Swapping the two beams, which negates every leg, changes no bit of the brightness.
+pub proof fn swapping_beams_changes_nothing(a: [F64], b: [F64], wavelength: F64) {
+  require a.size == b.size, every i, leg in a { identical(b[i], -leg) }
+  claim identical(brightness_path(a, wavelength), brightness_path(b, wavelength))
+
+  negating_legs_negates_length(a, b)
+  if is_valid_path(a, wavelength) { folded_residues_match(a, b, wavelength) }
 }
 
 // Returns the sine of each angle, in order.

@@ -127,6 +127,41 @@ pub proof fn residues_match(a: [F64], b: [F64], wavelength: F64, count: Int) {
   }
 }
 
+pub proof fn negating_legs_negates_length(a: [F64], b: [F64]) {
+  require a.size == b.size, every i, leg in a { identical(b[i], -leg) }
+  claim a.all(leg => leg.is_finite()) == b.all(leg => leg.is_finite())
+  claim if a.all(leg => leg.is_finite()) { length_of(b) == -length_of(a) }
+
+  if a.size > 0 {
+    negating_legs_negates_length(a[1..], b[1..])
+    if a[0].is_finite() { negating_is_exact(a[0]) }
+  }
+}
+
+proof fn negating_is_exact(x: F64) {
+  require x.is_finite()
+  claim multiple_of_least(-x) == -multiple_of_least(x)
+}
+
+// Two paths of opposite lengths have the same folded residue, word for word.
+pub proof fn folded_residues_match(a: [F64], b: [F64], wavelength: F64) {
+  require is_valid_path(a, wavelength), is_valid_path(b, wavelength), length_of(b) == -length_of(a)
+  claim if Residue.of(a, wavelength) is some(first) and Residue.of(b, wavelength) is some(second) {
+    identical(first.folded(), second.folded())
+  }
+
+  opposites_fold_alike(length_of(a), max(multiple_of_least(wavelength), 1))
+  if Residue.of(a, wavelength) is some(first) and Residue.of(b, wavelength) is some(second) {
+    residue_is_unique(first.folded(), second.folded())
+  }
+}
+
+proof fn opposites_fold_alike(length: Int, period: Int) {
+  require period > 0
+  claim distance_from_whole(Rational { top: length.floor_mod(period), bottom: period })
+    == distance_from_whole(Rational { top: (-length).floor_mod(period), bottom: period })
+}
+
 proof fn multiples_drop_out(total: Int, divisor: Int, count: Int) {
   require divisor > 0
   claim (total + count * divisor).floor_mod(divisor) == total.floor_mod(divisor)
