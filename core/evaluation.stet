@@ -8,7 +8,7 @@ import ./accuracy {
 import ./angle { Angle }
 import ./constants { could_be_pi, most_words }
 import ./estimate { Estimate }
-import ./fraction { one, one_of_sum }
+import ./fraction { one }
 import ./path { Residue }
 import ./rational { Rational }
 import ./reduction { Modulus, Quadrant, Reduced, Reducible, floor_is_unique, reduce, reduce_fully }

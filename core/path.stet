@@ -120,8 +120,6 @@ pub fn Residue.folded(self) -> Residue {
   // Past half a turn, that's what's left to the next one.
   whole = @divisor - @whole - u64(not @fraction.is_zero())
   fraction = Fraction<most_words>.of_units(0).minus(@fraction)
-  prove whole * one(most_words) + fraction.units()
-    == (@divisor - @whole) * one(most_words) - @fraction.units()
   proof rest_of_turn_is_exact(
     @exact,
     in_turns(@whole, @fraction.units(), @divisor),

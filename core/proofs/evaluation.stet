@@ -42,12 +42,8 @@ proof fn square_is_large(units: Int, words: Int) {
   require words >= 1, 2 * units >= one(words)
   claim 4 * (units * units / one(words)) >= one(words)
 
-  one_of_sum(words - 1, 1)
   quarter = one(words) / 4
   prove one(words) == 4 * quarter
-  product_grows(2 * quarter, 2 * quarter, units, units)
-  prove units * units >= quarter * one(words)
-  scaling_keeps_order(units * units / one(words) + 1, quarter, one(words))
 }
 
 proof fn half_is_off_right_angles(turns: Rational) {
@@ -66,7 +62,6 @@ proof fn folding_keeps_accuracy(value: F64, turns: Rational) {
 
   if 2 * turns.top > turns.bottom {
     half_is_off_right_angles(turns)
-    prove are_mirrored(folded, turns.halved())
     prove every answer: Answer {
       if answer.is_nearer_than(:squared_cosine, :turns(folded), 2) {
         mirrored(answer).is_nearer_than(:squared_cosine, :turns(turns.halved()), 2)
@@ -108,8 +103,6 @@ proof fn mirrored_answer_is_accurate(answer: Answer, a: Rational, b: Rational) {
         )
     }
   } by {
-    prove radians_past(:turns(b), quadrant, pi)
-      == radians_past(:turns(a), answer.quadrant, pi).negated_if(true)
     squared_cosine_is_even(
       radians_past(:turns(a), answer.quadrant, pi),
       answer.quadrant,
@@ -133,7 +126,6 @@ proof fn mirroring_negates_remainder(a: Rational, b: Rational, j: Int, k: Int) {
     multiple_has_no_remainder(4 * a.top, a.bottom, 4 * nearest + j - 2)
   }
 
-  prove 0 < left < 2 * x.bottom
   floor_is_unique(
     2 * y.top + y.bottom,
     2 * y.bottom,

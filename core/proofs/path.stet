@@ -103,10 +103,6 @@ proof fn folding_is_exact(
 
   claim (2 * exact.top < exact.bottom) == (2 * whole + Int(2 * fraction >= unit_count) < divisor)
   claim exact.top < exact.bottom
-
-  scaling_keeps_order(2 * whole + Int(2 * fraction >= unit_count), divisor, unit_count)
-  scaling_keeps_order(2 * top, bottom, exact.bottom)
-  scaling_keeps_order(2 * exact.top, exact.bottom, bottom)
 }
 
 proof fn rest_of_turn_is_exact(exact: Rational, turns: Rational, rest: Rational) {
