@@ -1,5 +1,5 @@
 # hugetrig
-Sine, cosine, tangent and wrapped phase that stay accurate to the last place, however large the angle or long the path. Add it to a Stet program with `stet add PATH/TO/THIS/FOLDER local/hugetrig`.
+Sine, cosine, tangent, wrapped phase and brightness that stay accurate to the last place, however large the angle or long the path. Add it to a Stet program with `stet add PATH/TO/THIS/FOLDER local/hugetrig`.
 
 ```stet
 import local/hugetrig { Phase }
@@ -17,6 +17,10 @@ fn main() {
   legs = [30.0, 17e-12]
   Console.print("{hugetrig.sin_path(legs, wavelength: 1e-10)}")  // 0.87627359447182
   Console.print("{hugetrig.wrap_path(legs, wavelength: 1e-10)}")  // 1.0680728291464654
+
+  // It meets a beam that has come 29.5 m.
+  difference = [30.0, 17e-12, -29.5]
+  Console.print("{hugetrig.brightness_path(difference, wavelength: 1e-10)}")  // 0.7408773385396461
 }
 ```
 
@@ -24,10 +28,10 @@ fn main() {
 |-|-|
 | One angle | `sin(angle)`, `cos(angle)`, `tan(angle)`, `wrap(angle)` |
 | One phase | `phase.sin()`, `phase.cos()`, `phase.tan()`, `phase.wrap()` |
-| One path | `sin_path(legs, wavelength)`, `cos_path`, `tan_path`, `wrap_path` |
+| One path | `sin_path(legs, wavelength)`, `cos_path`, `tan_path`, `wrap_path`, `brightness_path` |
 | A slice of angles, giving a List | `sin_each`, `cos_each`, `tan_each`, `wrap_each` |
 | A slice of phases, giving a List | `sin_each_phase`, `cos_each_phase`, `tan_each_phase`, `wrap_each_phase` |
-| A slice of paths, each a List of legs, giving a List | `sin_each_path(paths, wavelength)`, `cos_each_path`, `tan_each_path`, `wrap_each_path` |
+| A slice of paths, each a List of legs, giving a List | `sin_each_path(paths, wavelength)`, `cos_each_path`, `tan_each_path`, `wrap_each_path`, `brightness_each_path` |
 
 Angles are in radians, and are taken as exact. Every finite result is within one unit in the last place, and in every case tried it's the nearest double, apart from a path's subnormal results. An infinity or a NaN gives NaN. A phase's two parts may have any sizes and signs.
 
@@ -38,14 +42,19 @@ A path is any number of legs, of any sizes and signs, and its length is their ex
 
 **A wavelength such as `1e-10` means the nearest double,** which is then taken as exact, and so does each leg. That double is 3.6e-27 more than a tenth of a nanometer, which over 30 m moves the phase by 6.9e-5 radians. If that matters, choose a unit in which the wavelength is a whole number.
 
-| Past a whole number of wavelengths by exactly | Sine | Cosine | Tangent | Wrapped phase |
-|-|-|-|-|-|
-| Nothing | +0 | 1 | +0 | +0 |
-| A quarter | 1 | +0 | +infinity | 1.5707963267948966 |
-| A half | +0 | -1 | +0 | 3.141592653589793 |
-| Three quarters | -1 | +0 | -infinity | -1.5707963267948966 |
+| Past a whole number of wavelengths by exactly | Sine | Cosine | Tangent | Wrapped phase | Brightness |
+|-|-|-|-|-|-|
+| Nothing | +0 | 1 | +0 | +0 | 1 |
+| A quarter | 1 | +0 | +infinity | 1.5707963267948966 | 0.5 |
+| A half | +0 | -1 | +0 | 3.141592653589793 | +0 |
+| Three quarters | -1 | +0 | -infinity | -1.5707963267948966 | 0.5 |
 
 Very near those, a result that's too small for a normal double becomes a subnormal or a zero, and a tangent that's too large becomes an infinity. Each has the true value's sign. Every result is NaN if a leg isn't finite, or if the wavelength isn't finite and positive. In a slice, a bad leg spoils only its own path.
+
+### Brightness
+A path's brightness is 1 plus the cosine of its phase, all divided by 2. It's what two equal beams give when their paths differ by that length, as a share of the most that they can give. It's from 0 to 1 and never -0, or else NaN where the cosine is. Swapping the beams, which negates every leg, changes no bit of it.
+
+It's within one unit in the last place even beside a dark fringe, where working it out from `cos_path` loses every digit. At a wavelength of 1, the legs 0.5 and 1e-10 have a cosine that rounds to -1, and a brightness of 9.869604401089359e-20.
 
 ### Using it
 Your program's first `stet prove` or `stet release` takes a minute or two, since it proves some of the package's claims again. The package can be called under `must not panic`.
@@ -55,7 +64,7 @@ demo/main.stet works out the phases of X-rays off a mirror, from their legs and 
 ## Speed
 On one core of a recent Xeon, a million sines or cosines take about 30 ms, and tangents 60 ms. Phases take 10 ms more. The times are the same for angles near 10, 1e10 and 1e300. A phase that needs every attempt takes about 1.4 microseconds.
 
-Wrapping a million angles takes about 20 ms. A million paths of four legs take 0.4 to 0.5 s, whether they're ten wavelengths long or 1e300, and each further leg adds about 50 ns to a path. A path that needs every attempt takes about 1.6 microseconds. test/speed.sh measures all of these.
+Wrapping a million angles takes about 20 ms. A million paths of four legs take 0.4 to 0.5 s, for their brightness too, whether they're ten wavelengths long or 1e300, and each further leg adds about 50 ns to a path. A path that needs every attempt takes about 1.6 microseconds. test/speed.sh measures all of these.
 
 ## How it works
 core/reduction.stet multiplies the angle by a window of the stored bits of 2/pi (Payne-Hanek reduction), which gives the quadrant and a remainder. core/series.stet sums a Taylor series in 64-bit words, and core/estimate.stet tracks a bound on the error. If the bound reaches the midpoint between two doubles, or the remainder has lost too many bits, core/evaluation.stet starts again with more words.
@@ -70,11 +79,15 @@ An angle below 2^-54 needs no series, since its sine and tangent round to the an
 
 A path needs no bits of 2/pi. core/path.stet adds up its legs in 36 words and divides by the wavelength, which leaves an exact fraction of a turn. Unless that's a whole number of quarters, it goes through the same attempts.
 
+A brightness is the squared cosine of half the phase, which is the same number with nothing to cancel. The fraction of a turn is first folded to at most a half, exactly, so a path and its negation are the same from there on.
+
 ## What's proved, and what's tested
 ### Proved
 - **The result is within one unit in the last place,** for every finite angle or phase that isn't tiny (below 2^-54). The true value is strictly between the result's two neighbors. The proof runs from the bits of the input, with both parts of a phase taken exactly, to the result's sign, 53-bit significand and exponent, before they're packed in a double.
 - **So is each result for a path,** for any finite legs and any finite, positive wavelength, unless the path is exactly a whole number of quarter wavelengths. Then the result is the one in the table above, bit for bit. The proof runs from the bits of the legs and the wavelength, and stops at the same place, before packing.
 - **So is the wrapped phase** of an angle or a phase. An angle whose size is at most 3.141592653589793 comes back unchanged, and a phase whose parts add up to less than that gives `high + low`.
+- **So is a path's brightness,** however near it is to 0, and at a whole number of quarter wavelengths it's the one in the table, bit for bit. The claim takes the true brightness to be the squared cosine of half the phase. Tests compare it with 1 plus the cosine, halved.
+- **Negating every leg changes no bit of the brightness,** for any legs and any wavelength.
 - **Two paths whose lengths differ by whole wavelengths give the same bits.** That includes reordering the legs or splitting one exactly, which leave the length as it was.
 - For every input that's reduced, the true value is inside the tracked error bound at every step, and a result from the first two attempts is the nearest possible.
 - The last attempt always has enough words, since no sum of two doubles but 0 is close enough to a multiple of a right angle to use them up, and nor is any path that isn't exactly on one.
@@ -88,7 +101,7 @@ The claims about each call are in hugetrig.stet, and the rest are beside their c
 ### Where the accuracy proof stops
 Each of these is only tested:
 - **The stored bits of 2/pi.** Proofs have no real numbers, so the claims are about every pi that fits those bits, and every partial sum of Taylor's series from the 28th on. A test checks each bit against a pi from Machin's formula.
-- **Packing the result in a double,** which scales it by `ldexp` and sets its sign bit. Tests show that it's exact at every normal exponent, and show by continued fractions that no result for an angle or a phase is outside that range. So it's only tested that a finite angle or phase gives a finite result, that a valid path never gives NaN, that a sine or cosine is from -1 to 1, and that a wrapped phase's size is at most 3.141592653589793.
+- **Packing the result in a double,** which scales it by `ldexp` and sets its sign bit. Tests show that it's exact at every normal exponent, and show by continued fractions that no result for an angle or a phase is outside that range. So it's only tested that a finite angle or phase gives a finite result, that a valid path never gives NaN, that a sine or cosine is from -1 to 1, that a brightness is from 0 to 1 and never -0, and that a wrapped phase's size is at most 3.141592653589793.
 - **A path's results outside that range.** Packing rounds a subnormal a second time, so it may not be the nearest double. Tests show that it's still within one place, that too large a tangent is an infinity, and that these and the zeros have the true value's sign.
 - **Tiny angles,** the ties that they break, and the signs of their zeros. That includes a phase whose parts cancel to below 2^-54, or exactly.
 

@@ -112,7 +112,10 @@ inline fn remainder_of(words: [u64], divisor: u64) -> u64 {
 // Returns how far it is from the nearest whole turn, which is the same for a path and its negation.
 // If this were inline, the guard in `split` would no longer be proved for its caller.
 pub fn Residue.folded(self) -> Residue {
-  claim result.exact == distance_from_whole(@exact) and result.divisor == @divisor
+  claim result.exact == distance_from_whole(@exact)
+
+  // On its own, this is short enough to prove the guard in `halved`, as importers need it to.
+  claim result.divisor == @divisor
 
   proof folding_is_exact(@exact, @whole, @fraction.units(), @divisor, one(most_words))
   if 2 * @whole + u64(@fraction.is_half_or_more()) < @divisor { return self }

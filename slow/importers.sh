@@ -28,11 +28,13 @@ report readme '-0.8522008497671888
 -0.4970340746900952
 [1, -0.5753861119575491]
 0.87627359447182
-1.0680728291464654' < "$work/example.stet"
+1.0680728291464654
+0.7408773385396461' < "$work/example.stet"
 
 report every_call_without_panics '[0.479425538604203, 0.8775825618903728, 0.5463024898437905, 0.5]
 true true true
-[1, 0, Infinity, 1.5707963267948966] true' <<'END'
+[1, 0, Infinity, 1.5707963267948966] true
+0.5 [0.5, 0.75]' <<'END'
 must not panic
 
 import local/hugetrig { Phase }
@@ -66,11 +68,15 @@ fn main() {
   Console.print("{singly}")
   Console.print("{of_phase == singly} {of_angles == singly} {of_phases == singly}")
   Console.print("{of_path} {of_paths == of_path}")
+
+  fringes = hugetrig.brightness_each_path([legs, [60.0]], 360.0)
+  Console.print("{hugetrig.brightness_path(legs, 360.0)} {fringes}")
 }
 END
 
 report claims_of_its_own '1.5574077246549023 [0.8414709848078965]
-1 0.5 [3.141592653589793]' <<'END'
+1 0.5 [3.141592653589793]
+0.75 [0, 1]' <<'END'
 import local/hugetrig { Phase }
 
 fn slope(angle: F64) -> F64 {
@@ -111,9 +117,26 @@ fn wavefront(paths: [List<F64>]) -> List<F64> {
   hugetrig.wrap_each_path(paths, 1.0)
 }
 
+fn pixel(legs: [F64], wavelength: F64) -> F64 {
+  claim if wavelength <= 0.0 { result.is_nan() }
+  claim never panics
+  claim terminates
+  claim never allocates
+
+  hugetrig.brightness_path(legs, wavelength)
+}
+
+fn fringes(paths: [List<F64>]) -> List<F64> {
+  claim result.size == paths.size
+  claim every i, legs in paths { identical(result[i], hugetrig.brightness_path(legs, 1.0)) }
+
+  hugetrig.brightness_each_path(paths, 1.0)
+}
+
 fn main() {
   Console.print("{slope(1.0)} {amplitudes([Phase { high: 1.0, low: 0.0 }])}")
   Console.print("{plotted(1.0)} {field([30.0], 360.0)} {wavefront([[0.25, 0.25]])}")
+  Console.print("{pixel([60.0], 360.0)} {fringes([[0.5], []])}")
 }
 END
 
