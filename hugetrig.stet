@@ -15,7 +15,9 @@ must not panic
 import math { pi }
 import ./core/accuracy { is_right_brightness, is_right_for_path, is_within_one_place }
 import ./core/angle { Angle }
-import ./core/evaluation { evaluate, evaluate_brightness, evaluate_path }
+import ./core/evaluation {
+  evaluate, evaluate_brightness, evaluate_path, opposites_are_equally_bright,
+}
 import ./core/path { Residue, folded_residues_match, negating_legs_negates_length, residues_match }
 import ./core/truth { exact_sum, is_valid_path, length_of, multiple_of_least, turns_of_path }
 
@@ -260,7 +262,11 @@ pub proof fn swapping_beams_changes_nothing(a: [F64], b: [F64], wavelength: F64)
   claim identical(brightness_path(a, wavelength), brightness_path(b, wavelength))
 
   negating_legs_negates_length(a, b)
-  if is_valid_path(a, wavelength) { folded_residues_match(a, b, wavelength) }
+  prove is_valid_path(a, wavelength) == is_valid_path(b, wavelength)
+  if is_valid_path(a, wavelength) {
+    folded_residues_match(a, b, wavelength)
+    opposites_are_equally_bright(Residue.of(a, wavelength), Residue.of(b, wavelength))
+  }
 }
 
 // Returns the sine of each angle, in order.

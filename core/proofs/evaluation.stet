@@ -143,3 +143,28 @@ proof fn squared_cosine_is_even(r: Rational, j: Quadrant, k: Quadrant, terms: Te
   claim true_value(:squared_cosine, r.negated_if(true), k, terms)
     == true_value(:squared_cosine, r, j, terms)
 }
+
+// Nothing but the folded residue has any bearing on the brightness.
+pub proof fn opposites_are_equally_bright(a: Residue?, b: Residue?) {
+  require a is some(first)
+    and b is some(second)
+    and first.can_be_halved()
+    and second.can_be_halved()
+    and identical(first.folded(), second.folded())
+  claim identical(evaluate_brightness(a), evaluate_brightness(b))
+
+  if a is some(first) and b is some(second) { folding_keeps_quarters(first.exact, second.exact) }
+}
+
+proof fn folding_keeps_quarters(a: Rational, b: Rational) {
+  require distance_from_whole(a) == distance_from_whole(b), a.top >= 0, b.top >= 0
+  claim (4 * a.top % a.bottom == 0) == (4 * b.top % b.bottom == 0)
+
+  if a.top != b.top {
+    if 4 * a.top % a.bottom == 0 {
+      multiple_has_no_remainder(4 * b.top, b.bottom, 4 - 4 * a.top / a.bottom)
+    } else if 4 * b.top % b.bottom == 0 {
+      multiple_has_no_remainder(4 * a.top, a.bottom, 4 - 4 * b.top / b.bottom)
+    }
+  }
+}
