@@ -261,8 +261,8 @@ pub proof fn swapping_beams_changes_nothing(a: [F64], b: [F64], wavelength: F64)
   require a.size == b.size, every i, leg in a { identical(b[i], -leg) }
   claim identical(brightness_path(a, wavelength), brightness_path(b, wavelength))
 
+  // Either both paths give NaN, or they have opposite lengths, which fold to the same residue.
   negating_legs_negates_length(a, b)
-  prove is_valid_path(a, wavelength) == is_valid_path(b, wavelength)
   if is_valid_path(a, wavelength) {
     folded_residues_match(a, b, wavelength)
     opposites_are_equally_bright(Residue.of(a, wavelength), Residue.of(b, wavelength))

@@ -41,9 +41,6 @@ proof fn rounding_is_accurate<n>(
 proof fn square_is_large(units: Int, words: Int) {
   require words >= 1, 2 * units >= one(words)
   claim 4 * (units * units / one(words)) >= one(words)
-
-  quarter = one(words) / 4
-  prove one(words) == 4 * quarter
 }
 
 proof fn half_is_off_right_angles(turns: Rational) {

@@ -128,15 +128,7 @@ pub proof fn negating_legs_negates_length(a: [F64], b: [F64]) {
   claim a.all(leg => leg.is_finite()) == b.all(leg => leg.is_finite())
   claim if a.all(leg => leg.is_finite()) { length_of(b) == -length_of(a) }
 
-  if a.size > 0 {
-    negating_legs_negates_length(a[1..], b[1..])
-    if a[0].is_finite() { negating_is_exact(a[0]) }
-  }
-}
-
-proof fn negating_is_exact(x: F64) {
-  require x.is_finite()
-  claim multiple_of_least(-x) == -multiple_of_least(x)
+  if a.size > 0 { negating_legs_negates_length(a[1..], b[1..]) }
 }
 
 // Two paths of opposite lengths have the same folded residue, word for word.
