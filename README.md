@@ -86,7 +86,7 @@ A brightness is the squared cosine of half the phase, which is the same number w
 - **The result is within one unit in the last place,** for every finite angle or phase that isn't tiny (below 2^-54). The true value is strictly between the result's two neighbors. The proof runs from the bits of the input, with both parts of a phase taken exactly, to the result's sign, 53-bit significand and exponent, before they're packed in a double.
 - **So is each result for a path,** for any finite legs and any finite, positive wavelength, unless the path is exactly a whole number of quarter wavelengths. Then the result is the one in the table above, bit for bit. The proof runs from the bits of the legs and the wavelength, and stops at the same place, before packing.
 - **So is the wrapped phase** of an angle or a phase. An angle whose size is at most 3.141592653589793 comes back unchanged, and a phase whose parts add up to less than that gives `high + low`.
-- **So is a path's brightness,** however near it is to 0, and at a whole number of quarter wavelengths it's the one in the table, bit for bit. The claim takes the true brightness to be the squared cosine of half the phase. Tests compare it with 1 plus the cosine, halved.
+- **So is a path's brightness,** before packing, however near it is to 0. At a whole number of quarter wavelengths it's the one in the table, bit for bit. The claim takes the true brightness to be the squared cosine of half the phase. Tests compare it with 1 plus the cosine, halved.
 - **Negating every leg changes no bit of the brightness,** for any legs and any wavelength.
 - **Two paths whose lengths differ by whole wavelengths give the same bits.** That includes reordering the legs or splitting one exactly, which leave the length as it was.
 - For every input that's reduced, the true value is inside the tracked error bound at every step, and a result from the first two attempts is the nearest possible.
