@@ -33,7 +33,9 @@ fn main() {
 | A slice of phases, giving a List | `sin_each_phase`, `cos_each_phase`, `tan_each_phase`, `wrap_each_phase` |
 | A slice of paths, each a List of legs, giving a List | `sin_each_path(paths, wavelength)`, `cos_each_path`, `tan_each_path`, `wrap_each_path`, `brightness_each_path` |
 
-Angles are in radians, and are taken as exact. Every finite result is within one unit in the last place, and in every case tried it's the nearest double, apart from a path's subnormal results. An infinity or a NaN gives NaN. A phase's two parts may have any sizes and signs.
+Angles are in radians, and are taken as exact. An infinity or a NaN gives NaN. A phase's two parts may have any sizes and signs.
+
+Every finite result is within one unit in the last place. For an angle or a phase, it's been the nearest double in every case tried. A path's result can be the second nearest, if it's subnormal or the true value is almost exactly halfway between two doubles.
 
 A wrapped phase is the phase less the nearest whole number of turns, in radians. Its size is never above 3.141592653589793, and an angle that's no larger comes back unchanged.
 
@@ -83,14 +85,15 @@ A brightness is the squared cosine of half the phase, which is the same number w
 
 ## What's proved, and what's tested
 ### Proved
-- **The result is within one unit in the last place,** for every finite angle or phase that isn't tiny (below 2^-54). The true value is strictly between the result's two neighbors. The proof runs from the bits of the input, with both parts of a phase taken exactly, to the result's sign, 53-bit significand and exponent, before they're packed in a double.
-- **So is each result for a path,** for any finite legs and any finite, positive wavelength, unless the path is exactly a whole number of quarter wavelengths. Then the result is the one in the table above, bit for bit. The proof runs from the bits of the legs and the wavelength, and stops at the same place, before packing.
-- **So is the wrapped phase** of an angle or a phase. An angle whose size is at most 3.141592653589793 comes back unchanged, and a phase whose parts add up to less than that gives `high + low`.
-- **So is a path's brightness,** before packing, however near it is to 0. At a whole number of quarter wavelengths it's the one in the table, bit for bit. The claim takes the true brightness to be the squared cosine of half the phase. Tests compare it with 1 plus the cosine, halved.
+- **A result is within one unit in the last place,** which means that the true value is strictly between the result's two neighbors. The proof runs from the bits of the input to the result's sign, 53 bits and exponent. Packing those in a double is only tested, as are the other steps under "Where the accuracy proof stops". It covers:
+  - the sine, cosine, tangent and wrapped phase of every finite angle or phase that isn't tiny (smaller than 2^-54)
+  - those four and the brightness of every path with finite legs and a finite, positive wavelength, however near the result is to 0.
+- **At exactly a whole number of quarter wavelengths,** a path's results are those in the table above, bit for bit.
+- **Wrapping leaves an angle unchanged** if its size is at most 3.141592653589793. A phase wraps to `high + low` if that sum's size is below that number.
 - **Negating every leg changes no bit of the brightness,** for any legs and any wavelength.
 - **Two paths whose lengths differ by whole wavelengths give the same bits.** That includes reordering the legs or splitting one exactly, which leave the length as it was.
-- For every input that's reduced, the true value is inside the tracked error bound at every step, and a result from the first two attempts is the nearest possible.
-- The last attempt always has enough words, since no sum of two doubles but 0 is close enough to a multiple of a right angle to use them up, and nor is any path that isn't exactly on one.
+- For every input that's reduced, the true value is inside the tracked error bound at every step, and a result from the first two attempts is the nearest possible in 53 bits.
+- The last attempt always has enough words to be within one place, however close the input is to a multiple of a right angle. It may not give the nearest double.
 - The multiword sums, products, shifts and quotients are exact, apart from rounding down or wrapping where they say so.
 - An infinite or undefined angle, or a phase with such a part, gives NaN. So does a path with such a leg, or a wavelength that isn't finite and positive.
 - No call panics. A call for one angle, phase or path also ends, and doesn't allocate.
@@ -101,9 +104,11 @@ The claims about each call are in hugetrig.stet, and the rest are beside their c
 ### Where the accuracy proof stops
 Each of these is only tested:
 - **The stored bits of 2/pi.** Proofs have no real numbers, so the claims are about every pi that fits those bits, and every partial sum of Taylor's series from the 28th on. A test checks each bit against a pi from Machin's formula.
-- **Packing the result in a double,** which scales it by `ldexp` and sets its sign bit. Tests show that it's exact at every normal exponent, and show by continued fractions that no result for an angle or a phase is outside that range. So it's only tested that a finite angle or phase gives a finite result, that a valid path never gives NaN, that a sine or cosine is from -1 to 1, that a brightness is from 0 to 1 and never -0, and that a wrapped phase's size is at most 3.141592653589793.
-- **A path's results outside that range.** Packing rounds a subnormal a second time, so it may not be the nearest double. Tests show that it's still within one place, that too large a tangent is an infinity, and that these and the zeros have the true value's sign.
-- **Tiny angles,** the ties that they break, and the signs of their zeros. That includes a phase whose parts cancel to below 2^-54, or exactly.
+- **The formula for brightness.** The claim takes the true brightness to be the squared cosine of half the phase. Tests compare it with 1 plus the cosine, halved.
+- **Packing the result in a double,** which scales it by `ldexp` and sets its sign bit. Tests show that it's exact for normal doubles. They also show, by continued fractions, that an angle or a phase that isn't tiny always gives a normal double.
+- **The range of each result:** that a finite angle or phase gives a finite result, that a valid path never gives NaN, that a sine or cosine is from -1 to 1, that a brightness is from 0 to 1 and never -0, and that a wrapped phase's size is at most 3.141592653589793.
+- **A path's results that are too small or too large for a normal double.** Packing rounds a subnormal a second time, so it may not be the nearest double. Tests show that it's still within one place, that too large a tangent is an infinity, and that these and the zeros have the true value's sign.
+- **The sine, cosine and tangent of tiny angles,** the ties that they break, and the signs of their zeros. That includes a phase whose parts cancel to below 2^-54, or exactly.
 
 ### Also only tested
 The tests compare with a slow version in big integers (tests/reference.tests), which shares no code with the package or its claims:
@@ -115,4 +120,4 @@ Speed is tested too, as is the share of results that each attempt settles.
 
 slow/importers.sh tests that programs which import the package, and make every call, can be released. That can fail even when `stet prove` passes here. It takes about five minutes and `stet test` doesn't run it, so run it after any change to the code or the proofs.
 
-No check remains at run time, since the compiler proves every index, sum and range.
+`stet check` proves every index, sum and range in this folder. In your program, `stet add` still warns of 4 unproved guards (run-time checks). The claim that no call panics rules out their failing.
