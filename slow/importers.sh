@@ -1,37 +1,97 @@
 #!/bin/sh
-# Releases programs that import the package, as their authors would. A release proves those of the
-# package's claims that it relies on again, without the package's proofs/, so it can fail when
-# `stet prove` passes here. Run this from the project's top, after any change to the package.
+# Releases programs, libraries and a page that import the package, as their authors would, with no
+# cache. A release proves those of the package's claims that it relies on again, without the
+# package's proofs/, so it can fail when `stet prove` passes here. Run this from the project's top,
+# after any change to the package. To run only some checks, give their names.
 set -eu
 package=$PWD
+chosen=$*
 work=$(mktemp -d)
 trap 'rm -rf "$work"' EXIT
 
-# Releases the program on standard input with no cache, and compares what it prints with $2.
-check() (
-  stet new "$work/$1" tool empty > /dev/null
-  cd "$work/$1"
-  cat > src/main.stet
-  stet add "$package" local/hugetrig > /dev/null 2>&1
-  stet release --fresh -o out/main > log 2>&1 || { cat log; return 1; }
-  printed=$(out/main)
-  [ "$printed" = "$2" ] || { echo "$1 printed $printed"; return 1; }
-)
+# Runs a command, and shows what it printed only if it fails.
+quietly() {
+  "$@" > "$work/log" 2>&1 || { cat "$work/log"; return 1; }
+}
 
+# Goes into a new project that has the package. Its arguments are those of `stet new`.
+enter_importer() {
+  (cd "$work" && quietly stet new "$@") &&
+    cd "$work/$1" &&
+    quietly stet add "$package" local/hugetrig
+}
+
+# Compares what a command prints with $1.
+prints() {
+  expected=$1
+  shift
+  printed=$("$@") && [ "$printed" = "$expected" ] || { echo "It printed: $printed"; return 1; }
+}
+
+# Releases the program on standard input, which should print $2.
+program() {
+  enter_importer "$1" tool empty &&
+    cat > src/main.stet &&
+    quietly stet release --fresh -o out/main &&
+    prints "$2" out/main
+}
+
+# Releases the exports on standard input as JavaScript, under `must not panic`. The list of
+# expressions in $2, which call it as `lib`, should give $3.
+library() {
+  enter_importer "$1" package empty &&
+    { printf 'pub module\n\nmust not panic\n\nimport local/hugetrig\n\n'; cat; } > "$1.stet" &&
+    quietly stet release "$1.stet" --lib js --fresh -o out/js &&
+    prints "$3" node --input-type=module -e "
+      import * as lib from './out/js/index.js';
+      console.log(...[$2].flat());"
+}
+
+# Releases a page that calls the module on standard input, which runs the page's test.
+page() {
+  enter_importer "$1" web || return 1
+  cat > site/src/fringe.stet
+  cat > site/src/app.stet <<'END'
+import ./fringe
+
+var leg = 0.0
+
+view Page() {
+  <main>
+    <h1>"{fringe.pixel([@leg], 360.0)}"</h1>
+    <button on.click={@leg += 60.0}>"Lengthen"</button>
+  </main>
+}
+END
+  cat > site/src/app.tests <<'END'
+import test_tabs { css, open_tab }
+
+test "the brightness follows the leg" with test_tabs {
+  tab = open_tab("/")
+  expect tab.texts(css("h1")) == ["1"]
+  tab.click("Lengthen")
+  expect tab.texts(css("h1")) == ["0.75"]
+}
+END
+  quietly stet release --fresh
+}
+
+# Runs one of the checks above, whose first argument is its name.
 status=0
 report() {
-  if check "$@"; then echo "$1: passed"; else echo "$1: FAILED"; status=1; fi
+  case " ${chosen:-$2} " in *" $2 "*) ;; *) return 0 ;; esac
+  if ("$@"); then echo "$2: passed"; else echo "$2: FAILED"; status=1; fi
 }
 
 sed -n '/^```stet$/,/^```$/p' README.md | grep -v '^```' > "$work/example.stet"
-report readme '-0.8522008497671888
+report program readme '-0.8522008497671888
 -0.4970340746900952
 [1, -0.5753861119575491]
 0.87627359447182
 1.0680728291464654
 0.7408773385396461' < "$work/example.stet"
 
-report every_call_without_panics '[0.479425538604203, 0.8775825618903728, 0.5463024898437905, 0.5]
+report program every_call_without_panics '[0.479425538604203, 0.8775825618903728, 0.5463024898437905, 0.5]
 true true true
 [1, 0, Infinity, 1.5707963267948966] true
 0.5 [0.5, 0.75]' <<'END'
@@ -74,7 +134,7 @@ fn main() {
 }
 END
 
-report claims_of_its_own '1.5574077246549023 [0.8414709848078965]
+report program claims_of_its_own '1.5574077246549023 [0.8414709848078965]
 1 0.5 [3.141592653589793]
 0.75 [0, 1]' <<'END'
 import local/hugetrig { Phase }
@@ -138,6 +198,24 @@ fn main() {
   Console.print("{plotted(1.0)} {field([30.0], 360.0)} {wavefront([[0.25, 0.25]])}")
   Console.print("{pixel([60.0], 360.0)} {fringes([[0.5], []])}")
 }
+END
+
+report library only_brightness \
+  'lib.pixel([30, 17e-12, -29.5], 1e-10), lib.pixel([0.5, 1e-10], 1)' \
+  '0.7408773385396461 9.869604401089359e-20' <<'END'
+export fn pixel(legs: [F64], wavelength: F64) -> F64 { hugetrig.brightness_path(legs, wavelength) }
+END
+
+report library only_sine 'lib.field([30], 360)' '0.5' <<'END'
+export fn field(legs: [F64], wavelength: F64) -> F64 { hugetrig.sin_path(legs, wavelength) }
+END
+
+report page fringe_page <<'END'
+must not panic
+
+import local/hugetrig
+
+pub fn pixel(legs: [F64], wavelength: F64) -> F64 { hugetrig.brightness_path(legs, wavelength) }
 END
 
 exit $status
