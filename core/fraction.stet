@@ -118,8 +118,11 @@ pub inline fn Fraction.minus(self, other: Fraction<n>) -> Fraction<n> {
 
 // If asked to, flips every bit, which negates the fraction modulo 1 and leaves it one unit low.
 // It doesn't branch, since the sign of a remainder can't be predicted.
-pub inline fn Fraction.flipped_if(self, should_flip: Bool) -> Fraction<n> {
+pub fn Fraction.flipped_if(self, should_flip: Bool) -> Fraction<n> {
   claim result.units() == if should_flip { one(n) - 1 - @units() } else { @units() }
+
+  // This removes the guards on a remainder's exponent, so long as the function isn't inline.
+  claim result.words[0] == if should_flip { u64.max_value() - @words[0] } else { @words[0] }
 
   mask = u64(0) -% u64(should_flip)
   var words = [u64(0); n]

@@ -110,7 +110,6 @@ inline fn remainder_of(words: [u64], divisor: u64) -> u64 {
 }
 
 // Returns how far it is from the nearest whole turn, which is the same for a path and its negation.
-// If this were inline, the guard in `split` would no longer be proved for its caller.
 pub fn Residue.folded(self) -> Residue {
   claim result.exact == distance_from_whole(@exact)
 
@@ -151,8 +150,10 @@ pub inline fn Residue.quarters(self) -> Int? {
   claim (result is not none) == (4 * @exact.top % @exact.bottom == 0)
   claim if result is some(count) { 0 <= count < 4 and count * @exact.bottom == 4 * @exact.top }
 
-  (carry, rest) = @fraction.times_whole(4)
-  quadrupled = 4 * @whole + carry
+  // Quadrupling by shifts shows the carry's range without a claim, so no guard is left.
+  quadrupled = 4 * @whole + (@fraction.words[0] >> 62)
+  rest = @fraction.shifted_left(2)
+  proof first_bits_carry(@fraction)
   proof quarters_are_exact(@exact, quadrupled, rest.units(), @divisor, one(most_words))
   if quadrupled % @divisor != 0 or not rest.is_zero() { return none }
   Int(quadrupled / @divisor)

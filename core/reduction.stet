@@ -196,7 +196,7 @@ inline fn split<n, m>(turn: Fraction<m>, modulus: Modulus) -> Reduced<n>? {
   var offset = turn
   offset.words[0] -%= quadrant << 62
   proof taking_right_angles(turn.words, offset.words, quadrant)
-  is_negative = offset.words[0] >> 63 == 1
+  is_negative = offset.is_half_or_more()
 
   // This is below half the modulus, and within 4 units.
   distance = offset.flipped_if(is_negative)

@@ -71,6 +71,13 @@ proof fn equal_ratios_round_alike(a_top: Int, a_bottom: Int, b_top: Int, b_botto
   common_factor_cancels(a_top, a_bottom, b_bottom)
 }
 
+// Quadrupling a fraction carries its first two bits into the whole part.
+proof fn first_bits_carry(fraction: Fraction<most_words>) {
+  claim fraction.words[0] >> 62 == 4 * fraction.units() / one(most_words)
+
+  value_splits(fraction.words, 1)
+}
+
 // Four times the residue is (whole + fraction / unit_count) / divisor.
 proof fn quarters_are_exact(
   exact: Rational,
