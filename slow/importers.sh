@@ -200,6 +200,33 @@ fn main() {
 }
 END
 
+report program swapping_beams '0.5' <<'END'
+import local/hugetrig
+
+fn pixel(x: F64) -> F64 {
+  claim identical(result, hugetrig.brightness_path([-x], 1.0))
+
+  proof hugetrig.swapping_beams_changes_nothing([x], [-x], 1.0)
+  hugetrig.brightness_path([x], 1.0)
+}
+
+fn main() { Console.print("{pixel(0.25)}") }
+END
+
+report program reordering_legs '0.7071067811865476' <<'END'
+import local/hugetrig
+
+fn field(x: F64, y: F64) -> F64 {
+  require x.is_finite(), y.is_finite()
+  claim identical(result, hugetrig.sin_path([y, x], 1.0))
+
+  proof hugetrig.whole_wavelengths_change_nothing([x, y], [y, x], 1.0, 0)
+  hugetrig.sin_path([x, y], 1.0)
+}
+
+fn main() { Console.print("{field(1e300, 0.125)}") }
+END
+
 report library only_brightness \
   'lib.pixel([30, 17e-12, -29.5], 1e-10), lib.pixel([0.5, 1e-10], 1)' \
   '0.7408773385396461 9.869604401089359e-20' <<'END'
