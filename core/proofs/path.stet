@@ -120,6 +120,7 @@ proof fn rest_of_turn_is_exact(exact: Rational, turns: Rational, rest: Rational)
 
 // Two paths that differ by whole wavelengths have the same residue, word for word.
 pub proof fn residues_match(a: [F64], b: [F64], wavelength: F64, count: Int) {
+  require a.size <= Size.max_items(), b.size <= Size.max_items()
   require is_valid_path(a, wavelength), is_valid_path(b, wavelength)
   require length_of(b) == length_of(a) + count * multiple_of_least(wavelength)
   claim identical(Residue.of(a, wavelength), Residue.of(b, wavelength))
@@ -140,6 +141,7 @@ pub proof fn negating_legs_negates_length(a: [F64], b: [F64]) {
 
 // Two paths of opposite lengths have the same folded residue, word for word.
 pub proof fn folded_residues_match(a: [F64], b: [F64], wavelength: F64) {
+  require a.size <= Size.max_items(), b.size <= Size.max_items()
   require is_valid_path(a, wavelength), is_valid_path(b, wavelength), length_of(b) == -length_of(a)
   claim if Residue.of(a, wavelength) is some(first) and Residue.of(b, wavelength) is some(second) {
     identical(first.folded(), second.folded())
