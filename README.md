@@ -63,6 +63,24 @@ Your program's first `stet prove` or `stet release` takes a minute or two, since
 
 demo/main.stet works out the phases of X-rays off a mirror, from their legs and wavelength. Build it with `stet build demo/main.stet -o tmp/demo`, and run `tmp/demo`.
 
+### From JavaScript
+Either command, run in this folder, releases an npm package that has all 26 calls and gives the native results:
+
+```sh
+stet release hugetrig.stet --lib js -o out/js
+stet release hugetrig.stet --lib wasm -o out/wasm
+```
+
+Both have the same interface, with names in camelCase:
+
+```js
+import { Phase, brightnessPath, sin } from "./out/wasm/index.js";
+
+sin(1e22); // -0.8522008497671888
+Phase.sin({ high: 1e22, low: 0.5 }); // -0.4970340746900952
+brightnessPath([30, 17e-12, -29.5], 1e-10); // 0.7408773385396461
+```
+
 ## Speed
 On one core of a recent Xeon, a million sines or cosines take about 30 ms, and tangents 60 ms. Phases take 10 ms more. The times are the same for angles near 10, 1e10 and 1e300. A phase that needs every attempt takes about 1.4 microseconds.
 

@@ -1,8 +1,8 @@
 #!/bin/sh
-# Releases programs, libraries and a page that import the package, as their authors would, with no
-# cache. A release proves those of the package's claims that it relies on again, without the
-# package's proofs/, so it can fail when `stet prove` passes here. Run this from the project's top,
-# after any change to the package. To run only some checks, give their names.
+# Releases programs, libraries and a page that import the package, and the package's own library,
+# with no cache. An importer proves those of the package's claims that it relies on again, without
+# the package's proofs/, so it can fail when `stet prove` passes here. Run this from the project's
+# top, after any change to the package. To run only some checks, give their names.
 set -eu
 package=$PWD
 chosen=$*
@@ -74,6 +74,16 @@ test "the brightness follows the leg" with test_tabs {
 }
 END
   quietly stet release --fresh
+}
+
+# Releases a copy of the package itself for $1, by the README's command, and calls it.
+own() {
+  command=$(grep "^stet release .* --lib $1 " README.md) &&
+    cp -R "$package" "$work/$1" &&
+    cd "$work/$1" &&
+    rm -rf out &&
+    quietly $command --fresh &&
+    node slow/library.mjs "out/$1"
 }
 
 # Runs one of the checks above, whose first argument is its name.
@@ -320,5 +330,8 @@ import local/hugetrig
 
 pub fn pixel(legs: [F64], wavelength: F64) -> F64 { hugetrig.brightness_path(legs, wavelength) }
 END
+
+report own js
+report own wasm
 
 exit $status
