@@ -83,7 +83,9 @@ own() {
     cd "$work/$1" &&
     rm -rf out &&
     quietly $command --fresh &&
-    node slow/library.mjs "out/$1"
+    quietly stet build slow/native.stet -o out/native &&
+    out/native > out/results &&
+    node slow/library.mjs "out/$1" out/results
 }
 
 # Runs one of the checks above, whose first argument is its name.
@@ -146,7 +148,8 @@ END
 
 report program claims_of_its_own '1.5574077246549023 [0.8414709848078965]
 1 0.5 [3.141592653589793]
-0.75 [0, 1]' <<'END'
+0.75 [0, 1]
+[0, 1, 0, 0]' <<'END'
 import local/hugetrig { Phase }
 
 fn slope(angle: F64) -> F64 {
@@ -156,6 +159,12 @@ fn slope(angle: F64) -> F64 {
   claim never allocates
 
   hugetrig.tan(angle)
+}
+
+fn of_phase(phase: Phase) -> [F64; 4] {
+  claim never allocates
+
+  [phase.sin(), phase.cos(), phase.tan(), phase.wrap()]
 }
 
 fn amplitudes(phases: [Phase]) -> List<F64> {
@@ -207,6 +216,7 @@ fn main() {
   Console.print("{slope(1.0)} {amplitudes([Phase { high: 1.0, low: 0.0 }])}")
   Console.print("{plotted(1.0)} {field([30.0], 360.0)} {wavefront([[0.25, 0.25]])}")
   Console.print("{pixel([60.0], 360.0)} {fringes([[0.5], []])}")
+  Console.print("{of_phase(Phase { high: 1.0, low: -1.0 })}")
 }
 END
 
