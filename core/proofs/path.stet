@@ -74,8 +74,6 @@ proof fn equal_ratios_round_alike(a_top: Int, a_bottom: Int, b_top: Int, b_botto
 // Quadrupling a fraction carries its first two bits into the whole part.
 proof fn first_bits_carry(fraction: Fraction<most_words>) {
   claim fraction.words[0] >> 62 == 4 * fraction.units() / one(most_words)
-
-  value_splits(fraction.words, 1)
 }
 
 // Four times the residue is (whole + fraction / unit_count) / divisor.
