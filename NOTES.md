@@ -7,15 +7,17 @@ None.
 1. Taking my input as exact, every finite result is within one unit in the last place, however large the angle or the path is and however close to a multiple of a right angle. That includes a brightness, however close to dark.
 2. A phase held as two doubles loses no digit of either, and a path loses no digit of any leg.
 3. Reduction agrees with slow long division by an independently computed pi, and so does every stored bit of two over pi.
-4. The true value is always inside the tracked error bound, and a rounding that the bound leaves in doubt is done again with more words.
+4. The true value is always inside the tracked error bound, and a rounding that the bound leaves in doubt is done again with more words. The last attempt isn't done again, and is still within one unit in the last place, which is enough for a path too.
 5. An infinite or undefined input gives an undefined result (NaN), and so does a wavelength that isn't positive. Every other input gets an answer.
 6. A slice gives the same results as its angles, phases or paths would singly, in the same order.
-7. A million phases, or a million paths of four legs, take no more than a few seconds, and huge ones cost about the same as moderate ones. More legs cost at most in proportion.
-8. A program that imports the package can be proved and released, even under `must not panic`, and no call panics.
+7. In a native build, a million phases, or a million paths of four legs, take no more than a few seconds, and huge ones cost about the same as moderate ones. More legs cost at most in proportion.
+8. A program, page or library that imports the package can be proved and released, even under `must not panic`, whichever calls and public lemmas it uses. No call panics.
 9. Adding whole wavelengths to a path, reordering its legs or splitting one exactly changes no bit of any result.
 10. A wrapped phase's size is never above 3.141592653589793.
 11. A brightness that isn't NaN is from 0 to 1, and is never -0.
 12. Swapping the two beams, which negates every leg, changes no bit of the brightness.
+13. In a program that imports the package, a call for one angle, phase or path never allocates.
+14. The package's own library can be released as JavaScript and as Wasm, with all 26 calls and the native results.
 
 ## Other rules
 - A phase's parts may be any two doubles, in either order. Their exact sum is the angle, even if it's too large for a double.

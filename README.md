@@ -59,7 +59,9 @@ A path's brightness is 1 plus the cosine of its phase, all divided by 2. It's wh
 It's within one unit in the last place even beside a dark fringe, where working it out from `cos_path` loses every digit. At a wavelength of 1, the legs 0.5 and 1e-10 have a cosine that rounds to -1, and a brightness of 9.869604401089359e-20.
 
 ### Using it
-Your program's first `stet prove` or `stet release` takes a minute or two, since it proves some of the package's claims again. The package can be called under `must not panic`.
+Your program's first `stet prove` or `stet release` takes a minute or two, since it proves some of the package's claims again. A program, page or library can make any call under `must not panic`.
+
+Your own proofs can cite two lemmas, `swapping_beams_changes_nothing` and `whole_wavelengths_change_nothing`, for any path that a program can hold.
 
 demo/main.stet works out the phases of X-rays off a mirror, from their legs and wavelength. Build it with `stet build demo/main.stet -o tmp/demo`, and run `tmp/demo`.
 
@@ -81,8 +83,15 @@ Phase.sin({ high: 1e22, low: 0.5 }); // -0.4970340746900952
 brightnessPath([30, 17e-12, -29.5], 1e-10); // 0.7408773385396461
 ```
 
+**Choose Wasm for heavy work.** The JavaScript is about 20 times slower, as these times in node 22 show. A native build is faster than either.
+
+| A million | `--lib js` | `--lib wasm` |
+|-|-|-|
+| Brightnesses of paths of four legs | 27 s | 1.3 s |
+| Sines of phases | 3 s | 0.2 s |
+
 ## Speed
-On one core of a recent Xeon, a million sines or cosines take about 30 ms, and tangents 60 ms. Phases take 10 ms more. The times are the same for angles near 10, 1e10 and 1e300. A phase that needs every attempt takes about 1.4 microseconds.
+In a native build, on one core of a recent Xeon, a million sines or cosines take about 30 ms, and tangents 60 ms. Phases take 10 ms more. The times are the same for angles near 10, 1e10 and 1e300. A phase that needs every attempt takes about 1.4 microseconds.
 
 Wrapping a million angles takes about 20 ms. A million paths of four legs take 0.4 to 0.5 s, for their brightness too, whether they're ten wavelengths long or 1e300, and each further leg adds about 50 ns to a path. A path that needs every attempt takes about 1.6 microseconds. test/speed.sh measures all of these.
 
@@ -114,10 +123,10 @@ A brightness is the squared cosine of half the phase, which is the same number w
 - The last attempt always has enough words to be within one place, however close the input is to a multiple of a right angle. It may not give the nearest double.
 - The multiword sums, products, shifts and quotients are exact, apart from rounding down or wrapping where they say so.
 - An infinite or undefined angle, or a phase with such a part, gives NaN. So does a path with such a leg, or a wavelength that isn't finite and positive.
-- No call panics. A call for one angle, phase or path also ends, and doesn't allocate.
+- No call panics. A call for one angle, phase or path also ends, and doesn't allocate. That leaves out JavaScript, whose engine decides what's allocated, and the copying of a phase from another language.
 - A slice's call gives one result for each item, in order, identical to the single call's.
 
-The claims about each call are in hugetrig.stet, and the rest are beside their code in core/. core/truth.stet and core/accuracy.stet say what they mean by the true value, and the lemmas are in core/proofs/.
+The claims about each call are in hugetrig.stet and proved.stet, and the rest are beside their code in core/. core/truth.stet and core/accuracy.stet say what they mean by the true value, and the lemmas are in core/proofs/.
 
 ### Where the accuracy proof stops
 Each of these is only tested:
@@ -136,6 +145,10 @@ The tests compare with a slow version in big integers (tests/reference.tests), w
 
 Speed is tested too, as is the share of results that each attempt settles.
 
-slow/importers.sh tests that programs which import the package, and make every call, can be released. That can fail even when `stet prove` passes here. It takes about five minutes and `stet test` doesn't run it, so run it after any change to the code or the proofs.
+slow/importers.sh tests, with no cache, that these can be released:
+- programs, JavaScript libraries and a page that import the package, and between them make every call and cite both lemmas
+- the package's own JavaScript and Wasm libraries, whose results it compares with native ones. No proof covers the code that's generated for them.
 
-`stet check` proves every index, sum and range in this folder. In your program, `stet add` still warns of 4 unproved guards (run-time checks). The claim that no call panics rules out their failing.
+That can fail even when `stet prove` passes here. It takes about twenty minutes and `stet test` doesn't run it, so run it after any change to the code or the proofs.
+
+`stet check` proves every index, sum and range in this folder, and test/guards.sh tests that the JavaScript keeps no guard (run-time check). In your program, `stet add` still warns of 2 unproved guards. The claim that no call panics rules out their failing.
