@@ -138,7 +138,7 @@ Each of these is only tested:
 - **The sine, cosine and tangent of tiny angles,** the ties that they break, and the signs of their zeros. That includes a phase whose parts cancel to below 2^-54, or exactly.
 
 ### Also only tested
-The tests compare with a slow version in big integers (tests/reference.tests), which shares no code with the package or its claims:
+The tests compare with a slow version in big integers (test_helpers/reference.tests), which shares no code with the package or its claims:
 - Reduction agrees with long division.
 - Results are the nearest doubles, even from the last attempt: at every exponent, for each exponent's closest double to a multiple of a right angle, and for phases that cancel, overflow or nearly tie.
 - So are the results of random paths, at every distance from a quarter wavelength, apart from subnormals. A path that's built to nearly tie can get the second nearest, and REVIEWS.md has one.

@@ -1,7 +1,7 @@
 import random
-import ./tests/angles { any_double, double_between, hardest_double }
-import ./tests/exact { Ratio }
-import ./tests/reference { nearest_doubles, precision, reduction, scaled }
+import ./test_helpers/angles { any_double, double_between, hardest_double }
+import ./test_helpers/exact { Ratio }
+import ./test_helpers/reference { nearest_doubles, precision, reduction, scaled }
 
 fn all_three(angle: F64) -> List<F64> { [sin(angle), cos(angle), tan(angle)] }
 

@@ -1,6 +1,6 @@
 import random
-import ../tests/angles { any_double, double_between }
-import ../tests/reference { scaled }
+import ../test_helpers/angles { any_double, double_between }
+import ../test_helpers/reference { scaled }
 
 fn check_sum(a: F64, b: F64) {
   angle = Angle.of_sum(a, b) else panic("both are finite")

@@ -1,4 +1,4 @@
-import ../tests/exact { Word, covers, ends, fraction_of }
+import ../test_helpers/exact { Word, covers, ends, fraction_of }
 
 type SmallError = Int where 0 <= it <= 100
 type Sample { words: [Word; 4], exponent: i8, error: SmallError }

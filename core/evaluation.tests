@@ -1,7 +1,7 @@
 import random
-import ../tests/angles { any_double, double_between, finite }
-import ../tests/exact { Ratio, covers }
-import ../tests/reference { scaled, true_brightness, true_values }
+import ../test_helpers/angles { any_double, double_between, finite }
+import ../test_helpers/exact { Ratio, covers }
+import ../test_helpers/reference { scaled, true_brightness, true_values }
 import ./constants { max_words }
 
 fn check_bound<n>(function: Function, angle: Reduced<n>?, expected: Ratio) {

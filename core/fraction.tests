@@ -1,5 +1,5 @@
 import big { Integer }
-import ../tests/exact { Word, fraction_of, power_of_two, quotient, units, whole }
+import ../test_helpers/exact { Word, fraction_of, power_of_two, quotient, units, whole }
 
 fn modulo_one(count: Integer, words: Size) -> Integer {
   count.bit_and(power_of_two(64 * words).sub_int(1))

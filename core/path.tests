@@ -1,8 +1,8 @@
 import big { Integer }
 import random
-import ../tests/angles { any_double, any_legs }
-import ../tests/exact { quotient, units, whole }
-import ../tests/reference { scaled_length, scaled }
+import ../test_helpers/angles { any_double, any_legs }
+import ../test_helpers/exact { quotient, units, whole }
+import ../test_helpers/reference { scaled_length, scaled }
 
 fn residue_of(legs: [F64], wavelength: F64) -> Residue {
   Residue.of(legs, wavelength) else panic("it's a valid path")

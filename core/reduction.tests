@@ -1,11 +1,11 @@
 import random
-import ../tests/angles {
+import ../test_helpers/angles {
   any_double, best_multiplier, closest_to_right_angle, double_between, finite, hardest_double,
 }
-import ../tests/exact {
+import ../test_helpers/exact {
   Ratio, Word, covers, fraction_of, last_words, power_of_two, quotient, units,
 }
-import ../tests/reference { Reduction, pi, precision, reduction, scaled }
+import ../test_helpers/reference { Reduction, pi, precision, reduction, scaled }
 
 fn check<n>(actual: Reduced<n>?, spare_words: Int, expected: Reduction) {
   reduced = actual else {

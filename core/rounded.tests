@@ -2,9 +2,9 @@
 // that's exact for a normal double, and every result is in that range.
 import big { Integer }
 import random
-import ../tests/angles { best_multiplier, best_multiplier_of }
-import ../tests/exact { power_of_two, whole }
-import ../tests/reference { precision, reduction, scaled }
+import ../test_helpers/angles { best_multiplier, best_multiplier_of }
+import ../test_helpers/exact { power_of_two, whole }
+import ../test_helpers/reference { precision, reduction, scaled }
 
 test "a rounded number is packed exactly, at every normal exponent" {
   var rng = random.new(4)

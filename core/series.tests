@@ -1,7 +1,7 @@
 import big
 import random
-import ../tests/exact { Ratio, covers, power_of_two, quotient, units, whole }
-import ../tests/reference { pi, precision }
+import ../test_helpers/exact { Ratio, covers, power_of_two, quotient, units, whole }
+import ../test_helpers/reference { pi, precision }
 import ./constants { quarter_pi }
 
 fn big_factorial(k: Int) -> big.Integer {

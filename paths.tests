@@ -1,13 +1,15 @@
 // Tests of the calls that take a path's legs and a wavelength.
-import hugetrig {
+import math { pi }
+import random
+import ./hugetrig {
   brightness_each_path, brightness_path, cos_each_path, cos_path, sin_each_path, sin_path,
   tan_each_path, tan_path, wrap_each_path, wrap_path,
 }
-import math { pi }
-import random
-import ./angles { any_double, any_legs, double_between }
-import ./exact { Ratio, quotient }
-import ./reference { scaled_length, phase_of, precision, scaled, true_brightness, true_values }
+import ./test_helpers/angles { any_double, any_legs, double_between }
+import ./test_helpers/exact { Ratio, quotient }
+import ./test_helpers/reference {
+  scaled_length, phase_of, precision, scaled, true_brightness, true_values,
+}
 
 const infinity = F64.infinity()
 
