@@ -1,6 +1,6 @@
 import random
 import ./test_helpers/angles { any_double, double_between, hardest_double }
-import ./test_helpers/exact { Ratio }
+import ./test_helpers/exact { Ratio, bits_of }
 import ./test_helpers/reference { nearest_doubles, precision, reduction, scaled }
 
 fn all_three(angle: F64) -> List<F64> { [sin(angle), cos(angle), tan(angle)] }
@@ -8,7 +8,7 @@ fn all_three(angle: F64) -> List<F64> { [sin(angle), cos(angle), tan(angle)] }
 fn all_four(angle: F64) -> List<F64> { all_three(angle) + [wrap(angle)] }
 
 // This asks for the nearest double, which is stricter than one unit in the last place.
-fn check(angle: F64) { expect all_four(angle) == nearest_doubles(scaled(angle)) }
+fn check_angle(angle: F64) { expect all_four(angle) == nearest_doubles(scaled(angle)) }
 
 test "results agree with mpmath's" {
   expect all_three(1e-08) == [1e-08, 1.0, 1e-08]
@@ -27,28 +27,28 @@ test "results agree with mpmath's" {
 
 test "results are the nearest doubles at every exponent" {
   var rng = random.new(2)
-  for exponent in -1074..=1023 { check(double_between(edit rng, exponent, exponent)) }
+  for exponent in -1074..=1023 { check_angle(double_between(edit rng, exponent, exponent)) }
 }
 
 test "results are the nearest doubles for random angles" (seed: u64) {
   var rng = random.new(seed)
-  check(any_double(edit rng))
-  check(double_between(edit rng, -56, 0))
-  check(double_between(edit rng, 0, 40))
+  check_angle(any_double(edit rng))
+  check_angle(double_between(edit rng, -56, 0))
+  check_angle(double_between(edit rng, 0, 40))
 }
 
 test "results are the nearest doubles beside the hardest double of every exponent" {
   for exponent in -52..=971 {
     angle = hardest_double(exponent)
-    check(angle)
-    check(-angle.nextafter(0.0))
+    check_angle(angle)
+    check_angle(-angle.nextafter(0.0))
   }
 }
 
 test "results are the nearest doubles around small powers of two, where the spacing changes" {
   for exponent in -60..=3 {
     angle = F64(1).ldexp(exponent)
-    for nearby in [angle.nextafter(0.0), angle, angle.nextafter(10.0)] { check(nearby) }
+    for nearby in [angle.nextafter(0.0), angle, angle.nextafter(10.0)] { check_angle(nearby) }
   }
 }
 
@@ -80,7 +80,7 @@ test "an angle within half a turn comes back unchanged" {
 // wrapped phase jumps. Four times is close to a whole turn, where it cancels.
 test "results are the nearest doubles beside half turns and whole turns" {
   for exponent in -52..=969 by 3 {
-    for factor in [2.0, -4.0] { check(factor * hardest_double(exponent)) }
+    for factor in [2.0, -4.0] { check_angle(factor * hardest_double(exponent)) }
   }
 }
 
@@ -145,9 +145,6 @@ test "a phase with an infinite or undefined part gives NaN" {
   other = each(0.0, 1.0, F64.infinity())
   expect (all_four_of_phase(bad, other) + all_four_of_phase(other, bad)).all(x => x.is_nan())
 }
-
-// Comparing bits tells the zeros apart, and lets a NaN equal itself.
-fn bits_of(values: [F64]) -> List<u64> { values.map(value => value.bits()) }
 
 test "a slice gives the results that its angles do singly" (angles: List<F64>) {
   expect bits_of(sin_each(angles)) == angles.map(angle => sin(angle).bits())

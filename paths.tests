@@ -6,7 +6,7 @@ import ./hugetrig {
   tan_each_path, tan_path, wrap_each_path, wrap_path,
 }
 import ./test_helpers/angles { any_double, any_legs, double_between }
-import ./test_helpers/exact { Ratio, quotient }
+import ./test_helpers/exact { Ratio, bits_of, quotient, remainder, whole }
 import ./test_helpers/reference {
   scaled_length, phase_of, precision, scaled, true_brightness, true_values,
 }
@@ -21,9 +21,6 @@ fn all_four(legs: [F64], wavelength: F64) -> List<F64> {
     wrap_path(legs, wavelength),
   ]
 }
-
-// Comparing bits tells the zeros apart.
-fn bits_of(values: [F64]) -> List<u64> { values.map(value => value.bits()) }
 
 fn check_exactly(legs: [F64], wavelength: F64, expected: [F64]) {
   expect bits_of(all_four(legs, wavelength)) == bits_of(expected)
@@ -103,7 +100,7 @@ fn check_brightness(legs: [F64], wavelength: F64, expected: F64) {
   expect brightness_path(negated(legs), wavelength).bits() == expected.bits()
 }
 
-fn check(legs: [F64], wavelength: F64) {
+fn check_path(legs: [F64], wavelength: F64) {
   brightness = brightness_path(legs, wavelength)
   expect 0.0 <= brightness <= 1.0
   check_result(brightness, true_brightness(phase_of(legs, wavelength)))
@@ -112,7 +109,7 @@ fn check(legs: [F64], wavelength: F64) {
   quadrupled = scaled_length(legs).shl(2)
   quarters = quotient(quadrupled, scaled(wavelength))
   if quarters.mul(scaled(wavelength)) == quadrupled {
-    check_exactly(legs, wavelength, match quarters.sub(quarters.shr(2).shl(2)).to_int() else -1 {
+    check_exactly(legs, wavelength, match remainder(quarters, whole(4)).to_int() else -1 {
       0 => [0.0, 1.0, 0.0, 0.0]
       1 => [1.0, 0.0, infinity, pi / 2.0]
       2 => [0.0, -1.0, 0.0, pi]
@@ -126,9 +123,9 @@ fn check(legs: [F64], wavelength: F64) {
 
 test "results agree with the slow version on random paths" (seed: u64) {
   var rng = random.new(seed)
-  check(any_legs(edit rng), any_double(edit rng).abs())
-  check([double_between(edit rng, 0, 6), double_between(edit rng, -40, -30)], 1e-10)
-  check([F64(rng.below(1440) - 720)], 360.0)
+  check_path(any_legs(edit rng), any_double(edit rng).abs())
+  check_path([double_between(edit rng, 0, 6), double_between(edit rng, -40, -30)], 1e-10)
+  check_path([F64(rng.below(1440) - 720)], 360.0)
 }
 
 // These take every attempt, and their results go past both ends of the range of doubles.
@@ -139,7 +136,7 @@ test "results agree with the slow version at every distance from a quarter wavel
     wavelength = F64(1 + 2 * rng.below(1 << 40)).ldexp(exponent - 41)
     quarters = F64(rng.below(9) - 4) * (wavelength / 4.0)
     miss = max(exponent - bits, -1074)
-    check([quarters, double_between(edit rng, miss, miss)], wavelength)
+    check_path([quarters, double_between(edit rng, miss, miss)], wavelength)
   }
 }
 
@@ -147,7 +144,9 @@ test "results agree with the slow version at the ends of the range" {
   ends = [5e-324, 1.5e-323, F64.smallest_normal(), 1.0, F64.max_value()]
   wavelength = each(ends)
   leg = each(ends) * each(1.0, -1.0)
-  for quarters in 0..4 { check([F64(quarters) * (wavelength / 4.0), leg], wavelength) }
+  for quarters in 0..4 {
+    check_path([F64(quarters) * (wavelength / 4.0), leg], wavelength)
+  }
 }
 
 test "whole wavelengths, the order of the legs and exact splits change no bit" (seed: u64) {
@@ -229,7 +228,7 @@ test "results agree with the slow version at every distance from a dark fringe" 
   var rng = random.new(7)
   for miss in -545..=-2 {
     wavelength = 1.0 + rng.float()
-    check([wavelength / 2.0, double_between(edit rng, miss, miss)], wavelength)
+    check_path([wavelength / 2.0, double_between(edit rng, miss, miss)], wavelength)
   }
 }
 

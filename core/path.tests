@@ -1,17 +1,17 @@
 import big { Integer }
 import random
 import ../test_helpers/angles { any_double, any_legs }
-import ../test_helpers/exact { quotient, units, whole }
+import ../test_helpers/exact { quotient, remainder, units, whole }
 import ../test_helpers/reference { scaled_length, scaled }
 
 fn residue_of(legs: [F64], wavelength: F64) -> Residue {
   Residue.of(legs, wavelength) else panic("it's a valid path")
 }
 
-fn check(legs: [F64], wavelength: F64) {
+fn check_residues_of(legs: [F64], wavelength: F64) {
   residue = residue_of(legs, wavelength)
   period = scaled(wavelength)
-  left = scaled_length(legs).sub(quotient(scaled_length(legs), period).mul(period))
+  left = remainder(scaled_length(legs), period)
   check_residue(residue, left, period)
 
   rest = period.sub(left)
@@ -34,15 +34,15 @@ fn check_residue(residue: Residue, left: Integer, period: Integer) {
 
 test "a residue agrees with long division on random paths" (seed: u64) {
   var rng = random.new(seed)
-  check(any_legs(edit rng), any_double(edit rng).abs())
+  check_residues_of(any_legs(edit rng), any_double(edit rng).abs())
 }
 
 test "a residue agrees with long division at every exponent of a leg and of a wavelength" {
   var rng = random.new(5)
   for exponent in -1074..=1023 {
     value = (1.0 + rng.float()).ldexp(exponent)
-    check([value, any_double(edit rng)], 1e-10)
-    check([any_double(edit rng), -value], value)
+    check_residues_of([value, any_double(edit rng)], 1e-10)
+    check_residues_of([any_double(edit rng), -value], value)
   }
 }
 
@@ -51,13 +51,13 @@ test "a residue agrees with long division at the ends of the range" {
   leg = each(ends) * each(1.0, -1.0)
   wavelength = each(ends)
   for legs in [List<F64>(), [leg], [leg, -5e-324], List.filled(1000, leg)] {
-    check(legs, wavelength)
+    check_residues_of(legs, wavelength)
   }
 }
 
 test "a residue is folded at exactly half a turn, whether its divisor is odd or even" {
   wavelength = each(1.0, 1.0.nextafter(2.0), 1e-323, F64.max_value())
-  check([wavelength / 2.0, each(-5e-324, 0.0, 5e-324)], wavelength)
+  check_residues_of([wavelength / 2.0, each(-5e-324, 0.0, 5e-324)], wavelength)
 }
 
 test "only an exact number of quarter wavelengths counts as one" {

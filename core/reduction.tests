@@ -7,7 +7,7 @@ import ../test_helpers/exact {
 }
 import ../test_helpers/reference { Reduction, pi, precision, reduction, scaled }
 
-fn check<n>(actual: Reduced<n>?, spare_words: Int, expected: Reduction) {
+fn check_reduced<n>(actual: Reduced<n>?, spare_words: Int, expected: Reduction) {
   reduced = actual else {
     // It may only give up if the remainder really is tiny.
     expect expected.remainder.magnitude.bit_length() <= precision - 64 * spare_words + 6
@@ -23,9 +23,13 @@ fn check<n>(actual: Reduced<n>?, spare_words: Int, expected: Reduction) {
 fn check_angle(high: F64, low: F64 = 0.0) {
   angle = finite(high, low)
   expected = reduction(scaled(high).add(scaled(low)))
-  check(reduce<1, 2>(angle, :right_angle), 1, expected)
-  check(reduce<2, 4>(angle, :right_angle), 2, expected)
-  check(reduce<max_words, most_words>(angle, :right_angle), most_words - max_words, expected)
+  check_reduced(reduce<1, 2>(angle, :right_angle), 1, expected)
+  check_reduced(reduce<2, 4>(angle, :right_angle), 2, expected)
+  check_reduced(
+    reduce<max_words, most_words>(angle, :right_angle),
+    most_words - max_words,
+    expected,
+  )
 }
 
 test "reduction agrees with long division at every exponent" {
@@ -110,5 +114,5 @@ test "no sum of two doubles uses up the last attempt's spare words" {
   turn = quotient(closest.shl(64 * most_words - 1), pi)
   reduced = split<max_words, most_words>(last_words(turn), :right_angle)
   expect reduced is not none
-  check(reduced, most_words - max_words, reduction(closest))
+  check_reduced(reduced, most_words - max_words, reduction(closest))
 }

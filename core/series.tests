@@ -29,7 +29,7 @@ test "the first term that's left out is under a quarter of a unit" {
 }
 
 // Sine and cosine are monotonic here, so it's enough to try both ends of the angle's bound.
-fn check<n>(fraction: Fraction<max_words>, exponent: Int, error: Int) {
+fn check_sine_and_cosine<n>(fraction: Fraction<max_words>, exponent: Int, error: Int) {
   angle = Estimate { fraction: fraction.first_words<n>(), exponent, error }
   for is_sine in [true, false] {
     estimate = sine_or_cosine(angle, is_sine)
@@ -42,9 +42,9 @@ fn check<n>(fraction: Fraction<max_words>, exponent: Int, error: Int) {
 }
 
 fn check_each_size(fraction: Fraction<max_words>, exponent: Int, error: Int) {
-  check<1>(fraction, exponent, error)
-  check<2>(fraction, exponent, error)
-  check<4>(fraction, exponent, error)
+  check_sine_and_cosine<1>(fraction, exponent, error)
+  check_sine_and_cosine<2>(fraction, exponent, error)
+  check_sine_and_cosine<4>(fraction, exponent, error)
 }
 
 test "the bound covers the true sine and cosine" (seed: u64) {

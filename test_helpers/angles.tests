@@ -2,7 +2,7 @@
 import big { Integer }
 import random
 import ../core/angle { Angle }
-import ./exact { power_of_two, quotient, whole }
+import ./exact { power_of_two, quotient, remainder, whole }
 import ./reference { pi, precision }
 
 // Of all doubles, this is the closest to a multiple of a right angle other than 0. It's 2^-60.9
@@ -47,7 +47,7 @@ pub fn best_multiplier_of(angle: Integer, limit: Integer) -> Integer {
 }
 
 fn last_denominator(top: Integer, bottom: Integer, limit: Integer) -> Integer {
-  var a = bottom, b = top.sub(quotient(top, bottom).mul(bottom))
+  var a = bottom, b = remainder(top, bottom)
   var previous = whole(0), denominator = whole(1)
   loop {
     term = quotient(a, b)

@@ -1,4 +1,4 @@
-// Lets tests do exact arithmetic on the package's numbers, as big integers.
+// Lets tests compare the package's numbers exactly, and do arithmetic on them as big integers.
 import big { Integer, Nat }
 import ../core/estimate { Estimate }
 import ../core/fraction { Fraction }
@@ -11,6 +11,14 @@ pub fn power_of_two(exponent: Size) -> Integer { whole(1).shl(exponent) }
 pub fn quotient(a: Integer, b: Integer) -> Integer {
   (a.div_rem_floor(b) else panic("division by zero")).quotient
 }
+
+// What `quotient` leaves over, which has the divisor's sign.
+pub fn remainder(a: Integer, b: Integer) -> Integer {
+  (a.div_rem_floor(b) else panic("division by zero")).remainder
+}
+
+// Comparing bits tells the zeros apart, and lets a NaN equal itself.
+pub fn bits_of(values: [F64]) -> List<u64> { values.map(value => value.bits()) }
 
 // The number of units in a fraction.
 pub fn units<n>(fraction: Fraction<n>) -> Integer {

@@ -1,7 +1,7 @@
 // The slow and obvious way to do the package's job, in big integers. It uses none of the package's
 // code and none of its stored bits.
 import big { Integer }
-import ./exact { Ratio, power_of_two, quotient, whole }
+import ./exact { Ratio, power_of_two, quotient, remainder, whole }
 
 // Numbers here are integers, scaled by 2^precision.
 pub const precision = 4096
@@ -97,8 +97,7 @@ pub fn nearest_doubles(angle: Integer) -> List<F64> {
 // A path's phase, less its whole turns. It's right to over 4,000 bits after the point.
 pub fn phase_of(legs: [F64], wavelength: F64) -> Integer {
   period = scaled(wavelength)
-  length = scaled_length(legs)
-  quotient(length.sub(quotient(length, period).mul(period)).mul(pi.shl(1)), period)
+  quotient(remainder(scaled_length(legs), period).mul(pi.shl(1)), period)
 }
 
 test "the reference pi has the published digits" {
