@@ -13,47 +13,74 @@ import ./test_helpers/reference {
 
 const infinity = F64.infinity()
 
-fn all_four(legs: [F64], wavelength: F64) -> List<F64> {
+fn all_five(legs: [F64], wavelength: F64) -> List<F64> {
   [
     sin_path(legs, wavelength),
     cos_path(legs, wavelength),
     tan_path(legs, wavelength),
     wrap_path(legs, wavelength),
+    brightness_path(legs, wavelength),
   ]
 }
 
+fn all_five_slices(paths: [List<F64>], wavelength: F64) -> List<List<F64>> {
+  [
+    sin_each_path(paths, wavelength),
+    cos_each_path(paths, wavelength),
+    tan_each_path(paths, wavelength),
+    wrap_each_path(paths, wavelength),
+    brightness_each_path(paths, wavelength),
+  ]
+}
+
+fn negated(legs: [F64]) -> List<F64> { legs.map(leg => -leg) }
+
+// Swapping the beams has to give the same bits.
+fn check_brightness(legs: [F64], wavelength: F64, expected: F64) {
+  expect brightness_path(legs, wavelength).bits() == expected.bits()
+  expect brightness_path(negated(legs), wavelength).bits() == expected.bits()
+}
+
 fn check_exactly(legs: [F64], wavelength: F64, expected: [F64]) {
-  expect bits_of(all_four(legs, wavelength)) == bits_of(expected)
+  expect bits_of(all_five(legs, wavelength)) == bits_of(expected)
+  check_brightness(legs, wavelength, expected[4])
 }
 
 test "a small step on a long path loses no digit" {
-  expected = [0.87627359447182, 0.48181385163923673, 1.8186973900616275, 1.0680728291464654]
+  expected = [
+    0.87627359447182, 0.48181385163923673, 1.8186973900616275, 1.0680728291464654,
+    0.7409069258196184,
+  ]
+
   check_exactly([30.0, 17e-12], 1e-10, expected)
   check_exactly([1e300, 17e-12, -1e300, 30.0], 1e-10, expected)
   expect sin_path([30.000000000017], 1e-10) == 0.8762655705161543
 }
 
-test "a wavelength of 360 gives angles in degrees" {
-  check_exactly([90.0], 360.0, [1.0, 0.0, infinity, 1.5707963267948966])
-  check_exactly([each(270.0, -90.0)], 360.0, [-1.0, 0.0, -infinity, -1.5707963267948966])
-  check_exactly([each(180.0, -180.0)], 360.0, [0.0, -1.0, 0.0, 3.141592653589793])
-  check_exactly([], 360.0, [0.0, 1.0, 0.0, 0.0])
-  check_exactly([each(-0.0, -720.0)], 360.0, [0.0, 1.0, 0.0, 0.0])
+test "a wavelength of 360 gives angles in degrees, and right angles are exact" {
+  check_exactly([90.0], 360.0, [1.0, 0.0, infinity, 1.5707963267948966, 0.5])
+  check_exactly([each(270.0, -90.0)], 360.0, [-1.0, 0.0, -infinity, -1.5707963267948966, 0.5])
+  check_exactly([each(180.0, -180.0, -540.0)], 360.0, [0.0, -1.0, 0.0, 3.141592653589793, 0.0])
+  check_exactly([], 360.0, [0.0, 1.0, 0.0, 0.0, 1.0])
+  check_exactly([each(-0.0, 720.0, -720.0)], 360.0, [0.0, 1.0, 0.0, 0.0, 1.0])
   expect sin_path([30.0], 360.0) == 0.5 and tan_path([45.0], 360.0) == 1.0
 }
 
 test "a path may be huge, or too long for a double" {
   check_exactly([each(1e22, 280.0)], 360.0, [
     -0.984807753012208, 0.17364817766693036, -5.671281819617709, -1.3962634015954636,
+    0.5868240888334652,
   ])
   check_exactly([1.7976931348623157e308, 1.7976931348623157e308], 11.0, [
     -0.28173255684142967, -0.9594929736144974, 0.29362649293836673, -2.8559933214452666,
+    0.020253513192751305,
   ])
+  check_brightness([1e300, 0.125], 1.0, 0.8535533905932737)
 }
 
 test "a path may be very near a whole number of quarter wavelengths" {
   check_exactly([1e300, 0.25, 1e-300], 1.0, [
-    1.0, -6.283185307179587e-300, -1.5915494309189533e299, 1.5707963267948966,
+    1.0, -6.283185307179587e-300, -1.5915494309189533e299, 1.5707963267948966, 0.5,
   ])
   expect wrap_path([0.5, 1e-300], 1.0) == -3.141592653589793
   expect wrap_path([0.5, -1e-300], 1.0) == 3.141592653589793
@@ -61,17 +88,17 @@ test "a path may be very near a whole number of quarter wavelengths" {
 }
 
 test "a result outside the range of normal doubles keeps its sign" {
-  check_exactly([0.25, 5e-324], 1.0, [1.0, -3e-323, -infinity, 1.5707963267948966])
-  check_exactly([0.25, -5e-324], 1.0, [1.0, 3e-323, infinity, 1.5707963267948966])
-  check_exactly([-5e-324], 1e300, [-0.0, 1.0, -0.0, -0.0])
-  check_exactly([5e-324], 1e300, [0.0, 1.0, 0.0, 0.0])
+  check_exactly([0.25, 5e-324], 1.0, [1.0, -3e-323, -infinity, 1.5707963267948966, 0.5])
+  check_exactly([0.25, -5e-324], 1.0, [1.0, 3e-323, infinity, 1.5707963267948966, 0.5])
+  check_exactly([-5e-324], 1e300, [-0.0, 1.0, -0.0, -0.0, 1.0])
+  check_exactly([5e-324], 1e300, [0.0, 1.0, 0.0, 0.0, 1.0])
 }
 
 test "a bad leg or wavelength gives NaN" {
   bad = each(infinity, -infinity, F64.nan())
-  expect all_four([1.0, bad, -bad], 1.0).all(value => value.is_nan())
+  expect all_five([1.0, bad, -bad], 1.0).all(value => value.is_nan())
   for wavelength in [bad, 0.0, -0.0, -360.0] {
-    expect (all_four([], wavelength) + all_four([30.0], wavelength)).all(value => value.is_nan())
+    expect (all_five([], wavelength) + all_five([30.0], wavelength)).all(value => value.is_nan())
   }
 }
 
@@ -92,32 +119,25 @@ fn check_result(result: F64, expected: Ratio) {
   }
 }
 
-fn negated(legs: [F64]) -> List<F64> { legs.map(leg => -leg) }
-
-// Swapping the beams has to give the same bits.
-fn check_brightness(legs: [F64], wavelength: F64, expected: F64) {
-  expect brightness_path(legs, wavelength).bits() == expected.bits()
-  expect brightness_path(negated(legs), wavelength).bits() == expected.bits()
-}
-
 fn check_path(legs: [F64], wavelength: F64) {
+  phase = phase_of(legs, wavelength)
   brightness = brightness_path(legs, wavelength)
   expect 0.0 <= brightness <= 1.0
-  check_result(brightness, true_brightness(phase_of(legs, wavelength)))
+  check_result(brightness, true_brightness(phase))
   check_brightness(negated(legs), wavelength, brightness)
 
   quadrupled = scaled_length(legs).shl(2)
   quarters = quotient(quadrupled, scaled(wavelength))
   if quarters.mul(scaled(wavelength)) == quadrupled {
     check_exactly(legs, wavelength, match remainder(quarters, whole(4)).to_int() else -1 {
-      0 => [0.0, 1.0, 0.0, 0.0]
-      1 => [1.0, 0.0, infinity, pi / 2.0]
-      2 => [0.0, -1.0, 0.0, pi]
-      else => [-1.0, 0.0, -infinity, -pi / 2.0]
+      0 => [0.0, 1.0, 0.0, 0.0, 1.0]
+      1 => [1.0, 0.0, infinity, pi / 2.0, 0.5]
+      2 => [0.0, -1.0, 0.0, pi, 0.0]
+      else => [-1.0, 0.0, -infinity, -pi / 2.0, 0.5]
     })
   } else {
-    expected = true_values(phase_of(legs, wavelength))
-    for i, result in all_four(legs, wavelength) { check_result(result, expected[i]) }
+    results = all_five(legs, wavelength)
+    for i, expected in true_values(phase) { check_result(results[i], expected) }
   }
 }
 
@@ -154,7 +174,7 @@ test "whole wavelengths, the order of the legs and exact splits change no bit" (
   wavelength = double_between(edit rng, -1074, 900).abs()
   leg = any_double(edit rng)
   others = any_legs(edit rng)
-  expected = all_four(others + [leg], wavelength)
+  expected = all_five(others + [leg], wavelength)
 
   leading_bits = F64.from_bits(leg.bits() >> 26 << 26)
   var legs = others + [leading_bits, leg - leading_bits]
@@ -163,37 +183,30 @@ test "whole wavelengths, the order of the legs and exact splits change no bit" (
   check_exactly(legs, wavelength, expected)
   rng.shuffle(edit legs)
   check_exactly(legs, wavelength, expected)
-  check_brightness(legs, wavelength, brightness_path(others + [leg], wavelength))
 }
 
 test "a slice gives the results that its paths do singly" (paths: List<List<F64>>, given: F64) {
   for wavelength in [given, 1e-10] {
-    slices = [
-      sin_each_path(paths, wavelength),
-      cos_each_path(paths, wavelength),
-      tan_each_path(paths, wavelength),
-      wrap_each_path(paths, wavelength),
-    ]
-
-    for i, results in slices {
-      expect bits_of(results) == paths.map(legs => all_four(legs, wavelength)[i].bits())
+    for i, results in all_five_slices(paths, wavelength) {
+      expect bits_of(results) == paths.map(legs => all_five(legs, wavelength)[i].bits())
     }
   }
 }
 
 test "a bad leg spoils only its own path, and a bad wavelength spoils them all" {
-  paths: List<List<F64>> = [[30.0], [], [infinity, -infinity], [100.0, -40.0, 30.0]]
-  sines = sin_each_path(paths, 360.0)
-  expect bits_of([sines[0], sines[1], sines[3]]) == bits_of([0.5, 0.0, 1.0]) and sines[2].is_nan()
-  expect sin_each_path(paths, each(0.0, -360.0, infinity, F64.nan())).count(x => x.is_nan()) == 4
-  expect sin_each_path([], 360.0).is_empty()
-}
+  paths: List<List<F64>> = [[30.0], [60.0], [], [infinity, -infinity], [100.0, -40.0, 30.0]]
+  slices = all_five_slices(paths, 360.0)
+  expect slices.all(results => results[3].is_nan())
 
-test "the brightness is exact at a whole number of quarter wavelengths" {
-  check_brightness([], 360.0, 1.0)
-  check_brightness([each(-0.0, 720.0)], 360.0, 1.0)
-  check_brightness([each(90.0, -90.0, 270.0)], 360.0, 0.5)
-  check_brightness([each(180.0, -540.0)], 360.0, 0.0)
+  others = slices.map(results => bits_of(results[..3] + results[4..]))
+  expect others[0] == bits_of([0.5, 0.8660254037844386, 0.0, 1.0])
+  expect others[4] == bits_of([0.9330127018922193, 0.75, 1.0, 0.5])
+
+  for results in all_five_slices(paths, each(0.0, -360.0, infinity, F64.nan())) {
+    expect results.count(value => value.is_nan()) == paths.size
+  }
+
+  expect all_five_slices([], 360.0).all(results => results.is_empty())
 }
 
 test "the brightness is 1 plus the cosine, all divided by 2" {
@@ -206,12 +219,6 @@ test "the brightness is 1 plus the cosine, all divided by 2" {
 test "the brightness of two long beams loses no digit" {
   check_brightness([30.0, 17e-12, -29.5], 1e-10, 0.7408773385396461)
   check_brightness([29.5, -30.0, -17e-12], 1e-10, 0.7408773385396461)
-}
-
-test "a path with a brightness may be huge or tiny" {
-  check_brightness([each(1e22, 280.0)], 360.0, 0.5868240888334652)
-  check_brightness([1e300, 0.125], 1.0, 0.8535533905932737)
-  check_brightness([5e-324], 1e300, 1.0)
 }
 
 // These are mpmath's values. Each path's cosine rounds to -1, so adding 1 to it would give 0.
@@ -242,20 +249,4 @@ test "the brightness is NaN where the cosine is, and otherwise from +0 to 1" (
     expect brightness.is_nan() or brightness.bits() <= 1.0.bits()
     check_brightness(legs, wavelength, brightness)
   }
-}
-
-test "a slice gives the brightness that its paths do singly" (paths: List<List<F64>>, given: F64) {
-  for wavelength in [given, 1e-10] {
-    expect bits_of(brightness_each_path(paths, wavelength))
-      == paths.map(legs => brightness_path(legs, wavelength).bits())
-  }
-}
-
-test "a bad leg spoils only its own path's brightness, and a bad wavelength spoils them all" {
-  paths: List<List<F64>> = [[60.0], [], [infinity, -infinity], [100.0, -40.0, 30.0]]
-  results = brightness_each_path(paths, 360.0)
-  expect [results[0], results[1], results[3]] == [0.75, 1.0, 0.5] and results[2].is_nan()
-  expect brightness_each_path(paths, each(0.0, -360.0, infinity, F64.nan())).count(x => x.is_nan())
-    == 4
-  expect brightness_each_path([], 360.0).is_empty()
 }
