@@ -141,7 +141,7 @@ Each of these is only tested:
 The tests compare with a slow version in big integers (test_helpers/reference.tests), which shares no code with the package or its claims:
 - Reduction agrees with long division.
 - Results are the nearest doubles, even from the last attempt: at every exponent, for each exponent's closest double to a multiple of a right angle, and for phases that cancel, overflow or nearly tie.
-- So are the results of random paths, at every distance from a quarter wavelength, apart from subnormals. A path that's built to nearly tie can get the second nearest, and REVIEWS.md has one.
+- So are the results of random paths, at every distance from a quarter wavelength, apart from subnormals. A path that's built to nearly tie can get the second nearest, and paths.tests has one.
 
 Speed is tested too, as is the share of results that each attempt settles.
 

@@ -110,6 +110,11 @@ test "a phase's results are the nearest doubles when its low part cancels the re
   }
 }
 
+test "both parts of a phase may be huge" {
+  expect all_four_of_phase(1e300, 1e22)
+    == [0.06241662442817112, -0.998050181601603, -0.0625385632694432, 3.0791354304682668]
+}
+
 test "a phase is wrapped to the nearest whole turn" {
   expect Phase { high: 1e22, low: 0.5 }.wrap() == -0.520177392559087
   expect Phase { high: F64.max_value(), low: F64.max_value() }.wrap() == -0.009923950301574546
@@ -158,6 +163,13 @@ test "a slice gives the results that its phases do singly" (phases: List<Phase>)
   expect bits_of(cos_each_phase(phases)) == phases.map(phase => phase.cos().bits())
   expect bits_of(tan_each_phase(phases)) == phases.map(phase => phase.tan().bits())
   expect bits_of(wrap_each_phase(phases)) == phases.map(phase => phase.wrap().bits())
+}
+
+test "an empty slice of angles or phases gives an empty list" {
+  of_angles = [sin_each([]), cos_each([]), tan_each([]), wrap_each([])]
+  of_phases = [sin_each_phase([]), cos_each_phase([]), tan_each_phase([]), wrap_each_phase([])]
+  expect of_angles.all(results => results.is_empty())
+  expect of_phases.all(results => results.is_empty())
 }
 
 test "an undefined angle doesn't spoil the rest of a slice" {

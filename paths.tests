@@ -82,6 +82,9 @@ test "a path may be very near a whole number of quarter wavelengths" {
   check_exactly([1e300, 0.25, 1e-300], 1.0, [
     1.0, -6.283185307179587e-300, -1.5915494309189533e299, 1.5707963267948966, 0.5,
   ])
+  check_exactly([0.5, 1e-170], 1.0, [
+    -6.283185307179586e-170, -1.0, 6.283185307179586e-170, -3.141592653589793, 0.0,
+  ])
   expect wrap_path([0.5, 1e-300], 1.0) == -3.141592653589793
   expect wrap_path([0.5, -1e-300], 1.0) == 3.141592653589793
   expect sin_path(List.filled(10, 0.1), 1.0) == 3.487868498008632e-16
@@ -92,6 +95,40 @@ test "a result outside the range of normal doubles keeps its sign" {
   check_exactly([0.25, -5e-324], 1.0, [1.0, 3e-323, infinity, 1.5707963267948966, 0.5])
   check_exactly([-5e-324], 1e300, [-0.0, 1.0, -0.0, -0.0, 1.0])
   check_exactly([5e-324], 1e300, [0.0, 1.0, 0.0, 0.0, 1.0])
+}
+
+test "a result may be the second nearest double, if it all but ties or is subnormal" {
+  // The true sine is just past halfway to 0.4955920200494232.
+  near_tie = [
+    0.08252443440982601, -3.6880399755650824e-18, -1.251003306169851e-34, -7.767024585212686e-51,
+    5.460566079961824e-67,
+  ]
+
+  expect sin_path(near_tie, 1.0) == 0.49559202004942315
+  expect cos_path(near_tie, 1.0) == 0.8685554384513012
+
+  small = 6.990275791744146e-309
+  check_exactly([2.5876317902081226e-172], 2.325883917745942e137, [small, 1.0, small, small, 1.0])
+}
+
+test "a decimal wavelength or leg means its nearest double" {
+  check_exactly([30.0], 1e-10, [
+    -6.867307401032396e-05, 0.9999999976420044, -6.867307417225476e-05, -6.867307406430089e-05,
+    0.9999999988210022,
+  ])
+  check_exactly([3e11], 1.0, [0.0, 1.0, 0.0, 0.0, 1.0])
+  check_exactly(List.filled(1800, 0.1), 360.0, [
+    -1.743934249004316e-16, -1.0, 1.743934249004316e-16, -3.141592653589793, 7.603266662125618e-33,
+  ])
+}
+
+test "a wavelength may be subnormal" {
+  check_exactly([5e-324], 1.5e-323, [
+    0.8660254037844386, -0.5, -1.7320508075688772, 2.0943951023931957, 0.25,
+  ])
+  check_exactly([1.7976931348623157e308], 1.5e-323, [
+    -0.8660254037844386, -0.5, 1.7320508075688772, -2.0943951023931957, 0.25,
+  ])
 }
 
 test "a bad leg or wavelength gives NaN" {
@@ -205,8 +242,10 @@ test "a bad leg spoils only its own path, and a bad wavelength spoils them all" 
   for results in all_five_slices(paths, each(0.0, -360.0, infinity, F64.nan())) {
     expect results.count(value => value.is_nan()) == paths.size
   }
+}
 
-  expect all_five_slices([], 360.0).all(results => results.is_empty())
+test "an empty slice of paths gives an empty list, whatever the wavelength" {
+  expect all_five_slices([], each(360.0, F64.nan())).all(results => results.is_empty())
 }
 
 test "the brightness is 1 plus the cosine, all divided by 2" {
