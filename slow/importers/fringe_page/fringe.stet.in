@@ -1,0 +1,5 @@
+must not panic
+
+import local/hugetrig
+
+pub fn pixel(legs: [F64], wavelength: F64) -> F64 { hugetrig.brightness_path(legs, wavelength) }

@@ -1,0 +1,1 @@
+0.7071067811865476
