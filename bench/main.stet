@@ -54,6 +54,14 @@ fn measure<T>(
   times.all(time => time <= most_nanoseconds and time <= most_ratio * times[0])
 }
 
+fn measure_paths(
+  name: Str,
+  inputs: [List<List<F64>>],
+  function: fn([List<F64>], F64) -> List<F64>,
+) -> Bool {
+  measure(name, inputs, paths => function(paths, wavelength), path_rounds)
+}
+
 fn measure_hardest(name: Str, work: fn() -> List<F64>) -> Bool {
   var time = F64.infinity()
   for _ in 0..3 { time = min(time, nanoseconds_each(work)) }
@@ -92,44 +100,19 @@ fn main() -> u8 {
 
   print_row("ns each, up to", powers_of_ten.map(power => "1e{power}"))
   verdicts = [
-    measure("sin_each", angles, input => hugetrig.sin_each(input)),
-    measure("cos_each", angles, input => hugetrig.cos_each(input)),
-    measure("tan_each", angles, input => hugetrig.tan_each(input)),
-    measure("wrap_each", angles, input => hugetrig.wrap_each(input)),
-    measure("sin_each_phase", phases, input => hugetrig.sin_each_phase(input)),
-    measure("cos_each_phase", phases, input => hugetrig.cos_each_phase(input)),
-    measure("tan_each_phase", phases, input => hugetrig.tan_each_phase(input)),
-    measure("wrap_each_phase", phases, input => hugetrig.wrap_each_phase(input)),
-    measure(
-      "sin_each_path",
-      paths,
-      input => hugetrig.sin_each_path(input, wavelength),
-      path_rounds,
-    ),
-    measure(
-      "cos_each_path",
-      paths,
-      input => hugetrig.cos_each_path(input, wavelength),
-      path_rounds,
-    ),
-    measure(
-      "tan_each_path",
-      paths,
-      input => hugetrig.tan_each_path(input, wavelength),
-      path_rounds,
-    ),
-    measure(
-      "wrap_each_path",
-      paths,
-      input => hugetrig.wrap_each_path(input, wavelength),
-      path_rounds,
-    ),
-    measure(
-      "brightness",
-      paths,
-      input => hugetrig.brightness_each_path(input, wavelength),
-      path_rounds,
-    ),
+    measure("sin_each", angles, hugetrig.sin_each),
+    measure("cos_each", angles, hugetrig.cos_each),
+    measure("tan_each", angles, hugetrig.tan_each),
+    measure("wrap_each", angles, hugetrig.wrap_each),
+    measure("sin_each_phase", phases, hugetrig.sin_each_phase),
+    measure("cos_each_phase", phases, hugetrig.cos_each_phase),
+    measure("tan_each_phase", phases, hugetrig.tan_each_phase),
+    measure("wrap_each_phase", phases, hugetrig.wrap_each_phase),
+    measure_paths("sin_each_path", paths, hugetrig.sin_each_path),
+    measure_paths("cos_each_path", paths, hugetrig.cos_each_path),
+    measure_paths("tan_each_path", paths, hugetrig.tan_each_path),
+    measure_paths("wrap_each_path", paths, hugetrig.wrap_each_path),
+    measure_paths("brightness", paths, hugetrig.brightness_each_path),
     measure_hardest("hardest tangent", () => hugetrig.tan_each_phase(hardest_phases)),
     measure_hardest("hardest path", () => hugetrig.tan_each_path(hardest_paths, 1.0)),
     measure_hardest("dark fringe", () => hugetrig.brightness_each_path(dark_paths, 1.0)),
