@@ -4,7 +4,7 @@
 // result. So the bound at the end of a calculation says whether the rounding is in doubt.
 part proofs/estimate
 
-import ./fraction { Fraction, one, one_of_sum, value_of }
+import ./fraction { Fraction, one, value_of }
 import ./rational { Rational, equals_are_within, exponents_add, scaling_twice, sizes_multiply }
 import ./rounded { Rounded }
 

@@ -15,8 +15,8 @@ import ./reduction { Modulus, Quadrant, Reduced, Reducible, floor_is_unique, red
 import ./rounded { Rounded }
 import ./series { sine_or_cosine }
 import ./truth {
-  ExactAngle, Function, Terms, distance_from_whole, turns_past, radians_past, shifted_sine,
-  taylor_cosine, taylor_sine, true_value,
+  ExactAngle, Function, Terms, distance_from_whole, radians_past, shifted_sine, true_value,
+  turns_past,
 }
 
 const tiny = F64(1).ldexp(-54)

@@ -77,11 +77,6 @@ pub proof fn sizes_multiply(a: Int, b: Int, most_a: Int, most_b: Int) {
   claim -most_a * most_b <= a * b <= most_a * most_b
 }
 
-pub proof fn equality_is_transitive(x: Rational, y: Rational, z: Rational) {
-  require x.is_equal_to(y), y.is_equal_to(z)
-  claim x.is_equal_to(z)
-}
-
 // Multiplying the top and the bottom by the same factor changes nothing.
 pub proof fn factor_cancels(x: Rational, y: Rational, factor: Int) {
   require x.top == y.top * factor, x.bottom == y.bottom * factor

@@ -10,9 +10,7 @@ import ./constants {
   could_be_pi, max_words, most_words, quarter_pi, stored_bits, stored_words, two_over_pi,
 }
 import ./estimate { Estimate }
-import ./fraction {
-  Fraction, common_factor_cancels, one, one_of_sum, value_of, value_splits, zeros_are_zero,
-}
+import ./fraction { Fraction, common_factor_cancels, one, one_of_sum, value_of }
 import ./path { Residue }
 import ./rational { Rational, equals_are_within, scaling_twice, sizes_multiply }
 import ./series { is_remainder }

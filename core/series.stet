@@ -3,11 +3,8 @@ part proofs/series
 
 import ./constants { max_words, most_words }
 import ./estimate { Estimate }
-import ./fraction { Fraction, dividing_twice, one, one_of_sum }
-import ./rational {
-  Rational, common_term_cancels, equality_is_transitive, equals_are_within, factor_cancels,
-  sizes_multiply,
-}
+import ./fraction { Fraction, dividing_twice, one }
+import ./rational { Rational, common_term_cancels, factor_cancels, sizes_multiply }
 import ./truth { Terms, factorial, taylor, taylor_cosine, taylor_sine }
 
 // For each number of words, the terms it takes for the first one left out to be under 1/4 of a

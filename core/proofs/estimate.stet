@@ -6,7 +6,7 @@ proof fn doubling_is_covered(x: Rational, scale: Int, center: Int, error: Int) {
   claim x.scaled(scale + 1).is_within(2 * center, 2 * error)
 }
 
-pub proof fn halving_is_covered(x: Rational, scale: Int, center: Int, error: Int, count: Int) {
+proof fn halving_is_covered(x: Rational, scale: Int, center: Int, error: Int, count: Int) {
   spec divisor = pow2(count)
 
   require x.scaled(scale).is_within(center, error), center >= 0, error >= 0, count >= 0
@@ -32,7 +32,7 @@ proof fn shift_can_be_capped(error: Error, count: Int) {
 }
 
 // `unit_count` is the number of units that make 1.
-pub proof fn product_is_within(
+proof fn product_is_within(
   x: Rational,
   y: Rational,
   a: Int,
@@ -65,7 +65,7 @@ proof fn scaling_a_product(x: Rational, y: Rational, j: Int, k: Int) {
 }
 
 // If x is y 2^j, then x 2^k is y 2^(j + k).
-pub proof fn rescaling(x: Rational, y: Rational, j: Int, k: Int, center: Int, error: Int) {
+proof fn rescaling(x: Rational, y: Rational, j: Int, k: Int, center: Int, error: Int) {
   require x.is_equal_to(y.scaled(j)), x.scaled(k).is_within(center, error)
   claim y.scaled(j + k).is_within(center, error)
 

@@ -25,7 +25,7 @@ pub proof fn value_splits(words: [u64], at: Int) {
   }
 }
 
-pub proof fn zeros_are_zero(words: [u64]) {
+proof fn zeros_are_zero(words: [u64]) {
   require every word in words { word == 0 }
   claim value_of(words) == 0
 }

@@ -60,7 +60,7 @@ proof fn joining_keeps_bits(words: [u64], source: [u64], start: Int) {
 }
 
 // Dividing and taking a remainder picks out the middle one of three digits.
-pub proof fn middle_digit(
+proof fn middle_digit(
   total: Int,
   high: Int,
   middle: Int,
