@@ -5,6 +5,7 @@
 part proofs/estimate
 
 import ./fraction { Fraction, one, value_of }
+import ./proofs/division { quotient_is_no_smaller }
 import ./rational { Rational, equals_are_within, exponents_add, scaling_twice, sizes_multiply }
 import ./rounded { Rounded }
 

@@ -10,8 +10,9 @@ import ./constants { could_be_pi, most_words }
 import ./estimate { Estimate }
 import ./fraction { one }
 import ./path { Residue }
+import ./proofs/division { floor_is_unique, multiple_has_no_remainder }
 import ./rational { Rational }
-import ./reduction { Modulus, Quadrant, Reduced, Reducible, floor_is_unique, reduce, reduce_fully }
+import ./reduction { Modulus, Quadrant, Reduced, Reducible, reduce, reduce_fully }
 import ./rounded { Rounded }
 import ./series { sine_or_cosine }
 import ./truth {

@@ -6,6 +6,8 @@
 
 part proofs/fraction, proofs/shifts
 
+import ./proofs/division { common_factor_cancels, dividing_twice, middle_digit }
+
 // The most significant word is first, so a fraction's first words are a shorter one, rounded down.
 pub data Fraction<n> { words: [u64; n] }
 

@@ -6,8 +6,10 @@ part proofs/path
 
 import ./constants { most_words }
 import ./fraction {
-  Fraction, common_factor_cancels, dividing_twice, last_word_is_last_digit, one, one_of_sum,
-  value_of, value_splits, words_are_unique,
+  Fraction, last_word_is_last_digit, one, one_of_sum, value_of, value_splits, words_are_unique,
+}
+import ./proofs/division {
+  dividing_twice, equal_ratios_round_alike, multiples_drop_out, scaled_remainder,
 }
 import ./rational { Rational, sizes_multiply }
 import ./truth {

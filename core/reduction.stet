@@ -10,8 +10,9 @@ import ./constants {
   could_be_pi, max_words, most_words, quarter_pi, stored_bits, stored_words, two_over_pi,
 }
 import ./estimate { Estimate }
-import ./fraction { Fraction, common_factor_cancels, one, one_of_sum, value_of }
+import ./fraction { Fraction, one, one_of_sum, value_of }
 import ./path { Residue }
+import ./proofs/division { common_factor_cancels, floor_is_unique }
 import ./rational { Rational, equals_are_within, scaling_twice, sizes_multiply }
 import ./series { is_remainder }
 import ./truth {

@@ -3,7 +3,8 @@ part proofs/series
 
 import ./constants { max_words, most_words }
 import ./estimate { Estimate }
-import ./fraction { Fraction, dividing_twice, one }
+import ./fraction { Fraction, one }
+import ./proofs/division { divisions_commute }
 import ./rational { Rational, common_term_cancels, factor_cancels, sizes_multiply }
 import ./truth { Terms, factorial, taylor, taylor_cosine, taylor_sine }
 

@@ -246,12 +246,6 @@ proof fn ends_are_inside(x: Rational, scale: Int, center: Int, error: Int, low: 
   claim low * x.bottom < x.top < high * x.bottom
 }
 
-// Dividing by a fraction makes a number no smaller.
-proof fn quotient_is_no_smaller(dividend: Int, divisor: Int, unit_count: Int) {
-  require dividend >= 0, 0 < divisor <= unit_count
-  claim dividend * unit_count / divisor >= dividend
-}
-
 proof fn distance_past_midpoint(words: [u64], past: [u64]) {
   spec place = last_place(words.size)
   spec distance = value_of(words) % place - place / 2

@@ -130,11 +130,6 @@ proof fn mirroring_negates_remainder(a: Rational, b: Rational, j: Int, k: Int) {
   )
 }
 
-proof fn multiple_has_no_remainder(total: Int, divisor: Int, count: Int) {
-  require divisor > 0, total == count * divisor
-  claim total.floor_mod(divisor) == 0
-}
-
 proof fn squared_cosine_is_even(r: Rational, j: Quadrant, k: Quadrant, terms: Terms) {
   require j % 2 == k % 2
   claim true_value(:squared_cosine, r.negated_if(true), k, terms)

@@ -41,12 +41,6 @@ proof fn residue_is_exact(length: Int, divisor: Int, shift: Int, later: Int, sum
   scaled_remainder(length, period, scale, wavelengths, left)
 }
 
-proof fn scaled_remainder(total: Int, divisor: Int, scale: Int, quotient: Int, left: Int) {
-  require divisor > 0, scale > 0, 0 <= left < divisor * scale
-  require total * scale == quotient * (divisor * scale) + left
-  claim total.floor_mod(divisor) * scale == left
-}
-
 // Leaving out the fraction's later words doesn't change the quotient's first ones.
 proof fn later_words_round_down(exact: Rational, whole: Int, fraction: Int, divisor: Int, m: Int) {
   spec dropped = one(most_words - m)
@@ -61,14 +55,6 @@ proof fn later_words_round_down(exact: Rational, whole: Int, fraction: Int, divi
   division_is_unique(top, dropped, whole * one(m) + fraction / dropped, fraction % dropped)
   dividing_twice(top, dropped, divisor)
   equal_ratios_round_alike(exact.top * one(m), exact.bottom, top, dropped * divisor)
-}
-
-proof fn equal_ratios_round_alike(a_top: Int, a_bottom: Int, b_top: Int, b_bottom: Int) {
-  require a_top >= 0, b_top >= 0, a_bottom > 0, b_bottom > 0, a_top * b_bottom == b_top * a_bottom
-  claim a_top / a_bottom == b_top / b_bottom
-  claim (a_top % a_bottom == 0) == (b_top % b_bottom == 0)
-
-  common_factor_cancels(a_top, a_bottom, b_bottom)
 }
 
 // Quadrupling a fraction carries its first two bits into the whole part.
@@ -155,11 +141,6 @@ proof fn opposites_fold_alike(length: Int, period: Int) {
   require period > 0
   claim distance_from_whole(Rational { top: length.floor_mod(period), bottom: period })
     == distance_from_whole(Rational { top: (-length).floor_mod(period), bottom: period })
-}
-
-proof fn multiples_drop_out(total: Int, divisor: Int, count: Int) {
-  require divisor > 0
-  claim (total + count * divisor).floor_mod(divisor) == total.floor_mod(divisor)
 }
 
 proof fn residue_is_unique(a: Residue, b: Residue) {

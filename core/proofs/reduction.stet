@@ -28,11 +28,6 @@ spec fn is_turn_of(k: Int, units: Int, words: Int, thousandths: Int) -> Bool {
   is_about(k, whole_turns(k, units, words) * one(words) + units, words, thousandths)
 }
 
-pub proof fn floor_is_unique(total: Int, divisor: Int, quotient: Int) {
-  require quotient * divisor <= total < (quotient + 1) * divisor
-  claim divisor > 0 and total.floor_div(divisor) == quotient
-}
-
 proof fn whole_turns_drop_out(k: Int, whole: Int, units: Int, words: Int, thousandths: Int) {
   require words >= 1,
     is_about(k, whole * one(words) + units, words, thousandths),

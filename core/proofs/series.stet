@@ -18,14 +18,6 @@ proof fn coefficient_is_rounded_down(k: Int, words: Int) {
   divisions_commute(one(max_words) - 1, one(words) - 1, dropped, factorial(k))
 }
 
-proof fn divisions_commute(long: Int, short: Int, dropped: Int, divisor: Int) {
-  require short >= 0, dropped > 0, divisor > 0, long + 1 == (short + 1) * dropped
-  claim long / divisor / dropped == short / divisor
-
-  dividing_twice(long, divisor, dropped)
-  dividing_twice(long, dropped, divisor)
-}
-
 proof fn sine_is_large(series: Int, angle: Int, unit_count: Int) {
   require 100 * series >= 69 * unit_count, 1000 * angle >= 390 * unit_count, unit_count >= 100
   claim 4 * (series * angle / unit_count) >= unit_count

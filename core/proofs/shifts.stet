@@ -59,30 +59,6 @@ proof fn joining_keeps_bits(words: [u64], source: [u64], start: Int) {
   }
 }
 
-// Dividing and taking a remainder picks out the middle one of three digits.
-proof fn middle_digit(
-  total: Int,
-  high: Int,
-  middle: Int,
-  low: Int,
-  middle_base: Int,
-  low_base: Int,
-) {
-  require 0 <= high, 0 <= middle < middle_base, 0 <= low < low_base
-  require total == (high * middle_base + middle) * low_base + low
-  claim total / low_base % middle_base == middle
-}
-
-pub proof fn dividing_twice(total: Int, a: Int, b: Int) {
-  require total >= 0, a > 0, b > 0
-  claim total / a / b == total / (a * b)
-}
-
-pub proof fn common_factor_cancels(total: Int, divisor: Int, factor: Int) {
-  require total >= 0, divisor > 0, factor > 0
-  claim total * factor / (divisor * factor) == total / divisor
-}
-
 proof fn joining_makes_window(words: [u64], source: [u64], skipped: Int, start: Int) {
   spec m = words.size
 
