@@ -48,14 +48,15 @@ pub proof fn something_could_be_pi() {
 }
 
 // The most words that a series is summed in.
-pub const max_words = 4
+pub const max_series_words = 4
 
 // The most words that an angle is reduced in. No sum of two doubles but 0 is within 2^-2110 of a
 // multiple of a right angle, so 34 spare words are always enough.
-pub const most_words = max_words + 34
+pub const max_reduction_words = max_series_words + 34
 
 // Rounded down.
-pub const quarter_pi: Fraction<max_words> = half_over_stored_bits().first_words<max_words>()
+pub const quarter_pi: Fraction<max_series_words> =
+  half_over_stored_bits().first_words<max_series_words>()
 
 fn half_over_stored_bits() -> Fraction<stored_words> {
   var half = Fraction<stored_words>.of_units(0)

@@ -6,5 +6,5 @@ test "every stored bit of 2/pi agrees with long division by Machin's pi" {
 }
 
 test "pi/4 is rounded down from Machin's pi" {
-  expect units(quarter_pi) == pi.shr(2 + precision - 64 * max_words)
+  expect units(quarter_pi) == pi.shr(2 + precision - 64 * max_series_words)
 }

@@ -6,7 +6,7 @@ import ./accuracy {
   Answer, is_nearer_than, is_nearest, is_right_brightness, is_right_for_path, is_within_one_place,
 }
 import ./angle { Angle }
-import ./constants { could_be_pi, most_words }
+import ./constants { could_be_pi, max_reduction_words }
 import ./estimate { Estimate }
 import ./fraction { one }
 import ./path { Residue }
@@ -185,7 +185,7 @@ spec fn Approximation.covers(self, x: Rational) -> Bool {
 inline fn approximate<n>(function: Function, angle: Reduced<n>) -> Approximation<n> {
   proved require angle.is_modulo(modulus_for(function))
   claim result.magnitude.is_normalized()
-  claim -128 * most_words - 3 <= result.magnitude.exponent <= 64 * most_words + 2
+  claim -128 * max_reduction_words - 3 <= result.magnitude.exponent <= 64 * max_reduction_words + 2
   claim every r: Rational {
     every terms: Terms {
       if angle.covers(r) {
@@ -208,7 +208,7 @@ inline fn approximate<n>(function: Function, angle: Reduced<n>) -> Approximation
 
 inline fn Approximation.squared(self) -> Approximation<n> {
   proved require @magnitude.is_normalized(), @magnitude.error <= 34
-  proved require -64 * most_words - 1 <= @magnitude.exponent <= 0
+  proved require -64 * max_reduction_words - 1 <= @magnitude.exponent <= 0
   claim result.magnitude.is_normalized()
   claim -1 <= result.magnitude.exponent - 2 * @magnitude.exponent <= 0
   claim every x: Rational {
@@ -238,7 +238,8 @@ inline fn Approximation.over(self, divisor: Approximation<n>) -> Approximation<n
 inline fn sine<n>(angle: Reduced<n>, right_angles_ahead: Int) -> Approximation<n> {
   proved require 0 <= right_angles_ahead <= 1, angle.is_modulo(:right_angle)
   claim result.magnitude.is_normalized()
-  claim -64 * most_words - 1 <= result.magnitude.exponent <= 0 and result.magnitude.error <= 34
+  claim -64 * max_reduction_words - 1 <= result.magnitude.exponent <= 0
+    and result.magnitude.error <= 34
   claim every r: Rational {
     every terms: Terms {
       if angle.covers(r) {

@@ -2,7 +2,7 @@ import random
 import ../test_helpers/angles { any_double, double_between, finite }
 import ../test_helpers/exact { Ratio, covers }
 import ../test_helpers/reference { scaled, true_brightness, true_values }
-import ./constants { max_words }
+import ./constants { max_series_words }
 
 fn check_bound<n>(function: Function, angle: Reduced<n>?, expected: Ratio) {
   approximation = approximate(function, angle else return)
@@ -66,7 +66,7 @@ test "a rounding that two words leave in doubt is settled by four" {
   angle = finite(high, low)
   expected = true_values(scaled(high).add(scaled(low)))[Int(function)].nearest_double()
   expect settled<2, 4>(function, angle) is none
-  expect settled<max_words, most_words>(function, angle) == expected
+  expect settled<max_series_words, max_reduction_words>(function, angle) == expected
   expect evaluate(function, angle) == expected
 }
 

@@ -4,7 +4,7 @@
 // divided by the wavelength's significand. So the work doesn't depend on how long the path is.
 part proofs/path
 
-import ./constants { most_words }
+import ./constants { max_reduction_words }
 import ./fraction {
   Fraction, last_word_is_last_digit, one, one_of_sum, value_of, value_splits, words_are_unique,
 }
@@ -22,7 +22,7 @@ import ./unpacked { Unpacked }
 // turn. Nothing is rounded, so it doesn't depend on how the path was split into legs.
 pub type Residue {
   whole: u64,
-  fraction: Fraction<most_words>,
+  fraction: Fraction<max_reduction_words>,
   divisor: u64,
   pub readonly exact: ProofOnly<Rational>,
 } where whole < divisor < 1 << 54
@@ -35,7 +35,10 @@ pub spec fn Residue.can_be_halved(self) -> Bool {
 }
 
 spec fn in_turns(whole: Int, fraction: Int, divisor: Int) -> Rational {
-  Rational { top: whole * one(most_words) + fraction, bottom: max(divisor, 1) * one(most_words) }
+  Rational {
+    top: whole * one(max_reduction_words) + fraction,
+    bottom: max(divisor, 1) * one(max_reduction_words),
+  }
 }
 
 // A leg has up to 2,099 bits, lining it up takes 63 more, and a slice has at most 2^56 legs. That
@@ -59,7 +62,7 @@ pub inline fn Residue.of(legs: [F64], wavelength: F64) -> Residue? {
   sum = add_up(legs, 64 * fraction_words - unit.shift, unit.significand)
   point = sum_words - fraction_words
   whole = remainder_of(sum.words[..point], unit.significand)
-  fraction = Fraction<most_words>.starting_with(sum.words[point..])
+  fraction = Fraction<max_reduction_words>.starting_with(sum.words[point..])
   proof doubles_are_bounded(wavelength)
   proof residue_is_exact(length_of(legs), unit.significand, unit.shift, fraction_words, sum.words)
   Residue {
@@ -118,12 +121,12 @@ pub fn Residue.folded(self) -> Residue {
   // On its own, this is short enough to prove the guard in `halved`, as importers need it to.
   claim result.divisor == @divisor
 
-  proof folding_is_exact(@exact, @whole, @fraction.units(), @divisor, one(most_words))
+  proof folding_is_exact(@exact, @whole, @fraction.units(), @divisor, one(max_reduction_words))
   if 2 * @whole + u64(@fraction.is_half_or_more()) < @divisor { return self }
 
   // Past half a turn, that's what's left to the next one.
   whole = @divisor - @whole - u64(not @fraction.is_zero())
-  fraction = Fraction<most_words>.of_units(0).minus(@fraction)
+  fraction = Fraction<max_reduction_words>.of_units(0).minus(@fraction)
   proof rest_of_turn_is_exact(
     @exact,
     in_turns(@whole, @fraction.units(), @divisor),
@@ -156,7 +159,7 @@ pub inline fn Residue.quarters(self) -> Int? {
   quadrupled = 4 * @whole + (@fraction.words[0] >> 62)
   rest = @fraction.shifted_left(2)
   proof first_bits_carry(@fraction)
-  proof quarters_are_exact(@exact, quadrupled, rest.units(), @divisor, one(most_words))
+  proof quarters_are_exact(@exact, quadrupled, rest.units(), @divisor, one(max_reduction_words))
   if quadrupled % @divisor != 0 or not rest.is_zero() { return none }
   Int(quadrupled / @divisor)
 }

@@ -22,10 +22,11 @@ fn check_residues_of(legs: [F64], wavelength: F64) {
 
 // The residue should be left / period of a turn.
 fn check_residue(residue: Residue, left: Integer, period: Integer) {
-  top = whole(residue.whole).shl(64 * most_words).add(units(residue.fraction))
-  expect top.mul(period) == left.mul(whole(residue.divisor)).shl(64 * most_words)
+  top = whole(residue.whole).shl(64 * max_reduction_words).add(units(residue.fraction))
+  expect top.mul(period) == left.mul(whole(residue.divisor)).shl(64 * max_reduction_words)
   expect units(residue.rounded_down<2>()) == quotient(left.shl(128), period)
-  expect units(residue.rounded_down<most_words>()) == quotient(left.shl(64 * most_words), period)
+  expect units(residue.rounded_down<max_reduction_words>())
+    == quotient(left.shl(64 * max_reduction_words), period)
 
   quarters = quotient(left.shl(2), period)
   is_exact = quarters.mul(period) == left.shl(2)

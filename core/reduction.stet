@@ -7,7 +7,8 @@ part proofs/reduction, proofs/closeness
 
 import ./angle { Angle }
 import ./constants {
-  could_be_pi, max_words, most_words, quarter_pi, stored_bits, stored_words, two_over_pi,
+  could_be_pi, max_series_words, max_reduction_words, quarter_pi, stored_bits, stored_words,
+  two_over_pi,
 }
 import ./estimate { Estimate }
 import ./fraction { Fraction, one, one_of_sum, value_of }
@@ -30,7 +31,7 @@ pub type Reduced<n> {
   pub readonly quadrant: Quadrant,
   pub readonly is_negative: Bool,
   pub readonly remainder: Estimate<n>,
-} where -64 * most_words <= remainder.exponent <= 2 and remainder.error <= 5
+} where -64 * max_reduction_words <= remainder.exponent <= 2 and remainder.error <= 5
   claim is_remainder(@remainder)
 
 // Whether the signed remainder r is inside the bound.
@@ -60,8 +61,8 @@ pub trait Reducible {
     claim every pi: Rational {
       if could_be_pi(pi) { is_near(@exact_angle().in_turns(pi), result.units(), m) }
     }
-    claim if m == most_words and not @exact_angle().is_right_angles() {
-      not is_too_close(result.units(), max_words, m)
+    claim if m == max_reduction_words and not @exact_angle().is_right_angles() {
+      not is_too_close(result.units(), max_series_words, m)
     }
 }
 
@@ -70,8 +71,8 @@ pub Angle is Reducible {
 
   inline fn fraction_of_turn<m>(self) -> Fraction<m> {
     turn = turns_of_sum<m>(self)
-    proof if m == most_words and @exact().top != 0 {
-      spare_words_are_enough(self, turn.units(), max_words, m)
+    proof if m == max_reduction_words and @exact().top != 0 {
+      spare_words_are_enough(self, turn.units(), max_series_words, m)
     }
 
     prove every pi: Rational {
@@ -90,7 +91,7 @@ pub Residue is Reducible {
   inline fn fraction_of_turn<m>(self) -> Fraction<m> {
     turn = @rounded_down<m>()
     proof rounding_down_is_near(@exact, turn.units(), m)
-    proof if m == most_words and not @exact_angle().is_right_angles() {
+    proof if m == max_reduction_words and not @exact_angle().is_right_angles() {
       no_path_is_that_close(@exact, turn.units())
     }
 
@@ -112,7 +113,9 @@ fn with_padding(bits: Fraction<stored_words>) -> Fraction<padding_words + stored
 // bits cancel, and if they take up the spare words, the result is none.
 pub inline fn reduce<n, m>(angle: any Reducible, modulus: Modulus) -> Reduced<n>? {
   claim if result is some(reduced) { reduced.is_modulo(modulus) }
-  claim if n == max_words and m == most_words and not angle.exact_angle().is_right_angles() {
+  claim if n == max_series_words
+      and m == max_reduction_words
+      and not angle.exact_angle().is_right_angles() {
     result is not none
   }
 
@@ -126,10 +129,10 @@ pub inline fn reduce<n, m>(angle: any Reducible, modulus: Modulus) -> Reduced<n>
 }
 
 // Reduces in so many words that only a whole number of right angles has no remainder.
-pub inline fn reduce_fully(angle: any Reducible, modulus: Modulus) -> Reduced<max_words>? {
+pub inline fn reduce_fully(angle: any Reducible, modulus: Modulus) -> Reduced<max_series_words>? {
   claim if result is none { angle.exact_angle().is_right_angles() }
 
-  reduce<max_words, most_words>(angle, modulus)
+  reduce<max_series_words, max_reduction_words>(angle, modulus)
 }
 
 // Returns angle / (2 pi) modulo 1, within 2.002 units.

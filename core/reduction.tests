@@ -26,8 +26,8 @@ fn check_angle(high: F64, low: F64 = 0.0) {
   check_reduced(reduce<1, 2>(angle, :right_angle), 1, expected)
   check_reduced(reduce<2, 4>(angle, :right_angle), 2, expected)
   check_reduced(
-    reduce<max_words, most_words>(angle, :right_angle),
-    most_words - max_words,
+    reduce<max_series_words, max_reduction_words>(angle, :right_angle),
+    max_reduction_words - max_series_words,
     expected,
   )
 }
@@ -109,10 +109,12 @@ test "no sum of two doubles uses up the last attempt's spare words" {
   closest = best_multiplier(-1074, power_of_two(2099)).shl(precision - 1074)
   zeros = precision - reduction(closest).remainder.magnitude.bit_length()
   expect zeros < 2110
-  expect zeros + 3 <= 64 * (most_words - max_words) - 2  // As a turn, it has up to 3 more.
 
-  turn = quotient(closest.shl(64 * most_words - 1), pi)
-  reduced = split<max_words, most_words>(last_words(turn), :right_angle)
+  // As a turn, it has up to 3 more.
+  expect zeros + 3 <= 64 * (max_reduction_words - max_series_words) - 2
+
+  turn = quotient(closest.shl(64 * max_reduction_words - 1), pi)
+  reduced = split<max_series_words, max_reduction_words>(last_words(turn), :right_angle)
   expect reduced is not none
-  check_reduced(reduced, most_words - max_words, reduction(closest))
+  check_reduced(reduced, max_reduction_words - max_series_words, reduction(closest))
 }

@@ -1,7 +1,7 @@
 // The Taylor series of sine and cosine, for an angle from 0 to pi/4.
 part proofs/series
 
-import ./constants { max_words, most_words }
+import ./constants { max_series_words, max_reduction_words }
 import ./estimate { Estimate }
 import ./fraction { Fraction, one }
 import ./proofs/division { divisions_commute }
@@ -15,13 +15,14 @@ const max_terms = 28
 const coefficient_count = 2 * max_terms
 
 // Item k is 1/k!, low by at most a unit. That makes room for 1, which isn't a fraction.
-const inverse_factorials: [Fraction<max_words>; coefficient_count] = make_inverse_factorials()
+const inverse_factorials: [Fraction<max_series_words>; coefficient_count] =
+  make_inverse_factorials()
 
-fn make_inverse_factorials() -> [Fraction<max_words>; coefficient_count] {
-  var items = [Fraction { words: [u64.max_value(); max_words] }; coefficient_count]
+fn make_inverse_factorials() -> [Fraction<max_series_words>; coefficient_count] {
+  var items = [Fraction { words: [u64.max_value(); max_series_words] }; coefficient_count]
   for k in 1..coefficient_count {
     var rest: u64 = 0
-    for i in 0..max_words {
+    for i in 0..max_series_words {
       (items[k].words[i], rest) = rest.div_wide(items[k - 1].words[i], u64(k))
     }
   }
@@ -36,10 +37,10 @@ pub spec fn is_remainder<n>(angle: Estimate<n>) -> Bool {
 
 // Returns the angle's sine or else its cosine, normalized. The angle is a reduction's remainder.
 pub inline fn sine_or_cosine<n>(angle: Estimate<n>, is_sine: Bool) -> Estimate<n> {
-  require -64 * most_words <= angle.exponent <= 0, angle.error <= 5
+  require -64 * max_reduction_words <= angle.exponent <= 0, angle.error <= 5
   proved require is_remainder(angle)
   claim result.is_normalized()
-  claim -64 * most_words - 1 <= result.exponent <= 0 and result.error <= 34
+  claim -64 * max_reduction_words - 1 <= result.exponent <= 0 and result.error <= 34
   claim every x: Rational {
     every terms: Terms {
       if angle.covers(x) {
@@ -55,7 +56,7 @@ pub inline fn sine_or_cosine<n>(angle: Estimate<n>, is_sine: Bool) -> Estimate<n
 }
 
 inline fn square_of<n>(angle: Estimate<n>) -> Estimate<n> {
-  require -64 * most_words <= angle.exponent <= 0, angle.error <= 5
+  require -64 * max_reduction_words <= angle.exponent <= 0, angle.error <= 5
   proved require is_remainder(angle)
   claim result.exponent == 0 and result.error <= 14
   claim 1000 * result.fraction.units() <= 618 * one(n)
@@ -68,7 +69,7 @@ inline fn square_of<n>(angle: Estimate<n>) -> Estimate<n> {
 
 // Turns sin x / x into sin x, normalized.
 inline fn times_angle<n>(series: Estimate<n>, angle: Estimate<n>) -> Estimate<n> {
-  require -64 * most_words <= angle.exponent <= 0, angle.error <= 5
+  require -64 * max_reduction_words <= angle.exponent <= 0, angle.error <= 5
   require series.exponent == 0, series.error <= 10
   proved require is_remainder(angle), 100 * series.fraction.units() >= 69 * one(n)
   claim result.is_normalized()

@@ -11,7 +11,7 @@ fn big_factorial(k: Int) -> big.Integer {
 }
 
 test "each coefficient is 1/k!, low by at most a unit" {
-  almost_one = power_of_two(64 * max_words).sub_int(1)
+  almost_one = power_of_two(64 * max_series_words).sub_int(1)
   for k, coefficient in inverse_factorials {
     expect units(coefficient) == quotient(almost_one, big_factorial(k))
   }
@@ -19,7 +19,7 @@ test "each coefficient is 1/k!, low by at most a unit" {
 
 test "the first term that's left out is under a quarter of a unit" {
   above_quarter_pi = pi.shr(2 + precision - 64).add_int(1)  // Scaled by 2^64.
-  for words in 1..=max_words {
+  for words in 1..=max_series_words {
     power = 2 * term_counts[words]
     expect above_quarter_pi.pow(power)
         .shl(64 * words + 2)
@@ -29,7 +29,7 @@ test "the first term that's left out is under a quarter of a unit" {
 }
 
 // Sine and cosine are monotonic here, so it's enough to try both ends of the angle's bound.
-fn check_sine_and_cosine<n>(fraction: Fraction<max_words>, exponent: Int, error: Int) {
+fn check_sine_and_cosine<n>(fraction: Fraction<max_series_words>, exponent: Int, error: Int) {
   angle = Estimate { fraction: fraction.first_words<n>(), exponent, error }
   for is_sine in [true, false] {
     estimate = sine_or_cosine(angle, is_sine)
@@ -41,7 +41,7 @@ fn check_sine_and_cosine<n>(fraction: Fraction<max_words>, exponent: Int, error:
   }
 }
 
-fn check_each_size(fraction: Fraction<max_words>, exponent: Int, error: Int) {
+fn check_each_size(fraction: Fraction<max_series_words>, exponent: Int, error: Int) {
   check_sine_and_cosine<1>(fraction, exponent, error)
   check_sine_and_cosine<2>(fraction, exponent, error)
   check_sine_and_cosine<4>(fraction, exponent, error)

@@ -198,13 +198,13 @@ proof fn far_in_specks_is_far_in_units(
 // enough to make that too small a part of a turn.
 proof fn no_path_is_that_close(exact: Rational, turn: Int) {
   require exact.top >= 0, exact.bottom < pow2(2100), 4 * exact.top % exact.bottom != 0
-  require turn == exact.top * one(most_words) / exact.bottom
-  claim not is_too_close(turn, max_words, most_words)
+  require turn == exact.top * one(max_reduction_words) / exact.bottom
+  claim not is_too_close(turn, max_series_words, max_reduction_words)
 
   prove every j in 0..=4 {
-    (turn - j * (one(most_words) / 4)).abs() > 2 * one(max_words)
+    (turn - j * (one(max_reduction_words) / 4)).abs() > 2 * one(max_series_words)
   } by {
-    missing_is_far(exact, turn, j, one(most_words) / 4, 2 * one(max_words))
+    missing_is_far(exact, turn, j, one(max_reduction_words) / 4, 2 * one(max_series_words))
   }
 }
 

@@ -25,13 +25,14 @@ proof fn residue_is_exact(length: Int, divisor: Int, shift: Int, later: Int, sum
   require divisor > 0, 0 <= shift <= 64 * later, later < sum_words, sum.size == sum_words
   require value_of(sum) == divisor * one(sum_words - 1) + length * scale
 
-  claim length.floor_mod(period) * (divisor * one(most_words))
-    == (earlier % divisor * one(most_words) + fraction * one(most_words - later)) * period
+  claim length.floor_mod(period) * (divisor * one(max_reduction_words))
+    == (earlier % divisor * one(max_reduction_words) + fraction * one(max_reduction_words - later))
+      * period
 
   value_splits(sum, sum_words - later)
   pow2_of_sum(shift, 64 * later - shift)
   one_of_sum(sum_words - 1 - later, later)
-  one_of_sum(most_words - later, later)
+  one_of_sum(max_reduction_words - later, later)
   left = earlier % divisor * one(later) + fraction
   wavelengths = earlier / divisor - one(sum_words - 1 - later)
 
@@ -43,23 +44,23 @@ proof fn residue_is_exact(length: Int, divisor: Int, shift: Int, later: Int, sum
 
 // Leaving out the fraction's later words doesn't change the quotient's first ones.
 proof fn later_words_round_down(exact: Rational, whole: Int, fraction: Int, divisor: Int, m: Int) {
-  spec dropped = one(most_words - m)
+  spec dropped = one(max_reduction_words - m)
 
-  require whole >= 0, fraction >= 0, divisor > 0, 0 <= m <= most_words, exact.top >= 0
+  require whole >= 0, fraction >= 0, divisor > 0, 0 <= m <= max_reduction_words, exact.top >= 0
   require exact.is_equal_to(in_turns(whole, fraction, divisor))
 
   claim (whole * one(m) + fraction / dropped) / divisor == exact.top * one(m) / exact.bottom
 
-  top = whole * one(most_words) + fraction
-  one_of_sum(most_words - m, m)
+  top = whole * one(max_reduction_words) + fraction
+  one_of_sum(max_reduction_words - m, m)
   division_is_unique(top, dropped, whole * one(m) + fraction / dropped, fraction % dropped)
   dividing_twice(top, dropped, divisor)
   equal_ratios_round_alike(exact.top * one(m), exact.bottom, top, dropped * divisor)
 }
 
 // Quadrupling a fraction carries its first two bits into the whole part.
-proof fn first_bits_carry(fraction: Fraction<most_words>) {
-  claim fraction.words[0] >> 62 == 4 * fraction.units() / one(most_words)
+proof fn first_bits_carry(fraction: Fraction<max_reduction_words>) {
+  claim fraction.words[0] >> 62 == 4 * fraction.units() / one(max_reduction_words)
 }
 
 // Four times the residue is (whole + fraction / unit_count) / divisor.
@@ -147,8 +148,8 @@ proof fn residue_is_unique(a: Residue, b: Residue) {
   require a.exact == b.exact, a.divisor == b.divisor
   claim identical(a, b)
 
-  a_top = a.whole * one(most_words) + a.fraction.units()
-  b_top = b.whole * one(most_words) + b.fraction.units()
+  a_top = a.whole * one(max_reduction_words) + a.fraction.units()
+  b_top = b.whole * one(max_reduction_words) + b.fraction.units()
   scaling_keeps_order(a_top, b_top, a.exact.bottom)
   words_are_unique(a.fraction.words, b.fraction.words)
 }

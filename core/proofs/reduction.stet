@@ -317,24 +317,24 @@ proof fn leading_words_are_close(x: Rational, distance: Int, zeros: Int, n: Int,
 
 // `quarter_pi` is below pi/4 by under a unit, whichever bits of 2/pi come after the stored ones.
 proof fn quarter_pi_is_rounded_down() {
-  claim quarter_pi.units() * (stored_bits() + 1) <= one(stored_words + max_words) / 2
-  claim (quarter_pi.units() + 1) * stored_bits() >= one(stored_words + max_words) / 2
+  claim quarter_pi.units() * (stored_bits() + 1) <= one(stored_words + max_series_words) / 2
+  claim (quarter_pi.units() + 1) * stored_bits() >= one(stored_words + max_series_words) / 2
 }
 
 proof fn two_pi_is_close(pi: Rational, words: Int) {
-  spec units = quarter_pi.units() / one(max_words - words)
+  spec units = quarter_pi.units() / one(max_series_words - words)
 
-  require could_be_pi(pi), 1 <= words <= max_words
+  require could_be_pi(pi), 1 <= words <= max_series_words
 
   claim whole_turn(pi).scaled(64 * words - 3).is_within(units, 1)
 
   quarter_pi_is_rounded_down()
-  one_of_sum(stored_words, max_words)
+  one_of_sum(stored_words, max_series_words)
   inverse_is_between(
     pi,
     stored_bits(),
     2 * one(stored_words),
-    one(max_words),
+    one(max_series_words),
     4 * quarter_pi.units(),
     4 * (quarter_pi.units() + 1),
   )

@@ -4,18 +4,18 @@ part of series
 
 proof fn table_is_right(k: Int) {
   require 0 <= k < coefficient_count
-  claim inverse_factorials[k].units() == (one(max_words) - 1) / factorial(k)
+  claim inverse_factorials[k].units() == (one(max_series_words) - 1) / factorial(k)
 }
 
 proof fn coefficient_is_rounded_down(k: Int, words: Int) {
-  spec dropped = one(max_words - words)
+  spec dropped = one(max_series_words - words)
 
-  require 0 <= k < coefficient_count, 0 <= words <= max_words
+  require 0 <= k < coefficient_count, 0 <= words <= max_series_words
 
   claim inverse_factorials[k].units() / dropped == (one(words) - 1) / factorial(k)
 
   table_is_right(k)
-  divisions_commute(one(max_words) - 1, one(words) - 1, dropped, factorial(k))
+  divisions_commute(one(max_series_words) - 1, one(words) - 1, dropped, factorial(k))
 }
 
 proof fn sine_is_large(series: Int, angle: Int, unit_count: Int) {
@@ -266,7 +266,7 @@ proof fn step_shrinks_difference(
 proof fn enough_terms_are_kept(words: Int, first: Int, y: Rational, terms: Terms) {
   spec kept = term_counts[words]
 
-  require 1 <= words <= max_words, 0 <= first <= 1, is_up_to(y, 62, 100)
+  require 1 <= words <= max_series_words, 0 <= first <= 1, is_up_to(y, 62, 100)
 
   claim is_small(taylor(first, y, terms.count).minus(taylor(first, y, kept)), 3, 10 * one(words))
 
