@@ -31,7 +31,7 @@ const dropped_bits = 11
 pub inline fn Estimate.is_normalized(self) -> Bool {
   claim result == (2 * @fraction.units() >= one(n))
 
-  @fraction.words[0] >= 1 << 63
+  @fraction.is_half_or_more()
 }
 
 // Brings a fraction that's at least 1/4 up to at least 1/2.
