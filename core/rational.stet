@@ -56,6 +56,10 @@ pub proof fn equals_are_within(x: Rational, y: Rational, center: Int, error: Int
   claim y.is_within(center, error)
 }
 
+pub proof fn negating_a_product(x: Rational, y: Rational, should_negate: Bool) {
+  claim x.negated_if(should_negate).times(y) == x.times(y).negated_if(should_negate)
+}
+
 pub proof fn exponents_add(j: Int, k: Int) {
   claim pow2(j) * pow2(k) * pow2(-j - k) == pow2(j + k) * pow2(-j) * pow2(-k)
 

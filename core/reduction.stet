@@ -14,7 +14,7 @@ import ./estimate { Estimate }
 import ./fraction { Fraction, one, one_of_sum, value_of }
 import ./path { Residue }
 import ./proofs/division { common_factor_cancels, floor_is_unique }
-import ./rational { Rational, equals_are_within, scaling_twice, sizes_multiply }
+import ./rational { Rational, equals_are_within, negating_a_product, scaling_twice, sizes_multiply }
 import ./series { is_remainder }
 import ./truth {
   ExactAngle, doubles_are_bounded, multiple_of_least, radians_past, turns_past, whole_turn,
@@ -176,18 +176,40 @@ inline fn turns<m>(angle: F64) -> Fraction<m> {
 inline fn split<n, m>(turn: Fraction<m>, modulus: Modulus) -> Reduced<n>? {
   claim if result is some(reduced) { reduced.is_modulo(modulus) }
   claim if result is none { is_too_close(turn.units(), n, m) }
-  claim if result is some(reduced) {
-    every exact: Rational {
-      every pi: Rational {
-        if is_near(exact, turn.units(), m) and could_be_pi(pi) {
-          reduced.remainder.covers(
-            turns_past(exact, reduced.quadrant)
-              .times(whole_turn(pi))
-              .negated_if(reduced.is_negative)
-          )
-        }
+  claim every exact: Rational {
+    every pi: Rational {
+      if result is some(reduced) and is_near(exact, turn.units(), m) and could_be_pi(pi) {
+        reduced.covers(turns_past(exact, reduced.quadrant).times(whole_turn(pi)))
       }
     }
+  } by {
+    if result is some(reduced) {
+      negating_a_product(turns_past(exact, reduced.quadrant), whole_turn(pi), reduced.is_negative)
+    }
+  }
+
+  Offset { quadrant, is_negative, distance } = offset_from_nearest(turn, modulus)
+  proof giving_up_is_too_close(turn.units(), quadrant, is_negative, distance.units(), n, m)
+  if modulus is :whole_turn and is_all_but_half(distance) { return none }
+  leading = try leading_words<n, m>(distance)
+  Reduced { quadrant, is_negative, remainder: in_radians(leading) }
+}
+
+// A fraction of a turn, as `quadrant` right angles plus or minus `distance` of a turn.
+type Offset<m> { quadrant: Quadrant, is_negative: Bool, distance: Fraction<m> }
+
+// The distance is below half the modulus. If the turn is within 3 units, it's within 4.
+inline fn offset_from_nearest<m>(turn: Fraction<m>, modulus: Modulus) -> Offset<m> {
+  spec distance = result.distance.units()
+
+  claim is_offset(turn.units(), result.quadrant, result.is_negative, distance, m)
+  claim if modulus is :right_angle { 8 * distance < one(m) } else { result.quadrant == 0 }
+  claim every exact: Rational {
+    if is_near(exact, turn.units(), m) and 2 * (distance + 4) < one(m) {
+      is_distance(turns_past(exact, result.quadrant).negated_if(result.is_negative), distance, m)
+    }
+  } by {
+    distance_is_close(exact, turn.units(), result.quadrant, result.is_negative, distance, m)
   }
 
   quadrant: u64 = match modulus {
@@ -195,56 +217,19 @@ inline fn split<n, m>(turn: Fraction<m>, modulus: Modulus) -> Reduced<n>? {
     :whole_turn => 0
   }
 
-  var offset = turn
-  offset.words[0] -%= quadrant << 62
-  proof taking_right_angles(turn.words, offset.words, quadrant)
-  is_negative = offset.is_half_or_more()
+  var past = turn
+  past.words[0] -%= quadrant << 62
+  proof taking_right_angles(turn.words, past.words, quadrant)
+  is_negative = past.is_half_or_more()
+  Offset { quadrant: Int(quadrant), is_negative, distance: past.flipped_if(is_negative) }
+}
 
-  // This is below half the modulus, and within 4 units.
-  distance = offset.flipped_if(is_negative)
-  prove if modulus is :right_angle { 8 * distance.units() < one(m) }
+// Within 4 units of half a turn, either whole turn could be the nearer, so the sign is in doubt.
+inline fn is_all_but_half<m>(distance: Fraction<m>) -> Bool {
+  proved require 2 * distance.units() < one(m)
+  claim result == (2 * (distance.units() + 4) >= one(m))
 
-  // That close to half a turn, either whole turn could be the nearer, so the sign is in doubt.
-  if modulus is :whole_turn and distance.plus(Fraction<m>.of_units(4)).is_half_or_more() {
-    proof half_turn_is_too_close(turn.units(), offset.units(), is_negative, n, m)
-    return none
-  }
-
-  prove 2 * (distance.units() + 4) < one(m)
-  proof if distance.units() < 2 * one(n) {
-    short_distance_is_too_close(turn.units(), offset.units(), Int(quadrant), is_negative, n, m)
-  }
-
-  leading = try leading_words<n, m>(distance)
-  turn_in_radians = two_pi<n>()
-  remainder = leading.times(turn_in_radians)
-  proof product_grows(
-    one(n),
-    785 * one(n),
-    2 * leading.fraction.units(),
-    1000 * turn_in_radians.fraction.units(),
-  )
-  proof product_grows(
-    leading.fraction.units(),
-    1000 * turn_in_radians.fraction.units(),
-    one(n),
-    786 * one(n),
-  )
-  prove every exact: Rational {
-    every pi: Rational {
-      if is_near(exact, turn.units(), m) and could_be_pi(pi) {
-        remainder.covers(turns_past(exact, quadrant).times(whole_turn(pi)).negated_if(is_negative))
-      }
-    }
-  } by {
-    past = turns_past(exact, quadrant)
-    distance_is_close(exact, turn.units(), offset.units(), quadrant, is_negative, m)
-    prove leading.covers(past.negated_if(is_negative)) and turn_in_radians.covers(whole_turn(pi))
-    prove past.negated_if(is_negative).times(whole_turn(pi))
-      == past.times(whole_turn(pi)).negated_if(is_negative)
-  }
-
-  Reduced { quadrant: Int(quadrant), is_negative, remainder }
+  distance.plus(Fraction<m>.of_units(4)).is_half_or_more()
 }
 
 // Keeps n words of a distance that's within 4 units, from its first 1 bit on. Returns none if it
@@ -281,6 +266,23 @@ inline fn leading_words<n, m>(distance: Fraction<m>) -> Estimate<n>? {
   }
 
   leading
+}
+
+// Multiplies a fraction of a turn by 2 pi.
+inline fn in_radians<n>(of_turn: Estimate<n>) -> Estimate<n> {
+  require -64 * max_reduction_words <= of_turn.exponent <= -1, of_turn.error <= 2
+  proved require of_turn.is_normalized()
+  claim is_remainder(result)
+  claim result.exponent == of_turn.exponent + 3 and result.error <= 5
+  claim every x: Rational {
+    every pi: Rational {
+      if of_turn.covers(x) and could_be_pi(pi) { result.covers(x.times(whole_turn(pi))) }
+    }
+  }
+
+  factor = two_pi<n>()
+  proof product_is_remainder(of_turn.fraction.units(), factor.fraction.units(), one(n))
+  of_turn.times(factor)
 }
 
 inline fn two_pi<n>() -> Estimate<n> {

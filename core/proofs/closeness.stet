@@ -109,26 +109,18 @@ spec fn is_too_close(turn: Int, n: Int, m: Int) -> Bool {
   any right_angles in 0..=4 { (turn - right_angles * (one(m) / 4)).abs() <= 2 * one(n) }
 }
 
-proof fn short_distance_is_too_close(
+// `split` gives up on a distance that has too few bits, or that's all but half a turn.
+proof fn giving_up_is_too_close(
   turn: Int,
-  offset: Int,
   quadrant: Quadrant,
   is_negative: Bool,
+  distance: Int,
   n: Int,
   m: Int,
 ) {
-  require m >= 1, is_offset(offset, turn, quadrant, is_negative, m), 0 <= turn < one(m)
-  require (if is_negative { one(m) - 1 - offset } else { offset }) < 2 * one(n)
-  claim is_too_close(turn, n, m)
-}
-
-proof fn half_turn_is_too_close(turn: Int, offset: Int, is_negative: Bool, n: Int, m: Int) {
-  spec distance = if is_negative { one(m) - 1 - offset } else { offset }
-
-  require m >= 1, n >= 1, is_offset(offset, turn, 0, is_negative, m), 0 <= turn < one(m)
-  require 2 * (distance + 4) >= one(m)
-
-  claim is_too_close(turn, n, m)
+  require m >= 1, n >= 1, is_offset(turn, quadrant, is_negative, distance, m), 0 <= turn < one(m)
+  claim if distance < 2 * one(n) { is_too_close(turn, n, m) }
+  claim if quadrant == 0 and 2 * (distance + 4) >= one(m) { is_too_close(turn, n, m) }
 }
 
 proof fn many_zeros_leave_little(distance: Int, zeros: Int, n: Int, m: Int) {

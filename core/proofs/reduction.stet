@@ -208,29 +208,26 @@ proof fn specks_to_units(
 
 proof fn taking_right_angles(turn: [u64], offset: [u64], quadrant: u64) {
   spec weight = one(turn.size - 1)
+  spec is_negative = 2 * value_of(offset) >= one(turn.size)
+  spec distance = if is_negative { one(turn.size) - 1 - value_of(offset) } else { value_of(offset) }
 
   require turn.size == offset.size > 0, quadrant < 4
   require offset[0] == turn[0] -% (quadrant << 62), offset[1..] == turn[1..]
 
-  claim is_offset(value_of(offset), value_of(turn), quadrant, offset[0] >> 63 == 1, turn.size)
+  claim is_offset(value_of(turn), quadrant, is_negative, distance, turn.size)
   claim if offset[0] < 1 << 61 { 8 * value_of(offset) < one(turn.size) }
   claim if offset[0] >= 7 << 61 { 8 * value_of(offset) >= 7 * one(turn.size) }
 
   scaling_keeps_order(offset[0], 1 << 61, weight)
-  scaling_keeps_order(offset[0], 1 << 63, weight)
   scaling_keeps_order(offset[0], 7 << 61, weight)
 }
 
-// Whether `offset` is what's left of `turn` after the quadrant, modulo 1, and is within 1/2 of 0 on
-// the side that `is_negative` says.
-spec fn is_offset(offset: Int, turn: Int, quadrant: Int, is_negative: Bool, words: Int) -> Bool {
+// Whether `turn` is the quadrant plus or minus a distance below 1/2, modulo 1. Flipping a negative
+// offset's bits leaves its distance one unit low.
+spec fn is_offset(turn: Int, quadrant: Int, is_negative: Bool, distance: Int, words: Int) -> Bool {
+  offset = if is_negative { one(words) - 1 - distance } else { distance }
   ahead = turn - quadrant * (one(words) / 4)
-  (offset == ahead or offset == ahead + one(words))
-    and if is_negative {
-      one(words) <= 2 * offset < 2 * one(words)
-    } else {
-      0 <= 2 * offset < one(words)
-    }
+  (offset == ahead or offset == ahead + one(words)) and 0 <= 2 * distance < one(words)
 }
 
 // Whether x is within 4 units of a distance.
@@ -242,21 +239,20 @@ spec fn is_distance(x: Rational, distance: Int, words: Int) -> Bool {
 proof fn distance_is_close(
   exact: Rational,
   turn: Int,
-  offset: Int,
   quadrant: Int,
   is_negative: Bool,
+  distance: Int,
   words: Int,
 ) {
-  spec distance = if is_negative { one(words) - 1 - offset } else { offset }
-
   require words >= 1,
     is_near(exact, turn, words),
-    is_offset(offset, turn, quadrant, is_negative, words)
+    is_offset(turn, quadrant, is_negative, distance, words)
   require 2 * (distance + 4) < one(words)
 
   claim is_distance(turns_past(exact, quadrant).negated_if(is_negative), distance, words)
 
   right_angle = one(words) / 4
+  offset = if is_negative { one(words) - 1 - distance } else { distance }
   signed = if is_negative { offset - one(words) } else { offset }
   borrow = Int(offset != turn - quadrant * right_angle)
   whole = turns_left_out(exact, turn, words) - borrow + Int(is_negative)
@@ -313,6 +309,16 @@ proof fn leading_words_are_close(x: Rational, distance: Int, zeros: Int, n: Int,
   mul_monotonic(distance + 4, (center + 2) * divisor, before.bottom)
   scaling_twice(x, 64 * m, -dropped)
   equals_are_within(before.scaled(-dropped), x.scaled(64 * m - dropped), center, 2)
+}
+
+// A fraction from 1/2 to 1, times pi/4, is from 0.39 to just over pi/4.
+proof fn product_is_remainder(fraction: Int, factor: Int, unit_count: Int) {
+  require 1 << 64 <= unit_count <= 2 * fraction < 2 * unit_count
+  require 785 * unit_count <= 1000 * factor <= 786 * unit_count
+  claim 390 * unit_count <= 1000 * (fraction * factor / unit_count) <= 786 * unit_count
+
+  product_grows(unit_count, 785 * unit_count, 2 * fraction, 1000 * factor)
+  product_grows(fraction, 1000 * factor, unit_count, 786 * unit_count)
 }
 
 // `quarter_pi` is below pi/4 by under a unit, whichever bits of 2/pi come after the stored ones.
