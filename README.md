@@ -96,7 +96,7 @@ In a native build, on one core of a recent Xeon, a million sines or cosines take
 Wrapping a million angles takes about 20 ms. A million paths of four legs take 0.4 to 0.5 s, for their brightness too, whether they're ten wavelengths long or 1e300, and each further leg adds about 50 ns to a path. A path that needs every attempt takes about 1.6 microseconds. test/speed.sh measures all of these.
 
 ## How it works
-core/reduction.stet multiplies the angle by a window of the stored bits of 2/pi (Payne-Hanek reduction), which gives the quadrant and a remainder. core/series.stet sums a Taylor series in 64-bit words, and core/estimate.stet tracks a bound on the error. If the bound reaches the midpoint between two doubles, or the remainder has lost too many bits, core/evaluation.stet starts again with more words.
+core/reduction.stet multiplies the angle by a window of the stored bits of 2/pi (Payne-Hanek reduction), which gives the quadrant and a remainder. core/series.stet sums a Taylor series in 64-bit words, and core/estimate.stet tracks a bound on the error. If the bound reaches the midpoint between two doubles, or the remainder has lost too many bits, core/attempts.stet starts again with more words.
 
 | Attempt | Words to reduce in | Words to sum in | What's left for the next |
 |-|-|-|-|

@@ -1,23 +1,18 @@
-// Puts reduction and the series together, and tries again with more words when in doubt.
+// Gives the results that need no series, and leaves the rest to the attempts.
 part proofs/evaluation
 
 import math
 import ./accuracy {
-  Answer, is_nearer_than, is_nearest, is_right_brightness, is_right_for_path, is_within_one_place,
+  Answer, is_nearest, is_right_brightness, is_right_for_path, is_within_one_place,
 }
 import ./angle { Angle }
-import ./constants { could_be_pi, max_reduction_words }
-import ./estimate { Estimate }
-import ./fraction { one }
+import ./attempts { by_attempts, with_most_words }
 import ./path { Residue }
 import ./proofs/division { floor_is_unique, multiple_has_no_remainder }
 import ./rational { Rational }
-import ./reduction { Modulus, Quadrant, Reduced, Reducible, reduce, reduce_fully }
-import ./rounded { Rounded }
-import ./series { sine_or_cosine }
+import ./reduction { Quadrant, Reducible }
 import ./truth {
-  ExactAngle, Function, Terms, distance_from_whole, radians_past, shifted_sine, true_value,
-  turns_past,
+  ExactAngle, Function, Terms, distance_from_whole, radians_past, true_value, turns_past,
 }
 
 const tiny = F64(1).ldexp(-54)
@@ -38,9 +33,7 @@ pub inline fn evaluate(function: Function, given: Angle?) -> F64 {
   angle = given else return F64.nan()
   if function is :wrapped_phase and angle.needs_no_wrapping() { return angle.nearest }
   if angle.nearest.abs() < tiny { return of_tiny_angle(function, angle) }
-
-  // One word settles all but a few results in a hundred.
-  settled<1, 2>(function, angle) else { with_more_words(function, angle) }
+  by_attempts(function, angle)
 }
 
 // The sine and tangent of a tiny angle differ from it by under 2^-109 of it. An angle that isn't on
@@ -65,7 +58,7 @@ pub inline fn evaluate_path(function: Function, given: Residue?) -> F64 {
 
   residue = given else return F64.nan()
   if residue.quarters() is some(count) { return of_right_angles(function, count) }
-  settled<1, 2>(function, residue) else { with_more_words(function, residue) }
+  by_attempts(function, residue)
 }
 
 // Near a dark fringe, adding 1 to the cosine would cancel its digits. So this squares the cosine of
@@ -88,8 +81,7 @@ pub inline fn evaluate_brightness(given: Residue?) -> F64 {
   }
 
   proof half_is_off_right_angles(residue.exact)
-  half = residue.folded().halved()
-  brightness = settled<1, 2>(:squared_cosine, half) else { with_more_words(:squared_cosine, half) }
+  brightness = by_attempts(:squared_cosine, residue.folded().halved())
   proof folding_keeps_accuracy(brightness, residue.exact)
   brightness
 }
@@ -102,156 +94,5 @@ fn of_right_angles(function: Function, count: Quadrant) -> F64 {
     :tangent => [0.0, F64.infinity(), 0.0, -F64.infinity()][count]
     :wrapped_phase => [0.0, math.pi / 2.0, math.pi, -math.pi / 2.0][count]
     :squared_cosine => [1.0, 0.0, 1.0, 0.0][count]
-  }
-}
-
-fn with_more_words(function: Function, angle: any Reducible) -> F64 {
-  claim if not angle.exact_angle().is_right_angles() {
-    is_within_one_place(result, function, angle.exact_angle())
-  }
-
-  claim is_nearest(result, function, angle.exact_angle())
-    or identical(result, with_most_words(function, angle))
-
-  settled<2, 4>(function, angle) else { with_most_words(function, angle) }
-}
-
-// If even this rounding is in doubt, the answer is still within one unit in the last place.
-fn with_most_words(function: Function, angle: any Reducible) -> F64 {
-  claim if not angle.exact_angle().is_right_angles() {
-    is_within_one_place(result, function, angle.exact_angle())
-  }
-
-  // A path that has no remainder never gets here. Nor does the one such angle, 0, which is tiny,
-  // but the prover can't follow a sum of doubles well enough to see that.
-  reduced = reduce_fully(angle, modulus_for(function))
-    else return if function is :cosine | :squared_cosine { 1.0 } else { 0.0 }
-  approximation = approximate(function, reduced)
-  rounded = approximation.magnitude.rounded()
-  proof rounding_is_accurate(
-    function,
-    angle.exact_angle(),
-    reduced,
-    approximation,
-    rounded,
-    half_places: 2,
-  )
-  rounded.to_double(approximation.is_negative)
-}
-
-// Reduces in m words and sums in n. Returns the nearest double, or none if that's in doubt.
-inline fn settled<n, m>(function: Function, angle: any Reducible) -> F64? {
-  claim if result is some(value) {
-    is_nearest(value, function, angle.exact_angle())
-      and is_within_one_place(value, function, angle.exact_angle())
-  }
-
-  reduced = try reduce<n, m>(angle, modulus_for(function))
-  approximation = approximate(function, reduced)
-  if approximation.magnitude.is_rounding_in_doubt() { return none }
-  rounded = approximation.magnitude.rounded()
-  proof rounding_is_accurate(
-    function,
-    angle.exact_angle(),
-    reduced,
-    approximation,
-    rounded,
-    half_places: 1,
-  )
-  proof rounding_is_accurate(
-    function,
-    angle.exact_angle(),
-    reduced,
-    approximation,
-    rounded,
-    half_places: 2,
-  )
-  rounded.to_double(approximation.is_negative)
-}
-
-inline fn modulus_for(function: Function) -> Modulus {
-  match function {
-    :sine | :cosine | :tangent | :squared_cosine => :right_angle
-    :wrapped_phase => :whole_turn
-  }
-}
-
-type Approximation<n> { is_negative: Bool, magnitude: Estimate<n> }
-
-spec fn Approximation.covers(self, x: Rational) -> Bool {
-  @magnitude.covers(x.negated_if(@is_negative))
-}
-
-inline fn approximate<n>(function: Function, angle: Reduced<n>) -> Approximation<n> {
-  proved require angle.is_modulo(modulus_for(function))
-  claim result.magnitude.is_normalized()
-  claim -128 * max_reduction_words - 3 <= result.magnitude.exponent <= 64 * max_reduction_words + 2
-  claim every r: Rational {
-    every terms: Terms {
-      if angle.covers(r) {
-        result.covers(true_value(function, r, angle.quadrant, terms))
-      }
-    }
-  }
-
-  match function {
-    :sine => sine(angle, right_angles_ahead: 0)
-    :cosine => sine(angle, right_angles_ahead: 1)
-    :tangent => sine(angle, right_angles_ahead: 0).over(sine(angle, right_angles_ahead: 1))
-    :wrapped_phase => Approximation {
-      is_negative: angle.is_negative,
-      magnitude: angle.remainder.normalized(),
-    }
-    :squared_cosine => sine(angle, right_angles_ahead: 1).squared()
-  }
-}
-
-inline fn Approximation.squared(self) -> Approximation<n> {
-  proved require @magnitude.is_normalized(), @magnitude.error <= 34
-  proved require -64 * max_reduction_words - 1 <= @magnitude.exponent <= 0
-  claim result.magnitude.is_normalized()
-  claim -1 <= result.magnitude.exponent - 2 * @magnitude.exponent <= 0
-  claim every x: Rational {
-    if @covers(x) { result.covers(x.times(x)) }
-  }
-
-  proof square_is_large(@magnitude.fraction.units(), n)
-  Approximation { is_negative: false, magnitude: @magnitude.times(@magnitude).normalized() }
-}
-
-inline fn Approximation.over(self, divisor: Approximation<n>) -> Approximation<n> {
-  proved require @magnitude.is_normalized(), divisor.magnitude.is_normalized()
-  proved require @magnitude.error <= 34, divisor.magnitude.error <= 34
-  claim result.magnitude.is_normalized()
-  claim -1 <= result.magnitude.exponent - (@magnitude.exponent - divisor.magnitude.exponent) <= 1
-  claim every x: Rational {
-    every y: Rational {
-      if @covers(x) and divisor.covers(y) { result.covers(x.over(y)) }
-    }
-  }
-
-  magnitude = @magnitude.over(divisor.magnitude).normalized()
-  Approximation { is_negative: @is_negative != divisor.is_negative, magnitude }
-}
-
-// In quadrants 0 to 3, the sine is sin r, cos r, -sin r and -cos r, for the signed remainder r.
-inline fn sine<n>(angle: Reduced<n>, right_angles_ahead: Int) -> Approximation<n> {
-  proved require 0 <= right_angles_ahead <= 1, angle.is_modulo(:right_angle)
-  claim result.magnitude.is_normalized()
-  claim -64 * max_reduction_words - 1 <= result.magnitude.exponent <= 0
-    and result.magnitude.error <= 34
-  claim every r: Rational {
-    every terms: Terms {
-      if angle.covers(r) {
-        result.covers(shifted_sine(r, angle.quadrant + right_angles_ahead, terms))
-      }
-    }
-  }
-
-  quadrant = (angle.quadrant + right_angles_ahead) % 4
-  is_sine = quadrant % 2 == 0
-  Approximation {
-    is_negative: (quadrant >= 2) != (is_sine & angle.is_negative),
-    magnitude: sine_or_cosine(angle.remainder, is_sine),
   }
 }
