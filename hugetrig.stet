@@ -15,9 +15,8 @@ must not panic
 import math { pi }
 import ./core/accuracy { is_right_brightness, is_right_for_path, is_within_one_place }
 import ./core/angle { Angle }
-import ./core/evaluation {
-  evaluate, evaluate_brightness, evaluate_path, opposites_are_equally_bright,
-}
+import ./core/brightness { evaluate_brightness, opposites_are_equally_bright }
+import ./core/evaluation { evaluate, evaluate_path }
 import ./core/path { Residue, folded_residues_match, negating_legs_negates_length, residues_match }
 import ./core/truth { exact_sum, is_valid_path, length_of, multiple_of_least, turns_of_path }
 

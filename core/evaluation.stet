@@ -1,19 +1,12 @@
-// Gives the results that need no series, and leaves the rest to the attempts.
-part proofs/evaluation
-
+// The sine, cosine, tangent and wrapped phase of an angle or a path. This gives the results that
+// need no series, and leaves the rest to the attempts.
 import math
-import ./accuracy {
-  Answer, is_nearest, is_right_brightness, is_right_for_path, is_within_one_place,
-}
+import ./accuracy { is_nearest, is_right_for_path, is_within_one_place }
 import ./angle { Angle }
 import ./attempts { by_attempts, with_most_words }
 import ./path { Residue }
-import ./proofs/division { floor_is_unique, multiple_has_no_remainder }
-import ./rational { Rational }
 import ./reduction { Quadrant, Reducible }
-import ./truth {
-  ExactAngle, Function, Terms, distance_from_whole, radians_past, true_value, turns_past,
-}
+import ./truth { Function }
 
 const tiny = F64(1).ldexp(-54)
 
@@ -59,31 +52,6 @@ pub inline fn evaluate_path(function: Function, given: Residue?) -> F64 {
   residue = given else return F64.nan()
   if residue.quarters() is some(count) { return of_right_angles(function, count) }
   by_attempts(function, residue)
-}
-
-// Near a dark fringe, adding 1 to the cosine would cancel its digits. So this squares the cosine of
-// half the phase, which is the same number. Folding first leaves no trace of the path's sign.
-pub inline fn evaluate_brightness(given: Residue?) -> F64 {
-  proved require if given is some(residue) { residue.can_be_halved() }
-  claim if given is some(residue) {
-    is_right_brightness(result, residue.exact)
-  } else {
-    result.is_nan()
-  }
-
-  residue = given else return F64.nan()
-  if residue.quarters() is some(count) {
-    return match count {
-      0 => 1.0
-      2 => 0.0
-      else => 0.5
-    }
-  }
-
-  proof half_is_off_right_angles(residue.exact)
-  brightness = by_attempts(:squared_cosine, residue.folded().halved())
-  proof folding_keeps_accuracy(brightness, residue.exact)
-  brightness
 }
 
 // Unlike an angle in radians, a path can be exactly on one. Every zero here is positive.

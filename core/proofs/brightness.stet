@@ -1,5 +1,5 @@
 // Why folding a path keeps its brightness accurate, and gives opposite paths the same one.
-part of evaluation
+part of brightness
 
 proof fn half_is_off_right_angles(turns: Rational) {
   require not ExactAngle.turns(turns).is_right_angles()
