@@ -9,45 +9,45 @@ import ./rational { Rational }
 import ./reduction { Modulus, Reduced, Reducible, reduce, reduce_fully }
 import ./rounded { Rounded }
 import ./series { sine_or_cosine }
-import ./truth { ExactAngle, Function, Terms, shifted_sine, true_value }
+import ./truth { ExactAngle, Formula, Terms, shifted_sine, true_value }
 
 // Makes up to three attempts. The first, in one word, settles all but a few results in a hundred.
-pub inline fn by_attempts(function: Function, angle: any Reducible) -> F64 {
+pub inline fn by_attempts(formula: Formula, angle: any Reducible) -> F64 {
   claim if not angle.exact_angle().is_right_angles() {
-    is_within_one_place(result, function, angle.exact_angle())
+    is_within_one_place(result, formula, angle.exact_angle())
   }
 
-  claim is_nearest(result, function, angle.exact_angle())
-    or identical(result, with_most_words(function, angle))
+  claim is_nearest(result, formula, angle.exact_angle())
+    or identical(result, with_most_words(formula, angle))
 
-  settled<1, 2>(function, angle) else { with_more_words(function, angle) }
+  settled<1, 2>(formula, angle) else { with_more_words(formula, angle) }
 }
 
-fn with_more_words(function: Function, angle: any Reducible) -> F64 {
+fn with_more_words(formula: Formula, angle: any Reducible) -> F64 {
   claim if not angle.exact_angle().is_right_angles() {
-    is_within_one_place(result, function, angle.exact_angle())
+    is_within_one_place(result, formula, angle.exact_angle())
   }
 
-  claim is_nearest(result, function, angle.exact_angle())
-    or identical(result, with_most_words(function, angle))
+  claim is_nearest(result, formula, angle.exact_angle())
+    or identical(result, with_most_words(formula, angle))
 
-  settled<2, 4>(function, angle) else { with_most_words(function, angle) }
+  settled<2, 4>(formula, angle) else { with_most_words(formula, angle) }
 }
 
 // If even this rounding is in doubt, the answer is still within one unit in the last place.
-pub fn with_most_words(function: Function, angle: any Reducible) -> F64 {
+pub fn with_most_words(formula: Formula, angle: any Reducible) -> F64 {
   claim if not angle.exact_angle().is_right_angles() {
-    is_within_one_place(result, function, angle.exact_angle())
+    is_within_one_place(result, formula, angle.exact_angle())
   }
 
   // A path that has no remainder never gets here. Nor does the one such angle, 0, which is tiny,
   // but the prover can't follow a sum of doubles well enough to see that.
-  reduced = reduce_fully(angle, modulus_for(function))
-    else return if function is :cosine | :squared_cosine { 1.0 } else { 0.0 }
-  approximation = approximate(function, reduced)
+  reduced = reduce_fully(angle, modulus_for(formula))
+    else return if formula is :cosine | :squared_cosine { 1.0 } else { 0.0 }
+  approximation = approximate(formula, reduced)
   rounded = approximation.magnitude.rounded()
   proof rounding_is_accurate(
-    function,
+    formula,
     angle.exact_angle(),
     reduced,
     approximation,
@@ -58,18 +58,18 @@ pub fn with_most_words(function: Function, angle: any Reducible) -> F64 {
 }
 
 // Reduces in m words and sums in n. Returns the nearest double, or none if that's in doubt.
-inline fn settled<n, m>(function: Function, angle: any Reducible) -> F64? {
+inline fn settled<n, m>(formula: Formula, angle: any Reducible) -> F64? {
   claim if result is some(value) {
-    is_nearest(value, function, angle.exact_angle())
-      and is_within_one_place(value, function, angle.exact_angle())
+    is_nearest(value, formula, angle.exact_angle())
+      and is_within_one_place(value, formula, angle.exact_angle())
   }
 
-  reduced = try reduce<n, m>(angle, modulus_for(function))
-  approximation = approximate(function, reduced)
+  reduced = try reduce<n, m>(angle, modulus_for(formula))
+  approximation = approximate(formula, reduced)
   if approximation.magnitude.is_rounding_in_doubt() { return none }
   rounded = approximation.magnitude.rounded()
   proof rounding_is_accurate(
-    function,
+    formula,
     angle.exact_angle(),
     reduced,
     approximation,
@@ -77,7 +77,7 @@ inline fn settled<n, m>(function: Function, angle: any Reducible) -> F64? {
     half_places: 1,
   )
   proof rounding_is_accurate(
-    function,
+    formula,
     angle.exact_angle(),
     reduced,
     approximation,
@@ -87,8 +87,8 @@ inline fn settled<n, m>(function: Function, angle: any Reducible) -> F64? {
   rounded.to_double(approximation.is_negative)
 }
 
-inline fn modulus_for(function: Function) -> Modulus {
-  match function {
+inline fn modulus_for(formula: Formula) -> Modulus {
+  match formula {
     :sine | :cosine | :tangent | :squared_cosine => :right_angle
     :wrapped_phase => :whole_turn
   }
@@ -100,19 +100,17 @@ spec fn Approximation.covers(self, x: Rational) -> Bool {
   @magnitude.covers(x.negated_if(@is_negative))
 }
 
-inline fn approximate<n>(function: Function, angle: Reduced<n>) -> Approximation<n> {
-  proved require angle.is_modulo(modulus_for(function))
+inline fn approximate<n>(formula: Formula, angle: Reduced<n>) -> Approximation<n> {
+  proved require angle.is_modulo(modulus_for(formula))
   claim result.magnitude.is_normalized()
   claim -128 * max_reduction_words - 3 <= result.magnitude.exponent <= 64 * max_reduction_words + 2
   claim every r: Rational {
     every terms: Terms {
-      if angle.covers(r) {
-        result.covers(true_value(function, r, angle.quadrant, terms))
-      }
+      if angle.covers(r) { result.covers(true_value(formula, r, angle.quadrant, terms)) }
     }
   }
 
-  match function {
+  match formula {
     :sine => sine(angle, right_angles_ahead: 0)
     :cosine => sine(angle, right_angles_ahead: 1)
     :tangent => sine(angle, right_angles_ahead: 0).over(sine(angle, right_angles_ahead: 1))

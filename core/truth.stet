@@ -1,7 +1,16 @@
 // The true values that claims compare results with. They use none of the package's arithmetic.
 import ./rational { Rational }
 
-pub type Function = sine | cosine | tangent | wrapped_phase | squared_cosine
+// What the attempts can work out. A path's brightness is the squared cosine of half its phase.
+pub type Formula = sine | cosine | tangent | wrapped_phase | squared_cosine
+
+// What can be asked of any angle, phase or path, which leaves out the squared cosine.
+pub table Function | formula: Formula {
+  sine             | :sine
+  cosine           | :cosine
+  tangent          | :tangent
+  wrapped_phase    | :wrapped_phase
+}
 
 // A finite double's exact value, as a multiple of 2^-1074. This is IEEE 754's definition.
 pub spec fn multiple_of_least(x: F64) -> Int {
@@ -102,11 +111,11 @@ pub spec fn shifted_sine(r: Rational, right_angles: Int, terms: Terms) -> Ration
   }
 }
 
-// The function's value at r plus `quadrant` right angles. For a wrapped phase, the quadrant has to
+// The formula's value at r plus `quadrant` right angles. For a wrapped phase, the quadrant has to
 // be 0.
-pub spec fn true_value(function: Function, r: Rational, quadrant: Int, terms: Terms) -> Rational {
+pub spec fn true_value(formula: Formula, r: Rational, quadrant: Int, terms: Terms) -> Rational {
   opaque
-  match function {
+  match formula {
     :sine => shifted_sine(r, quadrant, terms)
     :cosine => shifted_sine(r, quadrant + 1, terms)
     :tangent => shifted_sine(r, quadrant, terms).over(shifted_sine(r, quadrant + 1, terms))

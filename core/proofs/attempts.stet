@@ -2,14 +2,14 @@
 part of attempts
 
 proof fn rounding_is_accurate<n>(
-  function: Function,
+  formula: Formula,
   angle: ExactAngle,
   reduced: Reduced<n>,
   approximation: Approximation<n>,
   rounded: Rounded,
   half_places: Int,
 ) {
-  require reduced.is_modulo(modulus_for(function))
+  require reduced.is_modulo(modulus_for(formula))
   require every pi: Rational {
     if could_be_pi(pi) { reduced.is_reduction_of(angle, pi) }
   }
@@ -17,7 +17,7 @@ proof fn rounding_is_accurate<n>(
   require every r: Rational {
     every terms: Terms {
       if reduced.covers(r) {
-        approximation.covers(true_value(function, r, reduced.quadrant, terms))
+        approximation.covers(true_value(formula, r, reduced.quadrant, terms))
       }
     }
   }
@@ -26,7 +26,7 @@ proof fn rounding_is_accurate<n>(
     if approximation.magnitude.covers(x) { rounded.is_nearer_than(x, half_places) }
   }
 
-  claim is_nearer_than(rounded.to_double(approximation.is_negative), function, angle, half_places)
+  claim is_nearer_than(rounded.to_double(approximation.is_negative), formula, angle, half_places)
 
   answer = Answer {
     is_negative: approximation.is_negative,
@@ -34,7 +34,7 @@ proof fn rounding_is_accurate<n>(
     quadrant: reduced.quadrant,
   }
 
-  prove answer.is_nearer_than(function, angle, half_places)
+  prove answer.is_nearer_than(formula, angle, half_places)
 }
 
 // The square of a half or more is at least a quarter, even when it's rounded down.
