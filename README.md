@@ -152,3 +152,10 @@ slow/importers.sh tests, with no cache, that these can be released:
 That can fail even when `stet prove` passes here. It takes about twenty minutes and `stet test` doesn't run it, so run it after any change to the code or the proofs.
 
 `stet check` proves every index, sum and range in this folder, and test/guards.sh tests that the JavaScript keeps no guard (run-time check). In your program, `stet add` still warns of 2 unproved guards. The claim that no call panics rules out their failing.
+
+## Code for importers' proofs
+A program that imports the package proves the claims that it relies on again, with its own search and without the saved proofs in proofs/. So it can fail where `stet prove` passes here, and its author can't mend that. It happens in two ways:
+- A proof that takes a long search here may not be found there.
+- A guard (a run-time check) that only a long claim rules out may be accepted here, and refused under an importer's `must not panic`. A page or a JavaScript library refuses the most, so test/guards.sh allows no guard in the package's JavaScript.
+
+So some code is written in a roundabout way, to keep a proof short or to remove a guard. Each such place has a comment that begins "For importers", and says what fails without it. Run slow/importers.sh before you simplify one.

@@ -241,7 +241,8 @@ export fn brightness_path(legs: [F64], wavelength: F64) -> F64 {
 // Adding whole wavelengths to a path, reordering its legs or splitting one exactly changes no bit
 // of any result. The last two leave its length as it was, so they add 0 wavelengths.
 pub proof fn whole_wavelengths_change_nothing(a: [F64], b: [F64], wavelength: F64, count: Int) {
-  // Every list that a program can hold meets this. An importer's proof needs it written out.
+  // For importers (see README.md): their proofs can't cite this lemma unless the limit is written
+  // out. Every list that a program can hold meets it.
   require a.size <= Size.max_items(), b.size <= Size.max_items()
   require is_valid_path(a, wavelength), is_valid_path(b, wavelength)
   require length_of(b) == length_of(a) + count * multiple_of_least(wavelength)
@@ -256,7 +257,8 @@ pub proof fn whole_wavelengths_change_nothing(a: [F64], b: [F64], wavelength: F6
 
 // Swapping the two beams, which negates every leg, changes no bit of the brightness.
 pub proof fn swapping_beams_changes_nothing(a: [F64], b: [F64], wavelength: F64) {
-  // Every list that a program can hold meets this. An importer's proof needs it written out.
+  // For importers (see README.md): their proofs can't cite this lemma unless the limit is written
+  // out. Every list that a program can hold meets it.
   require a.size <= Size.max_items()
   require a.size == b.size, every i, leg in a { identical(b[i], -leg) }
   claim identical(brightness_path(a, wavelength), brightness_path(b, wavelength))

@@ -128,10 +128,11 @@ pub inline fn Estimate.over(self, divisor: Estimate<n>) -> Estimate<n> {
 
   proof quotient_is_no_smaller(dividend.fraction.units(), divisor.fraction.units(), one(n))
 
-  // Dividing by a fraction can't make the dividend smaller. Importers' proofs need this step.
+  // For importers (see README.md): without this step and the next, their releases fail to prove the
+  // claim that the quotient is at least 1/4. Dividing by a fraction makes nothing smaller.
   prove quotient.fraction.units() >= dividend.fraction.units()
 
-  // And the dividend was halved at most once. They need this one too.
+  // And the dividend is at least 1/4, since it was halved at most once.
   prove if @is_normalized() { 4 * dividend.fraction.units() >= one(n) }
   prove every x: Rational {
     every y: Rational {

@@ -123,7 +123,9 @@ pub inline fn Fraction.minus(self, other: Fraction<n>) -> Fraction<n> {
 pub fn Fraction.flipped_if(self, should_flip: Bool) -> Fraction<n> {
   claim result.units() == if should_flip { one(n) - 1 - @units() } else { @units() }
 
-  // This removes the guards on a remainder's exponent, so long as the function isn't inline.
+  // For importers (see README.md): this shows that the distance in `split` starts with zeros, which
+  // bounds its remainder's exponent. Without it, or if this function were inline, a guard on that
+  // exponent would stay, and test/guards.sh would fail.
   claim result.words[0] == if should_flip { u64.max_value() - @words[0] } else { @words[0] }
 
   mask = u64(0) -% u64(should_flip)
@@ -265,8 +267,8 @@ inline fn Fraction.next_digit(self, divisor: Fraction<n>) -> (u64, Fraction<n>) 
     if overdrawn == 0 { break }
     proof adding_back(balance, rest.units(), overdrawn, divisor.units(), one(n))
 
-    // The first invariant proves that this never wraps. A plain `-=` would leave a guard that an
-    // importer's `must not panic` refuses.
+    // For importers (see README.md): `must not panic` would refuse the overflow guard of a plain
+    // `-=`. The first invariant proves that this never wraps.
     digit -%= 1
     spec balance += divisor.units()
     rest = rest.plus(divisor)

@@ -118,7 +118,9 @@ inline fn remainder_of(words: [u64], divisor: u64) -> u64 {
 pub fn Residue.folded(self) -> Residue {
   claim result.exact == distance_from_whole(@exact)
 
-  // On its own, this is short enough to prove the guard in `halved`, as importers need it to.
+  // For importers (see README.md): this shows that `halved` can double the divisor. If it were
+  // joined to the claim above, that guard would stay, and a program under `must not panic` that
+  // asks for a brightness would be refused.
   claim result.divisor == @divisor
 
   proof folding_is_exact(@exact, @whole, @fraction.units(), @divisor, one(max_reduction_words))
@@ -155,7 +157,9 @@ pub inline fn Residue.quarters(self) -> Int? {
   claim (result is not none) == (4 * @exact.top % @exact.bottom == 0)
   claim if result is some(count) { 0 <= count < 4 and count * @exact.bottom == 4 * @exact.top }
 
-  // Quadrupling by shifts shows the carry's range without a claim, so no guard is left.
+  // For importers (see README.md): shifts make it plain that the carry is below 4. With
+  // `times_whole(4)`, the sum and the count would keep guards, and a JavaScript library under
+  // `must not panic` that makes a path's call would be refused.
   quadrupled = 4 * @whole + (@fraction.words[0] >> 62)
   rest = @fraction.shifted_left(2)
   proof first_bits_carry(@fraction)

@@ -39,8 +39,8 @@ spec fn best_numerator() -> Int {
     / specks_in_right_angle()
 }
 
-// This is one function with no parameters so that the prover just works it out. As separate claims,
-// it takes a long search, which an importer's release may give up on.
+// For importers (see README.md): this is one function with no parameters, so the prover just works
+// it out. If its four facts were separate claims, importers' releases would fail to prove the last.
 spec fn is_best_fraction_good() -> Bool {
   q = value_of(best_denominator)
   miss = (q * stored_bits() - best_numerator() * specks_in_right_angle()).abs()
