@@ -25,17 +25,28 @@ enter_importer() {
     quietly stet add "$package" local/hugetrig
 }
 
-# Compares what a command prints with the check's expected.txt.
-prints_expected() {
-  "$@" > "$work/printed" && diff "$files/expected.txt" "$work/printed"
+# Runs the command after $1, which should print what's in that file.
+prints() {
+  expected=$1
+  shift
+  "$@" > "$work/printed" && diff "$expected" "$work/printed"
 }
 
-# Releases the README's example, and runs it.
+# Prints the README's block of code that has this number.
+readme_block() {
+  awk -v number="$1" '/^```/ { fences++; next } fences == 2 * number - 1' "$package/README.md"
+}
+
+# Follows the README's first four blocks from an empty folder, and then releases that program.
 example() {
-  enter_importer "$1" tool empty &&
-    sed -n '/^```stet$/,/^```$/p' "$package/README.md" | grep -v '^```' > src/main.stet &&
+  mkdir "$work/$1" &&
+    cd "$work/$1" &&
+    quietly sh -ec "$(readme_block 1 | sed "s|PATH/TO/HUGETRIG|'$package'|")" &&
+    readme_block 2 > src/main.stet &&
+    readme_block 4 > "$work/shown" &&
+    prints "$work/shown" sh -ec "$(readme_block 3)" &&
     quietly stet release --fresh -o out/main &&
-    prints_expected out/main
+    prints "$work/shown" out/main
 }
 
 # Releases main.stet.in as a program, which should print expected.txt.
@@ -43,7 +54,7 @@ program() {
   enter_importer "$1" tool empty &&
     cp "$files/main.stet.in" src/main.stet &&
     quietly stet release --fresh -o out/main &&
-    prints_expected out/main
+    prints "$files/expected.txt" out/main
 }
 
 # Releases library.stet.in as JavaScript, for calls.mjs, which should print expected.txt.
@@ -52,7 +63,7 @@ library() {
     cp "$files/library.stet.in" "$1.stet" &&
     quietly stet release "$1.stet" --lib js --fresh -o out/js &&
     cp "$files/calls.mjs" . &&
-    prints_expected node calls.mjs
+    prints "$files/expected.txt" node calls.mjs
 }
 
 # Releases a page whose site/src/ has the check's files, which also runs their tests.
@@ -82,7 +93,7 @@ check() {
   if ("$@"); then echo "$2: passed"; else echo "$2: FAILED"; status=1; fi
 }
 
-check example readme
+check example readme                     # The first program, just as it's shown.
 check program every_call_without_panics  # All 26 calls, under `must not panic`.
 check program claims_of_its_own          # Claims that rest on the package's.
 check program swapping_beams             # One public lemma, for a path of one leg.
