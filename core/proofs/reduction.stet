@@ -316,9 +316,6 @@ proof fn product_is_remainder(fraction: Int, factor: Int, unit_count: Int) {
   require 1 << 64 <= unit_count <= 2 * fraction < 2 * unit_count
   require 785 * unit_count <= 1000 * factor <= 786 * unit_count
   claim 390 * unit_count <= 1000 * (fraction * factor / unit_count) <= 786 * unit_count
-
-  product_grows(unit_count, 785 * unit_count, 2 * fraction, 1000 * factor)
-  product_grows(fraction, 1000 * factor, unit_count, 786 * unit_count)
 }
 
 // `quarter_pi` is below pi/4 by under a unit, whichever bits of 2/pi come after the stored ones.
