@@ -25,7 +25,7 @@ pub spec fn is_right_for_path(result: F64, function: Function, turns: Rational) 
     quarters = (4 * turns.top).floor_div(turns.bottom).floor_mod(4)
     identical(result, at_quarter_turns(function, quarters))
   } else {
-    is_within_one_place(result, function.formula, :turns(turns))
+    is_within_one_place(result, function.formula(), :turns(turns))
   }
 }
 

@@ -67,8 +67,8 @@ test "a rounding that two words leave in doubt is settled by four" {
 
   angle = finite(high, low)
   expected = true_values(scaled(high).add(scaled(low)))[Int(function)].nearest_double()
-  expect settled<2, 4>(function.formula, angle) is none
-  expect settled<max_series_words, max_reduction_words>(function.formula, angle) == expected
+  expect settled<2, 4>(function.formula(), angle) is none
+  expect settled<max_series_words, max_reduction_words>(function.formula(), angle) == expected
   expect evaluate(function, angle) == expected
 }
 

@@ -17,16 +17,16 @@ pub inline fn evaluate(function: Function, given: Angle?) -> F64 {
     if function is :wrapped_phase and angle.needs_no_wrapping() {
       identical(result, angle.nearest)
     } else if angle.nearest.abs() >= tiny and angle.exact().top != 0 {
-      is_within_one_place(result, function.formula, angle.exact_angle())
-        and (is_nearest(result, function.formula, angle.exact_angle())
-          or identical(result, with_most_words(function.formula, angle)))
+      is_within_one_place(result, function.formula(), angle.exact_angle())
+        and (is_nearest(result, function.formula(), angle.exact_angle())
+          or identical(result, with_most_words(function.formula(), angle)))
     }
   }
 
   angle = given else return F64.nan()
   if function is :wrapped_phase and angle.needs_no_wrapping() { return angle.nearest }
   if angle.nearest.abs() < tiny { return of_tiny_angle(function, angle) }
-  by_attempts(function.formula, angle)
+  by_attempts(function.formula(), angle)
 }
 
 // The sine and tangent of a tiny angle differ from it by under 2^-109 of it. An angle that isn't on
@@ -51,7 +51,7 @@ pub inline fn evaluate_path(function: Function, given: Residue?) -> F64 {
 
   residue = given else return F64.nan()
   if residue.quarters() is some(count) { return of_right_angles(function, count) }
-  by_attempts(function.formula, residue)
+  by_attempts(function.formula(), residue)
 }
 
 // Unlike an angle in radians, a path can be exactly on one. Every zero here is positive.

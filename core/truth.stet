@@ -5,11 +5,16 @@ import ./rational { Rational }
 pub type Formula = sine | cosine | tangent | wrapped_phase | squared_cosine
 
 // What can be asked of any angle, phase or path, which leaves out the squared cosine.
-pub table Function | formula: Formula {
-  sine             | :sine
-  cosine           | :cosine
-  tangent          | :tangent
-  wrapped_phase    | :wrapped_phase
+pub type Function = sine | cosine | tangent | wrapped_phase
+
+// This isn't a table's column, since each call would then look it up at run time.
+pub inline fn Function.formula(self) -> Formula {
+  match self {
+    :sine => :sine
+    :cosine => :cosine
+    :tangent => :tangent
+    :wrapped_phase => :wrapped_phase
+  }
 }
 
 // A finite double's exact value, as a multiple of 2^-1074. This is IEEE 754's definition.
